@@ -1,0 +1,57 @@
+// WCAG 2's contrast ratio. A pair is judged by multiplying out, so the ratio is never rounded.
+import ./color { Color }
+import ./srgb { full_light, lights }
+
+// A least contrast ratio, in tenths: 45 stands for 4.5 to 1.
+pub type Target = Int where 10 <= it <= 210
+
+// WCAG's relative luminance plus 0.05, in units of full_light / 10,000.
+spec fn wcag_term(color: Color) -> Int {
+  2126 * lights[color.red]
+    + 7152 * lights[color.green]
+    + 722 * lights[color.blue]
+    + 500 * full_light
+}
+
+// This is what it means for two colors to meet a target, whichever of them is the lighter.
+pub spec fn has_contrast(a: Color, b: Color, target: Int) -> Bool {
+  10 * wcag_term(a) >= target * wcag_term(b) or 10 * wcag_term(b) >= target * wcag_term(a)
+}
+
+// The contrast ratio of two colors is the ratio of their brightnesses.
+pub fn brightness(color: Color) -> i128 {
+  2126 * lights[color.red]
+    + 7152 * lights[color.green]
+    + 722 * lights[color.blue]
+    + 500 * full_light
+}
+
+pub fn meets(a: Color, b: Color, target: Target) -> Bool {
+  claim result == has_contrast(a, b, target)
+
+  (first, second) = (brightness(a), brightness(b))
+  10 * max(first, second) >= target * min(first, second)
+}
+
+// The ratio in hundredths, for showing. It's cut short and never rounded up, so a figure reaches
+// a target just when the colors do.
+pub fn hundredths(a: Color, b: Color) -> Int {
+  claim every target in 10..=210 { (result >= target * 10) == has_contrast(a, b, target) }
+
+  (first, second) = (brightness(a), brightness(b))
+  Int(100 * max(first, second) / min(first, second))
+}
+
+pub fn ratio_text(ratio: Int) -> Text { "{ratio / 100}.{(ratio % 100).zero_pad(2)}" }
+
+pub fn target_text(target: Target) -> Text {
+  if target % 10 == 0 { "{target / 10}" } else { "{target / 10}.{target % 10}" }
+}
+
+type Tenths = Decimal(1)
+
+// Reads a target such as "4.5" or "7:1". One with a second decimal is refused, and not rounded.
+pub fn parse_target(text: Str) -> Target? {
+  number = text.trim().strip_suffix(":1") else text.trim()
+  Target.of((try Tenths.read(number.replace(",", "."))).units)
+}
