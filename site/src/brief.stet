@@ -1,0 +1,122 @@
+// What a designer asks of a palette: her client's brand color, the roles on her page, and which
+// of them sit on which.
+import json { Json }
+import unicode
+import ./color { Color }
+import ./contrast { Target }
+
+// This keeps the search quick enough to follow a color picker as it's dragged.
+pub const max_roles = 12
+
+// A role can only sit on one of a lower layer, so any brief can be drawn as a page.
+pub table Kind | label: Str   | layer: Int | usual_target: Target {
+  background   | "Background" | 0          | 10
+  card         | "Card"       | 1          | 11
+  button       | "Button"     | 2          | 30
+  heading      | "Heading"    | 3          | 45
+  text         | "Text"       | 3          | 45
+  link         | "Link"       | 3          | 45
+  icon         | "Icon"       | 3          | 30
+}
+
+pub type Name = Text where not it.is_blank() and it.char_count() <= 24
+
+pub data Role { name: Name, kind: Kind, is_brand: Bool = false }
+
+// The role at position `front` sits on the role at position `back`.
+pub data Pair { front: Size, back: Size, target: Target }
+
+pub fn Pair.joins(self, front: Int, back: Int) -> Bool { @front == front and @back == back }
+
+pub fn can_sit_on(roles: [Role], front: Size, back: Size) -> Bool {
+  front < roles.size and back < roles.size and roles[front].kind.layer > roles[back].kind.layer
+}
+
+pub type Brief { pub brand: Color, pub readonly roles: List<Role>, pub readonly pairs: List<Pair> }
+  // The first role is the page itself.
+  claim 1 <= @roles.size <= max_roles and @roles[0].kind == :background
+  claim every pair in @pairs { can_sit_on(@roles, pair.front, pair.back) }
+  // No pair is marked twice.
+  // allow(slow-guard): Twelve roles have few pairs, so a long list soon fails at a repeat.
+  claim every later in 0..@pairs.size {
+    every earlier in 0..later {
+      not @pairs[earlier].joins(@pairs[later].front, @pairs[later].back)
+    }
+  }
+
+pub Brief is Json
+
+pub fn Brief.new(brand: Color) -> Brief {
+  Brief { brand, roles: [Role { name: "Page", kind: :background }], pairs: [] }
+}
+
+pub fn Brief.target(self, front: Int, back: Int) -> Target? {
+  @pairs.first_where(pair => pair.joins(front, back))?.target
+}
+
+pub fn Brief.pair_name(self, pair: Pair) -> Text {
+  "{@roles[pair.front].name} on {@roles[pair.back].name}"
+}
+
+pub fn Brief.find_role(self, name: Str) -> Size? {
+  @roles.find_where(role => unicode.name_key(role.name) == unicode.name_key(name))
+}
+
+// Marks a pair, or changes its target if it's marked already.
+pub fn Brief.mark(edit self, pair: Pair) {
+  require can_sit_on(@roles, pair.front, pair.back)
+  claim @pairs.has(pair)
+  claim every other in old @pairs { other.joins(pair.front, pair.back) or @pairs.has(other) }
+
+  @unmark(pair.front, pair.back)
+  @pairs.push(pair)
+}
+
+pub fn Brief.unmark(edit self, front: Int, back: Int) {
+  @pairs.retain(pair => not pair.joins(front, back))
+}
+
+pub fn Brief.set_is_brand(edit self, role: Size, is_brand: Bool) {
+  @roles[role].is_brand = is_brand
+}
+
+// Adds a role that sits on nothing, and returns its position, or none if the brief is full.
+pub fn Brief.add_role(edit self, kind: Kind) -> Size? {
+  if @roles.size == max_roles { return none }
+  @roles.push(Role { name: @unused_name(kind), kind })
+  @roles.size - 1
+}
+
+fn Brief.unused_name(self, kind: Kind) -> Name {
+  var name: Text = kind.label, number = 1
+  while @find_role(name) is not none {
+    number += 1
+    name = "{kind.label} {number}"
+  }
+
+  name
+}
+
+// Returns false, and changes nothing, if another role has that name.
+pub fn Brief.rename(edit self, role: Size, name: Name) -> Bool {
+  if @find_role(name) is some(other) and other != role { return false }
+  @roles[role].name = name
+  true
+}
+
+// Removes a role and its pairs. The page itself can't be removed.
+pub fn Brief.remove_role(edit self, role: Size) {
+  require 0 < role < @roles.size
+
+  @pairs.retain(pair => pair.front != role and pair.back != role)
+  @pairs = @pairs.map(pair => pair.closing_gap(role))
+  _ = @roles.remove(role)
+}
+
+fn Pair.closing_gap(self, gap: Size) -> Pair {
+  Pair {
+    front: if @front > gap { @front - 1 } else { @front },
+    back: if @back > gap { @back - 1 } else { @back },
+    target: @target,
+  }
+}
