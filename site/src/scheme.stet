@@ -1,0 +1,81 @@
+// A scheme is an assignment of colors to roles that keeps the brief. Previews and exports are only
+// made from schemes, so they can't show an assignment that fails.
+import json { Json }
+import ./brief { Brief }
+import ./color { Color }
+import ./contrast { has_contrast }
+import ./search { is_readable, is_solution }
+
+// A role that's fixed to the brand takes the brand color. Any other takes that or one of the
+// palette's, and roles may share a color.
+pub spec fn works(brief: Brief, palette: [Color], colors: [Color]) -> Bool {
+  colors.size == brief.roles.size
+    and is_readable(brief.pairs, colors)
+    and every role in 0..colors.size {
+      colors[role] == brief.brand or (not brief.roles[role].is_brand and palette.has(colors[role]))
+    }
+}
+
+pub spec fn nothing_works(brief: Brief, palette: [Color]) -> Bool {
+  every colors: List<Color> { not works(brief, palette, colors) }
+}
+
+pub type Scheme {
+  pub readonly brief: Brief,
+  pub readonly palette: List<Color>,
+  pub readonly colors: List<Color>,
+}
+  claim works(@brief, @palette, @colors)
+
+// These are the two harms, from the reader's side and the client's: something that's too faint,
+// and a brand color that's off.
+pub proof fn does_no_harm(scheme: Scheme) {
+  claim every pair in scheme.brief.pairs {
+    contrast.hundredths(scheme.colors[pair.front], scheme.colors[pair.back]) >= pair.target * 10
+  }
+
+  claim every role in 0..scheme.brief.roles.size {
+    if scheme.brief.roles[role].is_brand { scheme.colors[role] == scheme.brief.brand }
+  }
+}
+
+// A color that's wanted for a role.
+pub data Wish { role: Size, color: Color }
+pub Wish is Json
+
+pub spec fn grants(colors: [Color], wishes: [Wish]) -> Bool {
+  every wish in wishes { wish.role >= colors.size or colors[wish.role] == wish.color }
+}
+
+pub fn find(brief: Brief, palette: [Color]) -> Scheme? {
+  claim if result is some(scheme) { identical(scheme.brief, brief) and scheme.palette == palette }
+  claim if result is none { nothing_works(brief, palette) }
+
+  find_granting(brief, palette, [])
+}
+
+pub fn find_granting(brief: Brief, palette: [Color], wishes: [Wish]) -> Scheme? {
+  claim if result is some(scheme) {
+    identical(scheme.brief, brief) and scheme.palette == palette and grants(scheme.colors, wishes)
+  }
+
+  claim if result is none {
+    every colors: List<Color> {
+      not (works(brief, palette, colors) and grants(colors, wishes))
+    }
+  }
+
+  choices = List.filled_by(brief.roles.size, role => wished_options(brief, palette, wishes, role))
+  Scheme { brief, palette, colors: try search.solve(brief.pairs, choices) }
+}
+
+// The colors that a role may take.
+pub fn options(brief: Brief, palette: [Color], role: Size) -> List<Color> {
+  if brief.roles[role].is_brand { return [brief.brand] }
+  palette.filter(color => color != brief.brand) + [brief.brand]
+}
+
+fn wished_options(brief: Brief, palette: [Color], wishes: [Wish], role: Size) -> List<Color> {
+  options(brief, palette, role)
+    .filter(color => wishes.all(wish => wish.role != role or wish.color == color))
+}

@@ -1,0 +1,30 @@
+import ./brief { Pair }
+import ./color { rgb }
+import ./templates { Template }
+
+const navy = rgb(0x102040)
+const cream = rgb(0xfff8e8)
+const sand = rgb(0xe8d8b8)
+
+test "the brand color can serve a role that isn't fixed to it" {
+  found = find(Template.minimal.brief(navy), [cream, sand])
+  expect found?.colors == [cream, navy]
+}
+
+test "a fixed role keeps the brand color, even where another would work" {
+  var page = Template.minimal.brief(rgb(0x808080))
+  expect find(page, [cream, navy]) is not none
+  page.set_is_brand(1, true)
+  expect find(page, [cream, navy]) is none
+  page.mark(Pair { front: 1, back: 0, target: 40 })
+  expect find(page, [cream, navy])?.colors == [navy, rgb(0x808080)]
+}
+
+test "a wish moves the other roles, or is refused" {
+  page = Template.minimal.brief(navy)
+  dark_page = Wish { role: 0, color: navy }
+  expect find_granting(page, [cream], [dark_page])?.colors == [navy, cream]
+  expect find_granting(page, [cream], [dark_page, Wish { role: 1, color: navy }]) is none
+}
+
+test "a brief with no pairs accepts anything" { expect find(Brief(navy), [])?.colors == [navy] }
