@@ -1,0 +1,36 @@
+import ./color { rgb }
+import ./templates { Template }
+
+const white = rgb(0xffffff)
+
+// A white page in the brand color, with text on it at 4.5.
+fn white_page() -> Brief {
+  var page = Template.minimal.brief(white)
+  page.set_is_brand(0, true)
+  page
+}
+
+expect judge(white_page(), [rgb(0x767676)]) is :readable(_)
+
+test "a near miss gets the smallest nudge, on the color that needs the least" {
+  :near_miss(nudge, found) =
+    judge(white_page(), [rgb(0x888888), rgb(0x777777)]) else panic("missed")
+  expect nudge == Nudge { position: 1, points: -1 }
+  expect found.palette == [rgb(0x888888), rgb(0x747474)]
+  expect found.colors == [white, rgb(0x747474)]
+}
+
+test "eight points is a small change, and nine isn't" {
+  expect judge(white_page(), [rgb(0x8e8e8e)]) is :near_miss(Nudge { points: -8, .. }, _)
+  expect judge(white_page(), [rgb(0x8f8f8f)]) is :rejected
+}
+
+test "a color can be rescued by lightening it" {
+  var page = white_page()
+  page.brand = rgb(0x000000)
+  expect judge(page, [rgb(0x707070)]) is :near_miss(Nudge { points: 2, .. }, _)
+}
+
+test "the brand color isn't nudged, even where the palette has it too" {
+  expect judge(Template.minimal.brief(rgb(0x777777)), [white, rgb(0x777777)]) is :rejected
+}
