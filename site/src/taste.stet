@@ -1,0 +1,82 @@
+// Chooses a good-looking scheme among those that work. Taste only puts colors in order, and the
+// search says which of them can be had, so nothing here can make a scheme unreadable.
+import json { Json }
+import ./brief { Kind }
+import ./color { Color }
+import ./oklch { Oklch }
+import ./scheme { Scheme, Wish }
+
+// The kind of page to prefer, where a palette allows both.
+pub type Mood = light | dark
+pub Mood is Json
+
+// Grants each wish that fits with those before it, and settles the other roles by taste.
+pub fn arrange(start: Scheme, mood: Mood, wishes: [Wish]) -> Scheme {
+  claim identical(result.brief, start.brief) and result.palette == start.palette
+
+  var draft = Draft { scheme: start }
+  for wish in wishes { _ = draft.grant(wish) }
+
+  roles = start.brief.roles
+  for role in List.filled_by(roles.size, at => at).sorted_by(at => turn(roles[at].kind)) {
+    options = scheme.options(start.brief, start.palette, role)
+    favorites = options.sorted_by(color => -draft.appeal(role, color, mood))
+    for color in favorites {
+      if draft.grant(Wish { role, color }) { break }
+    }
+  }
+
+  draft.scheme
+}
+
+// Surfaces choose first, and then text, so that the accents can take the colors that are left.
+table turn(kind: Kind) -> Int {
+  :background => 0
+  :card       => 1
+  :button     => 2
+  :text       => 3
+  :link       => 4
+  :icon       => 5
+  :heading    => 6
+}
+
+// A scheme, and the choices in it that are settled.
+type Draft { scheme: Scheme, settled: List<Wish> = [] }
+
+// Returns false, and changes nothing, if no scheme has this wish along with those that are settled.
+fn Draft.grant(edit self, wish: Wish) -> Bool {
+  claim identical(@scheme.brief, old @scheme.brief) and @scheme.palette == old @scheme.palette
+
+  if @scheme.colors.get(wish.role) != wish.color {
+    @scheme =
+      scheme.find_granting(@scheme.brief, @scheme.palette, @settled + [wish]) else return false
+  }
+
+  @settled.push(wish)
+  true
+}
+
+// How well a color suits a role. The weights were chosen by eye.
+fn Draft.appeal(self, role: Size, color: Color, mood: Mood) -> F64 {
+  Oklch { lightness, chroma, .. } = Oklch(color)
+  ground = @ground(role)
+  distance = (lightness - Oklch(ground).lightness).abs()
+  novelty = if @settled.any(wish => wish.color == color) { 0.0 } else { 0.2 }
+  fit = match @scheme.brief.roles[role].kind {
+    :background if role == 0 => (if mood == :light { lightness } else { -lightness }) - chroma
+    :background | :text => distance - chroma
+    :card => novelty - distance - chroma
+    :heading => novelty + distance + chroma
+    :button | :link | :icon => novelty + 3.0 * chroma
+  }
+
+  // The palette should show its own colors, and nothing should vanish into what's behind it.
+  borrowing = if color == @scheme.brief.brand { 0.1 } else { 0.0 }
+  vanishing = if role != 0 and color == ground { 2.0 } else { 0.0 }
+  fit - borrowing - vanishing
+}
+
+// The color of the first thing that a role sits on, or else of the page.
+fn Draft.ground(self, role: Size) -> Color {
+  @scheme.colors[@scheme.brief.pairs.first_where(pair => pair.front == role)?.back else 0]
+}
