@@ -1,0 +1,87 @@
+// Sorts a library onto three shelves, by each palette's verdict.
+import ./brief { Brief }
+import ./color { Color }
+import ./library { Palette }
+import ./scheme { Scheme, Wish, nothing_works }
+import ./taste { Mood }
+import ./verdict { Verdict }
+
+pub table Shelf | label: Str {
+  readable      | "Readable"
+  near_miss     | "Near misses"
+  rejected      | "Rejected"
+}
+
+// `colors` are the palette's own, before any nudge.
+pub data Entry { key name: Text, colors: List<Color>, verdict: Verdict }
+
+pub fn Entry.shelf(self) -> Shelf {
+  match @verdict {
+    :readable(_) => :readable
+    :near_miss(_, _) => :near_miss
+    :rejected => :rejected
+  }
+}
+
+pub fn Entry.scheme(self) -> Scheme? {
+  match @verdict {
+    :readable(found) | :near_miss(_, found) => found
+    :rejected => none
+  }
+}
+
+// An entry is on the readable shelf with its colors as they are, unless nothing works with those.
+// Any scheme that it shows is for this brief.
+spec fn is_fair(brief: Brief, entry: Entry) -> Bool {
+  (if entry.scheme() is some(found) { identical(found.brief, brief) })
+    and if entry.shelf() == :readable {
+      entry.scheme() is some(shown) and shown.palette == entry.colors
+    } else {
+      nothing_works(brief, entry.colors)
+    }
+}
+
+pub fn judge_all(brief: Brief, palettes: [Palette], mood: Mood) -> List<Entry> {
+  claim result.size == palettes.size
+  claim every at in 0..result.size {
+    result[at].name == palettes[at].name
+      and result[at].colors == palettes[at].colors
+      and is_fair(brief, result[at])
+  }
+
+  palettes.map(palette => judge(brief, palette, mood))
+}
+
+fn judge(brief: Brief, palette: Palette, mood: Mood) -> Entry {
+  claim result.name == palette.name and result.colors == palette.colors and is_fair(brief, result)
+
+  Palette { name, colors } = palette
+  Entry { name, colors, verdict: verdict.judge(brief, colors) }.arranged(mood, [])
+}
+
+pub fn Entry.arranged(self, mood: Mood, wishes: [Wish]) -> Entry {
+  arranged: Verdict = match @verdict {
+    :readable(found) => :readable(taste.arrange(found, mood, wishes))
+    :near_miss(nudge, found) => :near_miss(nudge, taste.arrange(found, mood, wishes))
+    :rejected => :rejected
+  }
+
+  Entry { ..self, verdict: arranged }
+}
+
+// The smallest nudges come first, and then the schemes that use the most of their palettes.
+pub fn on_shelf(entries: [Entry], shelf: Shelf) -> List<Entry> {
+  claim is_permutation(result, entries.filter(entry => entry.shelf() == shelf))
+
+  entries.filter(entry => entry.shelf() == shelf).sorted_by(entry => entry.rank())
+}
+
+fn Entry.rank(self) -> (Int, Int) {
+  match @verdict {
+    :readable(found) => (0, unused_colors(found))
+    :near_miss(nudge, found) => (nudge.points.abs(), unused_colors(found))
+    :rejected => (0, 0)
+  }
+}
+
+fn unused_colors(found: Scheme) -> Int { found.palette.count(color => not found.colors.has(color)) }
