@@ -84,4 +84,7 @@ fn Entry.rank(self) -> (Int, Int) {
   }
 }
 
-fn unused_colors(found: Scheme) -> Int { found.palette.count(color => not found.colors.has(color)) }
+// How many of its palette's colors a scheme gives to some role.
+pub fn used_colors(found: Scheme) -> Int { found.palette.count(color => found.colors.has(color)) }
+
+fn unused_colors(found: Scheme) -> Int { found.palette.size - used_colors(found) }

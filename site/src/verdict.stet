@@ -11,6 +11,11 @@ pub const max_points = 8
 // One color of a palette is made lighter, or darker if `points` is negative.
 pub data Nudge { position: Size, points: Int }
 
+pub fn Nudge.summary(self) -> Text {
+  direction = if @points < 0 { "darker" } else { "lighter" }
+  "{@points.abs().with_noun("point", "points")} {direction}"
+}
+
 pub type Verdict = readable(Scheme) | near_miss(Nudge, Scheme) | rejected
 
 pub fn judge(brief: Brief, palette: [Color]) -> Verdict {

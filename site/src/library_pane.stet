@@ -1,0 +1,86 @@
+// The library, with a tab for each shelf.
+import icons { Icon }
+import widgets/tabs
+import ./shelves { Entry, Shelf }
+import ./studio
+import ./taste { Mood }
+import ./thumbnail { Strip, Thumbnail }
+import ./verdict { max_points }
+
+pub view LibraryPane() {
+  var shelf = Shelf.readable
+  live entries = studio.on_shelf(@shelf)
+
+  <header>
+    <h2>"Palettes"</h2>
+    <div class="segmented" role="group" aria-label="Preferred page">
+      for mood in Mood.all {
+        <button
+          class="small"
+          aria-pressed={studio.mood == mood}
+          on.click={studio.change(it => it.mood = mood)}
+        >
+          <Icon name={if mood == :light { icons.sun } else { icons.moon }}/>
+          "Prefer {mood.name}"
+        </button>
+      }
+    </div>
+  </header>
+  <tabs.Tabs
+    id="shelves"
+    aria-label="Shelves"
+    items={Shelf.all}
+    selected={@shelf}
+    on.select={@shelf = value}
+  >
+    view label(tab) {
+      "{tab.label} " <span class="badge">{studio.on_shelf(tab).size}</span>
+    }
+  </tabs.Tabs>
+  <tabs.Panel id="shelves">
+    if @entries.is_empty() {
+      <p class="empty">{when_empty(@shelf)}</p>
+    } else {
+      <p class="about muted">{about(@shelf)}</p>
+      <ul class="tiles">
+        for entry in @entries { <li><Tile entry={entry}/></li> }
+      </ul>
+    }
+  </tabs.Panel>
+}
+
+fn about(shelf: Shelf) -> Text {
+  match shelf {
+    :readable => "Each of these meets all your targets, with its colors as they are."
+    :near_miss => "Each of these works once one color is a little lighter or darker."
+    :rejected =>
+      "No assignment works, even with one color up to {max_points} points lighter or darker."
+  }
+}
+
+table when_empty(shelf: Shelf) -> Str {
+  :readable  => "No palette meets all your targets. Look at the near misses, or open a rejected one to see what's in the way."
+  :near_miss => "There are no near misses."
+  :rejected  => "No palette is rejected."
+}
+
+view Tile(entry: Entry) {
+  <button
+    class="tile plain"
+    aria-pressed={studio.shown.name == entry.name}
+    on.click={studio.change(it => it.chosen = entry.name)}
+  >
+    <span class="picture">
+      if entry.scheme() is some(found) { <Thumbnail scheme={found}/> }
+      <Strip colors={entry.colors}/>
+    </span>
+    <span class="caption">
+      <strong>{entry.name}</strong>
+      match entry.verdict {
+        :readable(found) => <small>"Uses {shelves.used_colors(found)}/{entry.colors.size}"</small>
+        :near_miss(nudge, _) => <small>{nudge.summary()}</small>
+        :rejected => {}
+      }
+    </span>
+  </button>
+}
