@@ -10,3 +10,14 @@
 
 h1, h2 { margin: 0; font-family: var(--font-serif); font-size: 1.35rem; letter-spacing: 0; }
 h3 { margin: 0; font-size: 0.92rem; }
+
+.hint { margin: 0.4rem 0; color: var(--muted-foreground); font-size: 0.8rem; }
+
+.swatch {
+  display: inline-block;
+  flex: none;
+  width: 1.9rem;
+  height: 1.9rem;
+  border-radius: 0.45rem;
+  box-shadow: inset 0 0 0 1px var(--edge);
+}

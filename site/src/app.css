@@ -1,9 +1,43 @@
 .app { display: flex; flex-direction: column; height: 100dvh; }
 
-.masthead { display: flex; align-items: center; gap: 0.75rem; padding: 0.6rem 1.25rem; border-bottom: 1px solid var(--border); }
-.masthead hgroup { display: flex; flex: 1; flex-flow: row wrap; align-items: baseline; gap: 0 1rem; margin: 0; }
-.masthead p { margin: 0; color: var(--muted-foreground); font-size: 0.85rem; }
-.logo { display: grid; flex: none; place-items: center; width: 2.1rem; height: 2.1rem; border-radius: 0.55rem; background: linear-gradient(90deg, #12293b 50%, #a83508 50%); color: #fff6df; font: 700 1.05rem var(--font-serif); }
+.masthead {
+  display: flex;
+  align-items: center;
+  gap: 0.75rem;
+  padding: 0.6rem 1.25rem;
+  border-bottom: 1px solid var(--border);
+}
 
-main { display: grid; flex: 1; min-height: 0; }
+.masthead hgroup {
+  display: flex;
+  flex: 1;
+  flex-flow: row wrap;
+  align-items: baseline;
+  gap: 0 1rem;
+  margin: 0;
+}
+
+.masthead p { margin: 0; color: var(--muted-foreground); font-size: 0.85rem; }
+
+.logo {
+  display: grid;
+  flex: none;
+  place-items: center;
+  width: 2.1rem;
+  height: 2.1rem;
+  border-radius: 0.55rem;
+  background: linear-gradient(90deg, #12293b 50%, #a83508 50%);
+  color: #fff6df;
+  font: 700 1.05rem var(--font-serif);
+}
+
+main { display: grid; grid-template-columns: 1fr 1.4fr; flex: 1; min-height: 0; }
 main > section { position: relative; overflow-y: auto; padding: 1.25rem; }
+
+.preview-pane {
+  display: grid;
+  grid-template-columns: 100%;
+  grid-auto-rows: max-content;
+  gap: 1rem;
+  border-inline-start: 1px solid var(--border);
+}

@@ -1,4 +1,7 @@
+import widgets/tooltips
 import ./library_pane { LibraryPane }
+import ./preview_pane { PreviewPane }
+import ./studio
 
 view Page() {
   <div class="app">
@@ -11,6 +14,10 @@ view Page() {
     </header>
     <main>
       <section class="library-pane" aria-label="Palettes"><LibraryPane/></section>
+      <section class="preview-pane" aria-label="Preview">
+        <PreviewPane entry={studio.shown}/>
+      </section>
     </main>
+    <tooltips.Tooltips/>
   </div>
 }

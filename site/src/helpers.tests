@@ -1,4 +1,6 @@
+import colors
 import test_tabs { BrowserTab, css }
+import ./color { Color }
 
 // The numbers of readable palettes, near misses and rejected palettes.
 pub fn shelf_counts(tab: BrowserTab) -> List<Text> { tab.texts(css("#shelves [role=tab] .badge")) }
@@ -8,3 +10,13 @@ pub fn open_shelf(tab: BrowserTab, label: Str) { tab.click(css("[role=tab]", sho
 pub fn choose(tab: BrowserTab, palette: Str) { tab.click(css(".tile", showing: palette)) }
 
 pub fn listed(tab: BrowserTab) -> List<Text> { tab.texts(css(".tile strong")) }
+
+// The hex code of the color in an element's style.
+pub fn paint(tab: BrowserTab, selector: Str) -> Text {
+  style = tab.attribute(css(selector), "style") else panic("it has no style")
+  value = style.cut(':').1 else panic("its style is empty")
+  Color.from_css(colors.parse(value.replace(";", "").trim()) else panic("it has no color")).hex()
+}
+
+// The rows of the contrast table.
+pub fn readings(tab: BrowserTab) -> List<Text> { tab.texts(css("tbody tr")) }

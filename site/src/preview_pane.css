@@ -1,0 +1,14 @@
+header { display: flex; flex-wrap: wrap; align-items: center; gap: 0.75rem; min-height: 2rem; }
+
+.rescue {
+  display: flex;
+  align-items: center;
+  gap: 1rem;
+  padding: 0.75rem 1rem;
+  border-radius: 0.7rem;
+  background: var(--muted);
+}
+
+.rescue p { display: grid; margin: 0; }
+.rescue .hint { margin: 0; }
+.change { display: flex; align-items: center; gap: 0.3rem; }

@@ -1,0 +1,45 @@
+// The chosen palette: its verdict, the sample page in its colors, and the figures behind that.
+import icons { Icon }
+import ./color { Color }
+import ./contrast_table { ContrastTable }
+import ./sample { Sample }
+import ./shelves { Entry }
+import ./verdict { Nudge }
+
+pub view PreviewPane(entry: Entry) {
+  <header>
+    <h2>{entry.name}</h2>
+    match entry.shelf() {
+      :readable => <span class="badge success">"Meets every target"</span>
+      :near_miss => <span class="badge warning">"Near miss"</span>
+      :rejected => <span class="badge danger">"Rejected"</span>
+    }
+  </header>
+  if entry.verdict is :near_miss(nudge, found) {
+    <Rescue
+      nudge={nudge}
+      before={entry.colors[nudge.position]}
+      after={found.palette[nudge.position]}
+    />
+  }
+  if entry.scheme() is some(found) {
+    <Sample scheme={found}/>
+    <ContrastTable scheme={found}/>
+  }
+}
+
+view Rescue(nudge: Nudge, before: Color, after: Color) {
+  <div class="rescue">
+    <span class="change" aria-hidden="true">
+      <span class="swatch" style.background-color="{before.css()}"></span>
+      <Icon name={icons.arrow_right}/>
+      <span class="swatch" style.background-color="{after.css()}"></span>
+    </span>
+    <p>
+      <strong>"Change {before.hex()} to {after.hex()}, {nudge.summary()}."</strong>
+      <span class="hint">
+        "Lightness has 100 points. With this change, shown below, every target is met."
+      </span>
+    </p>
+  </div>
+}

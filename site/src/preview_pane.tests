@@ -1,0 +1,60 @@
+// The ratios here were worked out separately, from WCAG's formula.
+import test_tabs { css, open_tab }
+import ./helpers { choose, open_shelf, paint, readings }
+
+with test_tabs
+
+test "the table has the ratio of every marked pair" {
+  tab = open_tab("/")
+  choose(tab, "Inkwell")
+  expect tab.is_visible("Meets every target")
+  expect readings(tab) == [
+    "Card on Page 1.19 ≥ 1.1",
+    "Heading on Page 17.22 ≥ 4.5",
+    "Heading on Card 14.40 ≥ 4.5",
+    "Body text on Page 17.22 ≥ 7",
+    "Body text on Card 14.40 ≥ 7",
+    "Link on Page 7.46 ≥ 4.5",
+    "Link on Card 6.24 ≥ 4.5",
+    "Icon on Page 7.46 ≥ 3",
+    "Icon on Card 6.24 ≥ 3",
+    "Button on Page 5.01 ≥ 3",
+    "Button on Card 4.18 ≥ 3",
+    "Button label on Button 5.01 ≥ 4.5",
+  ]
+}
+
+test "the sample and the thumbnail are painted in the colors that were judged" {
+  tab = open_tab("/")
+  choose(tab, "Inkwell")
+  for (selector, hex) in [
+    (".background", "#fbfbfd"),
+    (".at-hero .as-heading", "#14162b"),
+    (".at-hero .as-link", "#3c4aa6"),
+    (".at-hero .as-button", "#c2410c"),
+    (".at-hero .as-button .as-text", "#fbfbfd"),
+    (".as-card:first-child", "#e3e7f3"),
+    (".at-vases > .as-text", "#14162b"),
+    ("[aria-pressed=true] .thumbnail", "#fbfbfd"),
+    ("[aria-pressed=true] .title", "#14162b"),
+    ("[aria-pressed=true] .pill", "#c2410c"),
+    ("[aria-pressed=true] .pill span", "#fbfbfd"),
+    ("[aria-pressed=true] .inset", "#e3e7f3"),
+    ("[aria-pressed=true] .inset u", "#3c4aa6"),
+  ] {
+    expect paint(tab, selector) == hex
+  }
+
+  expect tab.attribute(css(".at-vases .as-link"), "data-tip") == "Link on Card, 6.24"
+}
+
+test "a near miss names its change, and is shown with it" {
+  tab = open_tab("/")
+  open_shelf(tab, "Near misses")
+  choose(tab, "Old Atlas")
+  expect tab.texts(css(".tile[aria-pressed=true] small")) == ["2 points lighter"]
+  expect tab.is_visible("Change #f3e9d2 to #faf0d9, 2 points lighter.")
+  expect paint(tab, ".background") == "#faf0d9"
+  expect paint(tab, ".at-hero .as-button") == "#c2410c"
+  expect not tab.is_visible("Meets every target")
+}
