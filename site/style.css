@@ -5,6 +5,7 @@
 
 :root {
   --font-serif: "Iowan Old Style", "Palatino Linotype", Georgia, "Liberation Serif", serif;
+  --font-code: ui-monospace, Menlo, Consolas, "Liberation Mono", monospace;
   --edge: light-dark(#0002, #fff3);
 }
 
@@ -20,4 +21,16 @@ h3 { margin: 0; font-size: 0.92rem; }
   height: 1.9rem;
   border-radius: 0.45rem;
   box-shadow: inset 0 0 0 1px var(--edge);
+}
+
+.mistake { color: var(--destructive); }
+
+.pane-title {
+  display: flex;
+  flex-wrap: wrap;
+  align-items: center;
+  justify-content: space-between;
+  gap: 0.5rem;
+  min-height: 2rem;
+  margin-bottom: 0.6rem;
 }

@@ -31,7 +31,13 @@
   font: 700 1.05rem var(--font-serif);
 }
 
-main { display: grid; grid-template-columns: 1fr 1.4fr; flex: 1; min-height: 0; }
+main {
+  display: grid;
+  grid-template-columns: 21rem minmax(0, 1fr) minmax(0, 1.45fr);
+  flex: 1;
+  min-height: 0;
+}
+
 main > section { position: relative; overflow-y: auto; padding: 1.25rem; }
 
 .preview-pane {
@@ -41,3 +47,5 @@ main > section { position: relative; overflow-y: auto; padding: 1.25rem; }
   gap: 1rem;
   border-inline-start: 1px solid var(--border);
 }
+
+.brief-pane { border-inline-end: 1px solid var(--border); background: var(--sidebar); }

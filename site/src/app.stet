@@ -1,4 +1,6 @@
+import widgets/toasts
 import widgets/tooltips
+import ./brief_pane { BriefPane }
 import ./library_pane { LibraryPane }
 import ./preview_pane { PreviewPane }
 import ./studio
@@ -13,11 +15,13 @@ view Page() {
       </hgroup>
     </header>
     <main>
+      <section class="brief-pane" aria-label="Your page"><BriefPane/></section>
       <section class="library-pane" aria-label="Palettes"><LibraryPane/></section>
       <section class="preview-pane" aria-label="Preview">
         <PreviewPane entry={studio.shown}/>
       </section>
     </main>
+    <toasts.ToastList/>
     <tooltips.Tooltips/>
   </div>
 }

@@ -8,6 +8,8 @@ import ./contrast { Target }
 // This keeps the search quick enough to follow a color picker as it's dragged.
 pub const max_roles = 12
 
+pub const max_name_length = 24
+
 // A role can only sit on one of a lower layer, so any brief can be drawn as a page.
 pub table Kind | label: Str   | layer: Int | usual_target: Target {
   background   | "Background" | 0          | 10
@@ -19,7 +21,7 @@ pub table Kind | label: Str   | layer: Int | usual_target: Target {
   icon         | "Icon"       | 3          | 30
 }
 
-pub type Name = Text where not it.is_blank() and it.char_count() <= 24
+pub type Name = Text where not it.is_blank() and it.char_count() <= max_name_length
 
 pub data Role { name: Name, kind: Kind, is_brand: Bool = false }
 

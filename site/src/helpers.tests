@@ -1,5 +1,5 @@
 import colors
-import test_tabs { BrowserTab, css }
+import test_tabs { BrowserTab, css, role }
 import ./color { Color }
 
 // The numbers of readable palettes, near misses and rejected palettes.
@@ -20,3 +20,14 @@ pub fn paint(tab: BrowserTab, selector: Str) -> Text {
 
 // The rows of the contrast table.
 pub fn readings(tab: BrowserTab) -> List<Text> { tab.texts(css("tbody tr")) }
+
+// Types in a field, and presses Enter.
+pub fn enter(tab: BrowserTab, field: Str, text: Str) {
+  tab.type(field, text)
+  tab.press("enter")
+}
+
+pub fn pick(tab: BrowserTab, menu: Str, item: Str) {
+  tab.click(menu)
+  tab.click(role(:menuitem, item))
+}

@@ -1,12 +1,3 @@
-header {
-  display: flex;
-  flex-wrap: wrap;
-  align-items: center;
-  justify-content: space-between;
-  gap: 0.5rem;
-  margin-bottom: 0.5rem;
-}
-
 .about, .empty { margin: 0.8rem 0 1rem; font-size: 0.85rem; }
 
 .tiles {

@@ -11,7 +11,7 @@ pub view LibraryPane() {
   var shelf = Shelf.readable
   live entries = studio.on_shelf(@shelf)
 
-  <header>
+  <header class="pane-title">
     <h2>"Palettes"</h2>
     <div class="segmented" role="group" aria-label="Preferred page">
       for mood in Mood.all {

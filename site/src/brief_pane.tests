@@ -1,0 +1,85 @@
+import test_tabs { css, open_tab, role }
+import ./helpers { choose, enter, paint, pick, readings, shelf_counts }
+
+with test_tabs
+
+test "the brand color is used as it's given, and filters the library" {
+  tab = open_tab("/")
+
+  // These counts come from a separate program, which tried every page and card color.
+  enter(tab, "Brand color", "2A5BD7")
+  expect shelf_counts(tab)[0] == "40"
+  expect paint(tab, ".at-hero .as-button") == "#2a5bd7"
+  tab.type("Pick the brand color", "#ffcc00")
+  expect shelf_counts(tab)[0] == "12"
+  expect tab.value("Brand color") == "#ffcc00"
+}
+
+test "a brand color that can't be read is turned down" {
+  tab = open_tab("/")
+  enter(tab, "Brand color", "#12345")
+  expect tab.texts(css(".mistake")) == ["“#12345” isn't a hex code, so it's still #c2410c."]
+  expect tab.value("Brand color") == "#c2410c"
+  enter(tab, "Brand color", "#123456")
+  expect tab.count(css(".mistake")) == 0
+}
+
+test "a pair's target can be changed, and the pair unmarked and marked again" {
+  tab = open_tab("/")
+  choose(tab, "Inkwell")
+  pick(tab, "Start from", "Just text on a page")
+  tab.click("Body text on Page, 4.5")
+  tab.click("7:1 Text, at WCAG AAA")
+  expect readings(tab) == ["Body text on Page 17.22 ≥ 7"]
+
+  tab.click("Body text on Page, 7")
+  tab.click("Unmark this pair")
+  expect tab.is_visible("on nothing") and tab.count(css(".as-text")) == 0
+
+  tab.click("Body text on Page, not marked")
+  enter(tab, "Another ratio", "17.25")
+  expect tab.is_visible("Use 1 to 21, with at most one decimal.")
+  enter(tab, "Another ratio", "17.2")
+  expect tab.is_visible("Meets every target") and tab.count(css(".as-text")) == 1
+
+  tab.click("Body text on Page, 17.2")
+  enter(tab, "Another ratio", "17.3")
+  expect tab.is_visible("Near miss")
+}
+
+test "a role is added, named, locked to the brand and removed" {
+  tab = open_tab("/")
+  choose(tab, "Inkwell")
+  pick(tab, "Start from", "Just text on a page")
+  pick(tab, "Add", "Heading")
+  expect tab.is_focused("Name of Heading")
+  enter(tab, "Name of Heading", " Slogan ")
+  tab.click("Lock Slogan to the brand color")
+  expect paint(tab, ".as-heading") == "#c2410c"
+  tab.click("Remove Body text")
+  expect readings(tab) == ["Slogan on Page 5.01 ≥ 4.5"]
+  expect tab.value("Name of Slogan") == "Slogan"
+}
+
+test "a name that's blank or taken is turned down" {
+  tab = open_tab("/")
+  enter(tab, "Name of Link", "card")
+  expect tab.is_visible("Another role is called card.")
+  enter(tab, "Name of Link", "  ")
+  expect tab.is_visible("A name needs 1 to 24 characters.")
+  expect tab.value("Name of Link") == "Link"
+}
+
+test "a half-typed name stays with its role when an earlier one is removed" {
+  tab = open_tab("/")
+  tab.type("Name of Link", "Anchor")
+  tab.click("Remove Card")
+  tab.click("Remove Button label")
+  expect tab.is_visible("Anchor on Page, 4.5") and tab.value("Name of Icon") == "Icon"
+}
+
+test "a full page takes no more roles" {
+  tab = open_tab("/")
+  pick(tab, "Start from", "Shop with a footer")
+  expect tab.is_disabled(role(:button, "Add")) and tab.count(css(".background")) == 2
+}

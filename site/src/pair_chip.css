@@ -1,0 +1,22 @@
+.pair {
+  gap: 0.3rem;
+  height: auto;
+  min-height: 1.5rem;
+  padding: 0 0.5rem;
+  border: 1px dashed var(--edge);
+  border-radius: 1rem;
+  background: none;
+  box-shadow: none;
+  color: var(--muted-foreground);
+  font-size: 0.75rem;
+  font-weight: 400;
+}
+
+.pair.marked { border-style: solid; background: var(--secondary); color: var(--foreground); }
+.pair:hover { border-color: var(--foreground); }
+.pair :global(svg) { width: 0.7rem; height: 0.7rem; }
+
+.targets { display: grid; gap: 0.15rem; }
+.targets .ghost { justify-content: start; font-weight: 400; }
+.targets strong { width: 2.4rem; text-align: start; }
+form { display: grid; grid-template-columns: 1fr auto; gap: 0.4rem; margin: 0.4rem 0; }

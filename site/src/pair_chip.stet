@@ -1,0 +1,83 @@
+// Shows whether one role sits on another, and opens a panel in which to set the target.
+import icons { Icon }
+import widgets/menus
+import ./brief { Brief, Pair }
+import ./contrast { Target, parse_target, target_text }
+import ./studio
+
+table Preset | target: Target | use: Str {
+  distinct   | 11             | "Surfaces, just told apart"
+  large      | 30             | "Large text, icons and buttons"
+  aa         | 45             | "Text, at WCAG AA"
+  aaa        | 70             | "Text, at WCAG AAA"
+}
+
+pub view PairChip(brief: Brief, front: Size, back: Size) {
+  live marked = brief.target(front, back)
+  live name = "{brief.roles[front].name} on {brief.roles[back].name}"
+  live status = @marked.map(target => target_text(target)) else "not marked"
+
+  fn mark(target: Target) {
+    studio.change(it => it.brief.mark(Pair { front, back, target }))
+    menus.close_popover()
+  }
+
+  fn unmark() {
+    studio.change(it => it.brief.unmark(front, back))
+    menus.close_popover()
+  }
+
+  <menus.Popover
+    class="pair"
+    class.marked={@marked is not none}
+    aria-label="{@name}, {@status}"
+    popup_label={@name}
+  >
+    view label() {
+      if @marked is none { <Icon name={icons.plus}/> }
+      {brief.roles[back].name}
+      if @marked is not none { <strong>{@status}</strong> }
+    }
+    <div class="targets">
+      <h3>{@name}</h3>
+      <p class="hint">"The least contrast that it needs"</p>
+      for preset in Preset.all {
+        <button
+          class="ghost"
+          aria-pressed={@marked == preset.target}
+          on.click={mark(preset.target)}
+        >
+          <strong>"{target_text(preset.target)}:1"</strong>
+          " {preset.use}"
+        </button>
+      }
+      <OtherTarget on.choose={mark(value)}/>
+      if @marked is not none {
+        <button class="ghost" on.click={unmark()}><Icon name={icons.x}/>"Unmark this pair"</button>
+      }
+    </div>
+  </menus.Popover>
+}
+
+view OtherTarget(on.choose: Target) {
+  var typed = ""
+  var is_refused = false
+
+  <form
+    on.submit={
+      if parse_target(@typed) is some(target) { on.choose(target) } else { @is_refused = true }
+    }
+  >
+    <input
+      aria-label="Another ratio"
+      placeholder="Another ratio"
+      inputmode="decimal"
+      value={edit @typed}
+      on.input={@is_refused = false}
+    />
+    <button>"Set"</button>
+  </form>
+  if @is_refused {
+    <p class="hint mistake" role="alert">"Use 1 to 21, with at most one decimal."</p>
+  }
+}

@@ -1,0 +1,104 @@
+// The list of roles, and what each sits on.
+import icons { Icon }
+import widgets/menus
+import widgets/toasts
+import ./brief { Brief, Kind, Name, can_sit_on, max_name_length, max_roles }
+import ./layout
+import ./pair_chip { PairChip }
+import ./studio
+
+table icon(kind: Kind) -> icons.Drawing {
+  :background => icons.app_window
+  :card       => icons.square
+  :button     => icons.mouse_pointer_click
+  :heading    => icons.heading
+  :text       => icons.pilcrow
+  :link       => icons.link
+  :icon       => icons.shapes
+}
+
+pub view RolesEditor(brief: Brief) {
+  fn add(kind: Kind) {
+    studio.change(it => it.add_role(kind))
+    Window.focus("role-{studio.brief.roles.size - 1}")
+  }
+
+  is_full = brief.roles.size == max_roles
+
+  <header>
+    <h3>"Roles, and what they sit on"</h3>
+    <menus.Menu class="small" disabled={is_full}>
+      view label() { <Icon name={icons.plus}/>"Add" }
+      for kind in Kind.all {
+        <menus.MenuItem on.click={add(kind)}><Icon name={icon(kind)}/>{kind.label}</menus.MenuItem>
+      }
+    </menus.Menu>
+  </header>
+  if is_full {
+    <p class="hint">"A page can have up to {max_roles} roles."</p>
+  }
+  if not brief.roles.any(role => role.is_brand) {
+    <p class="hint">"No role is locked to the brand color, so it may go unused."</p>
+  }
+  <ul tabindex="-1">
+    for position in 0..brief.roles.size { <RoleRow brief={brief} position={position}/> }
+  </ul>
+}
+
+view RoleRow(brief: Brief, position: Size) {
+  fn rename(typed: Str) {
+    name = Name.of(typed.trim())
+      else return toasts.show("A name needs 1 to {max_name_length} characters.", kind: :error)
+
+    var is_renamed = false
+    studio.change(it => is_renamed = it.brief.rename(position, name))
+    if not is_renamed { toasts.show("Another role is called {name}.", kind: :error) }
+  }
+
+  role = brief.roles[position]
+
+  <li>
+    <div class="title">
+      <span class="kind" role="img" aria-label="Kind: {role.kind.label}" data-tip={role.kind.label}>
+        <Icon name={icon(role.kind)}/>
+      </span>
+      <input
+        id="role-{position}"
+        aria-label="Name of {role.name}"
+        autocomplete="off"
+        value="{role.name}"
+        on.change={rename(value)}
+      />
+      <button
+        class="lock ghost small"
+        aria-label="Lock {role.name} to the brand color"
+        aria-pressed={role.is_brand}
+        data-tip={if role.is_brand { "Unlock" } else { "Lock to the brand color" }}
+        on.click={studio.change(it => it.brief.set_is_brand(position, not role.is_brand))}
+      >
+        if role.is_brand {
+          <span class="dot" style.background-color="{brief.brand.css()}"></span>"Brand"
+        }
+        <Icon name={if role.is_brand { icons.lock } else { icons.lock_open }}/>
+      </button>
+      <button
+        class="remove ghost small icon"
+        aria-label="Remove {role.name}"
+        disabled={position == 0}
+        on.click={studio.change(it => it.remove_role(position))}
+      >
+        <Icon name={icons.x}/>
+      </button>
+    </div>
+    if role.kind != :background {
+      <div class="pairs">
+        <span>
+          if layout.sits_on_nothing(brief, position) { "on nothing" } else { "on" }
+        </span>
+        for back in 0..brief.roles.size if can_sit_on(brief.roles, position, back) {
+          <PairChip brief={brief} front={position} back={back}/>
+        }
+      </div>
+    }
+  </li>
+}
