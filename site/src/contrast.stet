@@ -19,15 +19,41 @@ pub spec fn has_contrast(a: Color, b: Color, target: Int) -> Bool {
 }
 
 // The contrast ratio of two colors is the ratio of their brightnesses.
-pub fn brightness(color: Color) -> i128 {
+fn brightness(color: Color) -> i128 {
   2126 * lights[color.red]
     + 7152 * lights[color.green]
     + 722 * lights[color.blue]
     + 500 * full_light
 }
 
+// An i128 is slow in a browser, so the search first tries the table's leading digits.
+const rough_unit: i128 = 10_000_000_000_000_000
+const rough_lights: List<u16> = lights.map(light => u16(light / rough_unit))
+const rough_error = 10_000
+
+fn rough_light(value: u8) -> i32 {
+  claim result * rough_unit <= lights[value] <= (result + 1) * rough_unit
+
+  rough_lights[value]
+}
+
+fn rough_brightness(color: Color) -> i32 {
+  claim result * rough_unit <= wcag_term(color) <= (result + rough_error) * rough_unit
+
+  2126 * rough_light(color.red)
+    + 7152 * rough_light(color.green)
+    + 722 * rough_light(color.blue)
+    + 500 * i32(full_light / rough_unit)
+}
+
 pub fn meets(a: Color, b: Color, target: Target) -> Bool {
   claim result == has_contrast(a, b, target)
+
+  // The rough figures decide only where their error couldn't change the answer.
+  (rough_a, rough_b) = (rough_brightness(a), rough_brightness(b))
+  (lighter, darker) = (Int(max(rough_a, rough_b)), Int(min(rough_a, rough_b)))
+  if 10 * lighter >= target * (darker + rough_error) { return true }
+  if 10 * (lighter + rough_error) < target * darker { return false }
 
   (first, second) = (brightness(a), brightness(b))
   10 * max(first, second) >= target * min(first, second)

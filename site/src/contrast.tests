@@ -30,3 +30,9 @@ expect parse_target(each("4.5", " 4,5 ", "4.5:1")) == 45
 expect parse_target(each("", "0.9", "21.1", "4.55", "-3", "high")) is none
 
 test "a target reads back" (target: Target) { expect parse_target(target_text(target)) == target }
+
+test "the quick judgment agrees with the exact ratio on either side of it" (a: Color, b: Color) {
+  reached = hundredths(a, b) / 10
+  expect meets(a, b, reached)
+  expect reached == 210 or not meets(a, b, reached + 1)
+}

@@ -1,9 +1,11 @@
 // Finds a color for each role so that every pair meets its target, or shows that there's no way to.
 // Twelve roles and six colors make two billion assignments, so it can't try them all. It strikes
-// out the options that can't work, and only guesses where a pair is still in doubt.
+// out the options that can't work, and only guesses among those that are left.
 import ./brief { Pair }
 import ./color { Color }
 import ./contrast { has_contrast, meets }
+
+const trouble_per_failure = 50
 
 pub spec fn is_readable(pairs: [Pair], colors: [Color]) -> Bool {
   every pair in pairs {
@@ -30,29 +32,60 @@ spec fn has_same_solutions(pairs: [Pair], a: [List<Color>], b: [List<Color>]) ->
   }
 }
 
+// An answer is a solution, or it's none and there are no solutions.
+spec fn is_answer(pairs: [Pair], options: [List<Color>], answer: List<Color>?) -> Bool {
+  if answer is some(found) { return is_solution(pairs, options, found) }
+  every colors: List<Color> { not is_solution(pairs, options, colors) }
+}
+
 pub fn solve(pairs: [Pair], options: List<List<Color>>) -> List<Color>? {
   proved require are_in_range(pairs, options.size)
-  claim if result is some(colors) { is_solution(pairs, options, colors) }
-  claim if result is none {
-    every colors: List<Color> { not is_solution(pairs, options, colors) }
+  claim is_answer(pairs, options, result)
+
+  var trouble = List.filled(options.size, 0)
+  for pair in pairs {
+    trouble[pair.front] += pair.target
+    trouble[pair.back] += pair.target
   }
+
+  explore(pairs, options, edit trouble)
+}
+
+// `trouble` says how demanding each role's pairs are, and grows when guesses about it fail. The
+// most troublesome role is guessed first, or one conflict would be met again under every other
+// guess.
+fn explore(pairs: [Pair], options: List<List<Color>>, edit trouble: List<Int>) -> List<Color>? {
+  proved require are_in_range(pairs, options.size)
+  claim is_answer(pairs, options, result)
 
   var left = copy options
   narrow(pairs, edit left)
   if left.any(colors => colors.is_empty()) { return none }
 
-  guess = left.map(colors => colors[0])
-  missed = pairs.first_where(pair => not meets(guess[pair.front], guess[pair.back], pair.target))
-    else return guess
+  firsts = left.map(colors => colors[0])
+  if pairs.all(pair => meets(firsts[pair.front], firsts[pair.back], pair.target)) { return firsts }
 
-  role = if left[missed.back].size > 1 { missed.back } else { missed.front }
+  role = try most_troublesome(left, trouble)
   for color in left[role] {
     var trial = copy left
     trial[role] = [color]
-    if solve(pairs, trial) is some(colors) { return colors }
+    if explore(pairs, trial, edit trouble) is some(colors) { return colors }
+    trouble[role] += trouble_per_failure
   }
 
   none
+}
+
+// Chooses among the roles that still have a choice.
+fn most_troublesome(options: [List<Color>], trouble: [Int]) -> Size? {
+  claim if result is some(role) {
+    role < options.size
+  } else {
+    every colors in options { colors.size <= 1 }
+  }
+
+  undecided = List.filled_by(options.size, role => role).filter(role => options[role].size > 1)
+  undecided.max_by(role => trouble[role] / options[role].size)
 }
 
 // Strikes out options until each that's left has a partner in all of its pairs, or a role has none.
@@ -62,8 +95,12 @@ fn narrow(pairs: [Pair], edit options: List<List<Color>>) {
 
   var is_settled = false
   while not is_settled {
+    invariant has_same_solutions(pairs, options, old options)
+
     is_settled = true
     for pair in pairs {
+      invariant has_same_solutions(pairs, options, old options)
+
       if narrow_pair(pair, edit options) { is_settled = false }
       if options[pair.front].is_empty() { return }
     }
@@ -72,6 +109,8 @@ fn narrow(pairs: [Pair], edit options: List<List<Color>>) {
 
 // Returns whether it struck anything out.
 fn narrow_pair(pair: Pair, edit options: List<List<Color>>) -> Bool {
+  claim has_same_solutions([pair], options, old options)
+
   fronts = with_partner(options[pair.front], options[pair.back], pair.target)
   backs = with_partner(options[pair.back], fronts, pair.target)
   has_struck = fronts.size < options[pair.front].size or backs.size < options[pair.back].size

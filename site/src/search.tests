@@ -50,3 +50,11 @@ test "the search agrees with trying every assignment" {
   // Both answers have to be common for the comparison to mean much.
   expect 60 < solved < 240
 }
+
+test "a conflict that only guessing can find isn't met again for each unrelated guess" {
+  // Three dark and three light colors leave every option a partner, but can't make a triangle.
+  colors: List<Color> =
+    [0x000000, 0x080808, 0x101010, 0xf0f0f0, 0xf8f8f8, 0xffffff].map(code => rgb(u32(code)))
+  unrelated = List.filled_by(20, at => Pair { front: 2 * at + 1, back: 2 * at, target: 150 })
+  expect solve(unrelated + triangle(40, 20), List.filled(43, colors)) is none
+}
