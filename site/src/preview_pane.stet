@@ -2,8 +2,10 @@
 import icons { Icon }
 import ./color { Color }
 import ./contrast_table { ContrastTable }
+import ./rejection { Rejection }
 import ./sample { Sample }
 import ./shelves { Entry }
+import ./studio
 import ./verdict { Nudge }
 
 pub view PreviewPane(entry: Entry) {
@@ -25,6 +27,8 @@ pub view PreviewPane(entry: Entry) {
   if entry.scheme() is some(found) {
     <Sample scheme={found}/>
     <ContrastTable scheme={found}/>
+  } else {
+    <Rejection brief={studio.brief} palette={entry.colors}/>
   }
 }
 

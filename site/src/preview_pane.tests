@@ -1,6 +1,6 @@
 // The ratios here were worked out separately, from WCAG's formula.
 import test_tabs { css, open_tab }
-import ./helpers { choose, open_shelf, paint, readings }
+import ./helpers { choose, enter, open_shelf, paint, readings }
 
 with test_tabs
 
@@ -57,4 +57,29 @@ test "a near miss names its change, and is shown with it" {
   expect paint(tab, ".background") == "#faf0d9"
   expect paint(tab, ".at-hero .as-button") == "#c2410c"
   expect not tab.is_visible("Meets every target")
+}
+
+test "a rejected palette has no sample, and names the pair that's out of reach" {
+  tab = open_tab("/")
+  expect tab.count(css(".sample")) == 1
+  open_shelf(tab, "Rejected")
+  choose(tab, "Sherbet")
+  expect tab.count(css(".sample")) == 0 and tab.count(css(".thumbnail")) == 0
+  expect tab.texts(css(".reason p"))[0]
+    == "Body text on Card needs 7. The most it can have is 4.82, with #c2410c on #fff5f0."
+}
+
+test "targets that only fail together are listed together" {
+  tab = open_tab("/")
+
+  // Only Beach Hut's darkest color is dark enough for a white button, and the card needs another.
+  enter(tab, "Brand color", "#ffffff")
+  for name in ["Heading", "Body text", "Link", "Icon", "Button label"] {
+    tab.click("Remove {name}")
+  }
+
+  open_shelf(tab, "Rejected")
+  choose(tab, "Beach Hut")
+  expect tab.texts(css(".reason li"))
+    == ["Card on Page needs 1.1", "Button on Page needs 3", "Button on Card needs 3"]
 }
