@@ -19,7 +19,16 @@ pub fn paint(tab: BrowserTab, selector: Str) -> Text {
 }
 
 // The rows of the contrast table.
-pub fn readings(tab: BrowserTab) -> List<Text> { tab.texts(css("tbody tr")) }
+pub fn readings(tab: BrowserTab) -> List<Text> {
+  tab.click(role(:tab, "Contrast"))
+  tab.texts(css("tbody tr"))
+}
+
+// Each role's color, in the order of the roles.
+pub fn assigned(tab: BrowserTab) -> List<Text> {
+  tab.click(role(:tab, "Colors"))
+  tab.texts(css(".hex"))
+}
 
 // Types in a field, and presses Enter.
 pub fn enter(tab: BrowserTab, field: Str, text: Str) {

@@ -18,7 +18,7 @@ pub view LibraryPane() {
         <button
           class="small"
           aria-pressed={studio.mood == mood}
-          on.click={studio.change(it => it.mood = mood)}
+          on.click={studio.change(it => it.prefer(mood))}
         >
           <Icon name={if mood == :light { icons.sun } else { icons.moon }}/>
           "Prefer {mood.name}"
@@ -68,7 +68,7 @@ view Tile(entry: Entry) {
   <button
     class="tile plain"
     aria-pressed={studio.shown.name == entry.name}
-    on.click={studio.change(it => it.chosen = entry.name)}
+    on.click={studio.change(it => it.choose(entry.name))}
   >
     <span class="picture">
       if entry.scheme() is some(found) { <Thumbnail scheme={found}/> }

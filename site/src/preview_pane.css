@@ -12,3 +12,4 @@ header { display: flex; flex-wrap: wrap; align-items: center; gap: 0.75rem; min-
 .rescue p { display: grid; margin: 0; }
 .rescue .hint { margin: 0; }
 .change { display: flex; align-items: center; gap: 0.3rem; }
+.details { margin-top: -0.6rem; }

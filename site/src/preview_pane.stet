@@ -1,12 +1,22 @@
 // The chosen palette: its verdict, the sample page in its colors, and the figures behind that.
 import icons { Icon }
+import widgets/tabs
+import ./assignment { Assignment }
 import ./color { Color }
 import ./contrast_table { ContrastTable }
 import ./rejection { Rejection }
 import ./sample { Sample }
+import ./scheme { Scheme }
 import ./shelves { Entry }
 import ./studio
 import ./verdict { Nudge }
+
+table Detail | label: Str {
+  colors     | "Colors"
+  contrast   | "Contrast"
+}
+
+var detail = Detail.colors
 
 pub view PreviewPane(entry: Entry) {
   <header>
@@ -26,7 +36,7 @@ pub view PreviewPane(entry: Entry) {
   }
   if entry.scheme() is some(found) {
     <Sample scheme={found}/>
-    <ContrastTable scheme={found}/>
+    <Details shown={found}/>
   } else {
     <Rejection brief={studio.brief} palette={entry.colors}/>
   }
@@ -46,4 +56,22 @@ view Rescue(nudge: Nudge, before: Color, after: Color) {
       </span>
     </p>
   </div>
+}
+
+view Details(shown: Scheme) {
+  <tabs.Tabs
+    id="details"
+    aria-label="Details"
+    items={Detail.all}
+    selected={@detail}
+    on.select={@detail = value}
+  >
+    view label(tab) { {tab.label} }
+  </tabs.Tabs>
+  <tabs.Panel id="details" class="details">
+    match @detail {
+      :colors => <Assignment shown={shown}/>
+      :contrast => <ContrastTable scheme={shown}/>
+    }
+  </tabs.Panel>
 }

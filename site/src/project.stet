@@ -1,15 +1,26 @@
 // All that a designer has decided. Everything else on the page is worked out from this.
 import ./brief { Brief, Kind, Pair }
-import ./color { rgb }
+import ./color { Color, rgb }
+import ./scheme { Wish }
 import ./taste { Mood }
 import ./templates { Template }
 
-pub data Project { brief: Brief, mood: Mood = :light, chosen: Text? = none }
+pub data Project {
+  brief: Brief,
+  mood: Mood = :light,
+  // The name of the palette in the preview.
+  chosen: Text? = none,
+  // The colors that she wants in that palette's roles, with the most recent first.
+  wishes: List<Wish> = [],
+}
 
 pub fn Project.new() -> Project { Project { brief: Template.landing.brief(rgb(0xc2410c)) } }
 
 // Replaces the roles and their pairs, and keeps the brand color.
-pub fn Project.start_from(edit self, template: Template) { @brief = template.brief(@brief.brand) }
+pub fn Project.start_from(edit self, template: Template) {
+  @brief = template.brief(@brief.brand)
+  @wishes = []
+}
 
 // A new role starts out on the page, with the usual target for its kind.
 pub fn Project.add_role(edit self, kind: Kind) {
@@ -19,4 +30,31 @@ pub fn Project.add_role(edit self, kind: Kind) {
   }
 }
 
-pub fn Project.remove_role(edit self, role: Size) { @brief.remove_role(role) }
+pub fn Project.remove_role(edit self, role: Size) {
+  @brief.remove_role(role)
+  @wishes.retain(wish => wish.role != role)
+  for edit wish in @wishes {
+    if wish.role > role { wish.role -= 1 }
+  }
+}
+
+pub fn Project.choose(edit self, palette: Str) {
+  if @chosen != palette { @wishes = [] }
+  @chosen = palette
+}
+
+pub fn Project.prefer(edit self, mood: Mood) {
+  if @mood != mood { @wishes = [] }
+  @mood = mood
+}
+
+// Puts a wish first, and then wishes that the other roles keep the colors that they have now.
+// Those that she picked most recently are the last to give way.
+pub fn Project.swap(edit self, wish: Wish, colors: [Color]) {
+  var others = List.filled_by(colors.size, role => Wish { role, color: colors[role] })
+  others.retain(other => other.role != wish.role)
+  others.sort_by(
+    other => @wishes.find_where(earlier => earlier.role == other.role) else @wishes.size
+  )
+  @wishes = [wish] + others
+}

@@ -1,0 +1,50 @@
+// Which color each role has, and the others that it could have.
+import icons { Icon }
+import ./color { Color }
+import ./scheme { Scheme, Wish }
+import ./studio
+
+pub view Assignment(shown: Scheme) {
+  <div class="about">
+    <p class="hint">
+      "Pick another color for any role. The rest only move if a target needs them to."
+    </p>
+    <button
+      class="ghost small"
+      disabled={studio.current.wishes.is_empty()}
+      on.click={studio.change(it => it.wishes = [])}
+    >
+      "Reset"
+    </button>
+  </div>
+  <ul>
+    for position, role in shown.brief.roles key position {
+      <li>
+        <span class="name">{role.name}</span>
+        <span class="hex">{shown.colors[position].hex()}</span>
+        <span class="choices">
+          for at, color in scheme.options(shown.brief, shown.palette, position) key at {
+            <Choice shown={shown} role={position} color={color}/>
+          }
+          if role.is_brand { <small><Icon name={icons.lock}/>"Brand color"</small> }
+        </span>
+      </li>
+    }
+  </ul>
+}
+
+view Choice(shown: Scheme, role: Size, color: Color) {
+  live wish = Wish { role, color }
+  live is_possible = scheme.find_granting(shown.brief, shown.palette, [@wish]) is not none
+  live is_current = shown.colors[role] == color
+
+  <button
+    class="swatch plain"
+    aria-label="{color.hex()} for {shown.brief.roles[role].name}"
+    aria-pressed={@is_current}
+    aria-disabled={not @is_possible}
+    data-tip="{color.hex()}{if @is_possible { "" } else { " can't meet your targets here" }}"
+    style.background-color="{color.css()}"
+    on.click={if @is_possible and not @is_current { studio.swap(@wish) }}
+  ></button>
+}

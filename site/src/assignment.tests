@@ -1,0 +1,62 @@
+import test_tabs { BrowserTab, open_tab }
+import ./helpers { assigned, choose, enter, paint, pick }
+
+with test_tabs
+
+// The roles are the page and its text.
+fn open_inkwell() -> BrowserTab {
+  tab = open_tab("/")
+  pick(tab, "Start from", "Just text on a page")
+  choose(tab, "Inkwell")
+  tab
+}
+
+test "a swap moves the other roles only if it has to" {
+  tab = open_inkwell()
+  expect assigned(tab) == ["#fbfbfd", "#14162b"] and tab.is_disabled("Reset")
+  tab.click("#3c4aa6 for Page")
+  expect assigned(tab) == ["#3c4aa6", "#fbfbfd"]
+  tab.click("#e3e7f3 for Body text")
+  tab.click("#14162b for Page")
+  expect assigned(tab) == ["#14162b", "#e3e7f3"]
+  expect paint(tab, ".background") == "#14162b" and paint(tab, ".as-text") == "#e3e7f3"
+  tab.click("Reset")
+  expect assigned(tab) == ["#fbfbfd", "#14162b"]
+}
+
+test "a color that can't work is struck out, and can't be picked" {
+  tab = open_tab("/")
+  choose(tab, "Inkwell")
+  expect tab.is_disabled("#7d86b8 for Body text") and tab.is_enabled("#14162b for Link")
+  tab.focus("#7d86b8 for Body text")
+  tab.press("enter")
+  expect assigned(tab)[3] == "#14162b" and tab.is_disabled("Reset")
+}
+
+test "a swap gives way to a higher target, and to the brand's lock" {
+  tab = open_inkwell()
+  tab.click("#c2410c for Body text")
+  tab.click("Body text on Page, 4.5")
+  enter(tab, "Another ratio", "7")
+  expect assigned(tab) == ["#fbfbfd", "#14162b"]
+  enter(tab, "Brand color", "#000")
+  tab.click("Lock Page to the brand color")
+  expect assigned(tab) == ["#000000", "#fbfbfd"]
+}
+
+test "a swap stays with its role when another is removed, and isn't carried to another palette" {
+  tab = open_tab("/")
+  tab.click("#c2410c for Icon")
+  tab.click("Remove Heading")
+  expect paint(tab, ".at-hero .as-icon") == "#c2410c"
+  choose(tab, "Inkwell")
+  expect paint(tab, ".at-hero .as-icon") == "#3c4aa6"
+}
+
+test "preferring a dark page turns the scheme over" {
+  tab = open_inkwell()
+  tab.click("#e3e7f3 for Page")
+  tab.click("Prefer dark")
+  expect assigned(tab) == ["#14162b", "#fbfbfd"]
+  expect paint(tab, "[aria-pressed=true] .thumbnail") == "#14162b"
+}
