@@ -1,5 +1,6 @@
 // The chosen palette: its verdict, the sample page in its colors, and the figures behind that.
 import icons { Icon }
+import extra/code_view
 import widgets/tabs
 import ./assignment { Assignment }
 import ./color { Color }
@@ -9,11 +10,13 @@ import ./sample { Sample }
 import ./scheme { Scheme }
 import ./shelves { Entry }
 import ./studio
+import ./stylesheet
 import ./verdict { Nudge }
 
 table Detail | label: Str {
   colors     | "Colors"
   contrast   | "Contrast"
+  css        | "CSS"
 }
 
 var detail = Detail.colors
@@ -72,6 +75,11 @@ view Details(shown: Scheme) {
     match @detail {
       :colors => <Assignment shown={shown}/>
       :contrast => <ContrastTable scheme={shown}/>
+      :css => <code_view.Code
+        text={stylesheet.write(shown)}
+        title="palette.css"
+        line_numbers={false}
+      />
     }
   </tabs.Panel>
 }

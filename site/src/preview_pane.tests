@@ -1,6 +1,6 @@
 // The ratios here were worked out separately, from WCAG's formula.
 import test_tabs { css, open_tab }
-import ./helpers { choose, enter, open_shelf, paint, readings }
+import ./helpers { choose, enter, open_shelf, paint, pick, readings }
 
 with test_tabs
 
@@ -82,4 +82,22 @@ test "targets that only fail together are listed together" {
   choose(tab, "Beach Hut")
   expect tab.texts(css(".reason li"))
     == ["Card on Page needs 1.1", "Button on Page needs 3", "Button on Card needs 3"]
+}
+
+test "the CSS has the colors that are shown" {
+  tab = open_tab("/")
+  pick(tab, "Start from", "Just text on a page")
+  choose(tab, "Inkwell")
+  tab.click("#3c4aa6 for Body text")
+  enter(tab, "Name of Page", "Page */")
+  tab.click("CSS")
+  tab.click("Copy code")
+  expect tab.copied() == """
+    :root \{
+      --page: #fbfbfd;
+      --body-text: #3c4aa6;
+    }
+
+    /* Body text on Page * /: 7.46, needs 4.5 */
+    """
 }
