@@ -1,3 +1,5 @@
+import icons { Icon }
+import widgets/shortcuts
 import widgets/toasts
 import widgets/tooltips
 import ./brief_pane { BriefPane }
@@ -5,15 +7,26 @@ import ./library_pane { LibraryPane }
 import ./preview_pane { PreviewPane }
 import ./studio
 
+type Shortcut = undo | redo
+
+const commands: List<shortcuts.Command<Shortcut>> = [
+  shortcuts.Command { id: :undo, label: "Undo", keys: "mod+z" },
+  shortcuts.Command { id: :redo, label: "Redo", keys: "mod+shift+z" },
+]
+
 view Page() {
-  <div class="app">
-    <header class="masthead">
-      <span class="logo" aria-hidden="true">"Aa"</span>
-      <hgroup>
-        <h1>"Palettes That Stay Readable"</h1>
-        <p>"Fix the brand color, mark what sits on what, and see which palettes hold up."</p>
-      </hgroup>
-    </header>
+  var listener = shortcuts.Listener()
+
+  fn press(key: KeyEvent) {
+    shortcut = @listener.press(key, commands) else return
+    match shortcut {
+      :undo => studio.step_back()
+      :redo => studio.step_forward()
+    }
+  }
+
+  <div class="app" on.keydown={press(event)}>
+    <Masthead/>
     <main>
       <section class="brief-pane" aria-label="Your page"><BriefPane/></section>
       <section class="library-pane" aria-label="Palettes"><LibraryPane/></section>
@@ -24,4 +37,32 @@ view Page() {
     <toasts.ToastList/>
     <tooltips.Tooltips/>
   </div>
+}
+
+view Masthead() {
+  <header class="masthead">
+    <span class="logo" aria-hidden="true">"Aa"</span>
+    <hgroup>
+      <h1>"Palettes That Stay Readable"</h1>
+      <p>"Fix the brand color, mark what sits on what, and see which palettes hold up."</p>
+    </hgroup>
+    <button
+      class="ghost icon"
+      aria-label="Undo"
+      data-tip="Undo"
+      disabled={not studio.can_undo}
+      on.click={studio.step_back()}
+    >
+      <Icon name={icons.undo_2}/>
+    </button>
+    <button
+      class="ghost icon"
+      aria-label="Redo"
+      data-tip="Redo"
+      disabled={not studio.can_redo}
+      on.click={studio.step_forward()}
+    >
+      <Icon name={icons.redo_2}/>
+    </button>
+  </header>
 }

@@ -23,7 +23,7 @@ pub view BrandField() {
       type="color"
       aria-label="Pick the brand color"
       value={@brand.hex()}
-      on.input={enter(value)}
+      on.input={studio.drag_brand(Color.parse(value) else return)}
     />
     <input
       aria-label="Brand color"

@@ -1,4 +1,5 @@
 // All that a designer has decided. Everything else on the page is worked out from this.
+import json { Json }
 import ./brief { Brief, Kind, Pair }
 import ./color { Color, rgb }
 import ./scheme { Wish }
@@ -13,6 +14,8 @@ pub data Project {
   // The colors that she wants in that palette's roles, with the most recent first.
   wishes: List<Wish> = [],
 }
+
+pub Project is Json
 
 pub fn Project.new() -> Project { Project { brief: Template.landing.brief(rgb(0xc2410c)) } }
 

@@ -1,10 +1,22 @@
 // The page's state: the project, and the verdicts that follow from it.
+import storage
+import extra/undo
+import ./color { Color }
 import ./library
 import ./project { Project }
 import ./scheme { Wish }
 import ./shelves { Entry, Shelf }
 
-pub var current = Project()
+// Undo mustn't erase what another tab has done, so a change from there ends the history.
+live saved = storage.slot("project", Project(), on.outside_change: forget_history())
+pub live current = @saved.value
+
+var history = undo.History<Project>.new()
+pub live can_undo = @history.can_undo()
+pub live can_redo = @history.can_redo()
+
+// When the color picker last moved, if that was the latest change.
+var last_drag: Moment? = none
 
 // These stand between the project and the search, so that only a change to them starts a new one.
 pub live brief = @current.brief
@@ -20,7 +32,45 @@ pub live shown = @chosen.arranged(@mood, @current.wishes)
 
 fn best() -> Entry { Shelf.all.flat_map(shelf => on_shelf(shelf))[0] }
 
-pub fn change(make_change: fn(edit Project)) { make_change(edit @current) }
+// Makes a change as one step, and saves it.
+pub fn change(make_change: fn(edit Project)) {
+  var next = copy @current
+  make_change(edit next)
+  if next == @current { return }
+  @history.record(@current)
+  save(next)
+}
+
+pub fn step_back() {
+  var next = copy @current
+  if @history.undo(edit next) { save(next) }
+}
+
+pub fn step_forward() {
+  var next = copy @current
+  if @history.redo(edit next) { save(next) }
+}
+
+fn save(next: Project) {
+  @last_drag = none
+  @saved.set(next)
+}
+
+fn forget_history() {
+  @last_drag = none
+  @history.clear()
+}
+
+// A drag of the color picker is one step. Browsers differ on the event that ends it, so it's taken
+// to end at a pause.
+pub fn drag_brand(color: Color) {
+  if color == @brief.brand { return }
+  now = Clock.now()
+  is_same_drag = @last_drag is some(last) and now - last < 2s
+  if not is_same_drag { @history.record(@current) }
+  @last_drag = now
+  @saved.change(it => it.brief.brand = color)
+}
 
 // Gives a role another color, in the palette that's shown.
 pub fn swap(wish: Wish) {

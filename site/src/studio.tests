@@ -1,0 +1,64 @@
+import test_tabs { open_blank_tab, open_tab, wait }
+import ./helpers { assigned, choose, enter, pick }
+
+with test_tabs
+
+test "the project is still there after a reload" {
+  tab = open_tab("/")
+  enter(tab, "Brand color", "#123456")
+  pick(tab, "Start from", "Just text on a page")
+  choose(tab, "Inkwell")
+  tab.click("#123456 for Body text")
+  tab.reload()
+  expect assigned(tab) == ["#fbfbfd", "#123456"]
+}
+
+test "undo brings back a removed role with its pairs, and redo removes it again" {
+  tab = open_tab("/")
+  expect tab.is_disabled("Undo")
+  tab.click("Remove Card")
+  tab.press("ctrl+z")
+  expect tab.is_visible("Body text on Card, 7")
+  tab.click("Redo")
+  expect not tab.is_visible("Body text on Card, 7") and tab.is_disabled("Redo")
+}
+
+test "each drag of the color picker is one step" {
+  tab = open_tab("/")
+  for drag in [["#111111", "#222222"], ["#333333", "#444444"]] {
+    for hex in drag { tab.type("Pick the brand color", hex) }
+    wait(3s)
+  }
+
+  tab.click("Undo")
+  expect tab.value("Brand color") == "#222222"
+  tab.click("Undo")
+  expect tab.value("Brand color") == "#c2410c" and tab.is_disabled("Undo")
+}
+
+test "two tabs share the project, and neither undoes the other's work" {
+  (first, second) = (open_tab("/"), open_tab("/"))
+  first.click("Remove Card")
+  enter(second, "Brand color", "#123456")
+  expect first.value("Brand color") == "#123456" and first.is_disabled("Undo")
+  expect not second.is_visible("Remove Card")
+}
+
+test "a damaged save gives a fresh project" {
+  tab = open_blank_tab()
+  tab.store(
+    :local,
+    "project",
+    `{"brief":{"brand":{"red":0,"green":0,"blue":0},"roles":[],"pairs":[]}}`,
+  )
+  tab.visit("/")
+  expect tab.value("Brand color") == "#c2410c"
+}
+
+test "the page goes on working when nothing can be saved" {
+  tab = open_tab("/")
+  tab.set_storage_full(true)
+  tab.click("Remove Card")
+  tab.type("Pick the brand color", "#123456")
+  expect tab.value("Brand color") == "#123456" and not tab.is_visible("Remove Card")
+}
