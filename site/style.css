@@ -34,3 +34,5 @@ h3 { margin: 0; font-size: 0.92rem; }
   min-height: 2rem;
   margin-bottom: 0.6rem;
 }
+
+.pane-title h2 { flex: 1; }

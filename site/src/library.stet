@@ -3,6 +3,33 @@ import ./color { Color, rgb }
 
 pub data Palette { name: Text, colors: List<Color> }
 
+pub const own_name = "Your palette"
+pub const max_colors = 8
+
+// The colors of a palette that the designer brings.
+pub type OwnColors = List<Color> where 2 <= it.size <= max_colors
+
+// Reads a list of hex codes, and leaves out repeats.
+pub fn parse_colors(text: Str) -> OwnColors? {
+  var colors = List<Color>()
+  for word in text.replace(",", " ").replace("-", " ").words() {
+    color = try Color.parse(word)
+    if not colors.has(color) { colors.push(color) }
+  }
+
+  OwnColors.of(colors)
+}
+
+expect parse_colors("fff, #000-FFFFFF")?.size == 2
+
+expect parse_colors(each("", "fff fff", "fff 000 blue", "111 222 333 444 555 666 777 888 999"))
+  is none
+
+pub fn with_own(own_colors: OwnColors?) -> List<Palette> {
+  colors = own_colors else return palettes
+  [Palette { name: own_name, colors }] + palettes
+}
+
 fn palette(name: Str, codes: [u32]) -> Palette { Palette { name, colors: codes.map(rgb) } }
 
 pub const palettes: List<Palette> = [

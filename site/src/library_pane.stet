@@ -1,6 +1,7 @@
 // The library, with a tab for each shelf.
 import icons { Icon }
 import widgets/tabs
+import ./own_palette { OwnPaletteButton }
 import ./shelves { Entry, Shelf }
 import ./studio
 import ./taste { Mood }
@@ -13,15 +14,18 @@ pub view LibraryPane() {
 
   <header class="pane-title">
     <h2>"Palettes"</h2>
+    <OwnPaletteButton on.saved={@shelf = studio.shown.shelf()}/>
     <div class="segmented" role="group" aria-label="Preferred page">
       for mood in Mood.all {
         <button
           class="small"
+          aria-label="Prefer {mood.name}"
+          data-tip="Use a {mood.name} page wherever your targets allow one"
           aria-pressed={studio.mood == mood}
           on.click={studio.change(it => it.prefer(mood))}
         >
           <Icon name={if mood == :light { icons.sun } else { icons.moon }}/>
-          "Prefer {mood.name}"
+          if mood == :light { "Light" } else { "Dark" }
         </button>
       }
     </div>

@@ -2,6 +2,7 @@
 import json { Json }
 import ./brief { Brief, Kind, Pair }
 import ./color { Color, rgb }
+import ./library { OwnColors, own_name }
 import ./scheme { Wish }
 import ./taste { Mood }
 import ./templates { Template }
@@ -9,6 +10,7 @@ import ./templates { Template }
 pub data Project {
   brief: Brief,
   mood: Mood = :light,
+  own_colors: OwnColors? = none,
   // The name of the palette in the preview.
   chosen: Text? = none,
   // The colors that she wants in that palette's roles, with the most recent first.
@@ -44,6 +46,19 @@ pub fn Project.remove_role(edit self, role: Size) {
 pub fn Project.choose(edit self, palette: Str) {
   if @chosen != palette { @wishes = [] }
   @chosen = palette
+}
+
+pub fn Project.set_own_colors(edit self, colors: OwnColors) {
+  @own_colors = colors
+  @choose(own_name)
+}
+
+pub fn Project.remove_own_colors(edit self) {
+  @own_colors = none
+  if @chosen == own_name {
+    @chosen = none
+    @wishes = []
+  }
 }
 
 pub fn Project.prefer(edit self, mood: Mood) {

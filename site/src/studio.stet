@@ -21,8 +21,9 @@ var last_drag: Moment? = none
 // These stand between the project and the search, so that only a change to them starts a new one.
 pub live brief = @current.brief
 pub live mood = @current.mood
+pub live own_colors = @current.own_colors
 
-live entries = shelves.judge_all(@brief, library.palettes, @mood)
+live entries = shelves.judge_all(@brief, library.with_own(@own_colors), @mood)
 
 pub fn on_shelf(shelf: Shelf) -> List<Entry> { shelves.on_shelf(@entries, shelf) }
 

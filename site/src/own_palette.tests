@@ -1,0 +1,31 @@
+import test_tabs { css, open_tab }
+import ./helpers { assigned, enter, listed, pick, shelf_counts }
+
+with test_tabs
+
+test "a pasted palette is judged, and can be corrected and removed" {
+  tab = open_tab("/")
+  tab.click("Try your own")
+  enter(tab, "Hex codes", "#ccc, #ddd")
+  expect shelf_counts(tab) == ["34", "9", "18"] and listed(tab)[0] == "Your palette"
+
+  tab.click("Try your own")
+  expect tab.value("Hex codes") == "#cccccc #dddddd"
+  enter(tab, "Hex codes", "fff-eee-111")
+  expect shelf_counts(tab) == ["35", "9", "17"]
+  pick(tab, "Start from", "Just text on a page")
+  expect assigned(tab) == ["#ffffff", "#111111"]
+
+  tab.click("Try your own")
+  tab.click("Remove it")
+  expect not tab.is_visible("Your palette") and tab.is_visible("Meets every target")
+}
+
+test "a palette with a bad code is turned down, and canceling changes nothing" {
+  tab = open_tab("/")
+  tab.click("Try your own")
+  enter(tab, "Hex codes", "#fff #000 #12")
+  expect tab.count(css("dialog .mistake")) == 1
+  tab.click("Cancel")
+  expect tab.is_disabled("Undo")
+}
