@@ -49,3 +49,24 @@ main > section { position: relative; overflow-y: auto; padding: 1.25rem; }
 }
 
 .brief-pane { border-inline-end: 1px solid var(--border); background: var(--sidebar); }
+
+nav { display: none; padding: 0.4rem; border-top: 1px solid var(--border); }
+nav button { flex: 1; }
+
+/* A tablet has the library on one side, and the brief or the preview on the other. */
+@media (width < 72rem) {
+  main { grid-template-columns: repeat(2, minmax(0, 1fr)); }
+  nav { display: flex; }
+  .showing-brief .preview-pane, main:not(.showing-brief) .brief-pane { display: none; }
+}
+
+@media (width < 46rem) {
+  main { grid-template-columns: 100%; }
+  main > section { padding: 1rem; }
+  .brief-pane, .preview-pane { border: 0; }
+  .showing-library .preview-pane, main:not(.showing-library) .library-pane { display: none; }
+  .masthead { gap: 0.25rem; padding-inline: 1rem 0.5rem; }
+  .masthead h1 { font-size: 1.1rem; }
+  .masthead p { font-size: 0.75rem; line-height: 1.3; }
+  .logo { display: none; }
+}

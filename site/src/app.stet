@@ -7,6 +7,13 @@ import ./library_pane { LibraryPane }
 import ./preview_pane { PreviewPane }
 import ./studio
 
+// A narrow window shows one of these at a time.
+table Pane | label: Str {
+  brief    | "Your page"
+  library  | "Palettes"
+  preview  | "Preview"
+}
+
 type Shortcut = undo | redo
 
 const commands: List<shortcuts.Command<Shortcut>> = [
@@ -16,6 +23,13 @@ const commands: List<shortcuts.Command<Shortcut>> = [
 
 view Page() {
   var listener = shortcuts.Listener()
+  var pane = Pane.library
+
+  // The verdict is at the top, and a near miss mustn't be taken for a palette that works as it is.
+  fn show_preview() {
+    @pane = :preview
+    Window.scroll("preview", 0, 0)
+  }
 
   fn press(key: KeyEvent) {
     shortcut = @listener.press(key, commands) else return
@@ -27,13 +41,27 @@ view Page() {
 
   <div class="app" on.keydown={press(event)}>
     <Masthead/>
-    <main>
+    <main class="showing-{@pane.name}">
       <section class="brief-pane" aria-label="Your page"><BriefPane/></section>
-      <section class="library-pane" aria-label="Palettes"><LibraryPane/></section>
-      <section class="preview-pane" aria-label="Preview">
+      <section class="library-pane" aria-label="Palettes">
+        <LibraryPane on.choose={show_preview()}/>
+      </section>
+      <section id="preview" class="preview-pane" aria-label="Preview">
         <PreviewPane entry={studio.shown}/>
       </section>
     </main>
+    <nav aria-label="Panes">
+      for choice in Pane.all {
+        <button
+          class="ghost"
+          aria-label="Show {choice.label}"
+          aria-pressed={@pane == choice}
+          on.click={@pane = choice}
+        >
+          {choice.label}
+        </button>
+      }
+    </nav>
     <toasts.ToastList/>
     <tooltips.Tooltips/>
   </div>

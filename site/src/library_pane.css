@@ -2,7 +2,7 @@
 
 .tiles {
   display: grid;
-  grid-template-columns: repeat(auto-fill, minmax(10.5rem, 1fr));
+  grid-template-columns: repeat(auto-fill, minmax(10rem, 1fr));
   gap: 1.1rem 0.9rem;
   margin: 0;
   padding: 0;
@@ -47,3 +47,7 @@
 }
 
 .caption small { color: var(--muted-foreground); font-size: 0.72rem; }
+
+@media (width < 26rem) {
+  header :global(svg) { display: none; }
+}

@@ -8,13 +8,23 @@ import ./taste { Mood }
 import ./thumbnail { Strip, Thumbnail }
 import ./verdict { max_points }
 
-pub view LibraryPane() {
+pub view LibraryPane(on.choose) {
   var shelf = Shelf.readable
   live entries = studio.on_shelf(@shelf)
 
+  fn choose(name: Str) {
+    studio.change(it => it.choose(name))
+    on.choose()
+  }
+
+  fn show_own() {
+    @shelf = studio.shown.shelf()
+    on.choose()
+  }
+
   <header class="pane-title">
     <h2>"Palettes"</h2>
-    <OwnPaletteButton on.saved={@shelf = studio.shown.shelf()}/>
+    <OwnPaletteButton on.saved={show_own()}/>
     <div class="segmented" role="group" aria-label="Preferred page">
       for mood in Mood.all {
         <button
@@ -47,7 +57,9 @@ pub view LibraryPane() {
     } else {
       <p class="about muted">{about(@shelf)}</p>
       <ul class="tiles">
-        for entry in @entries { <li><Tile entry={entry}/></li> }
+        for entry in @entries {
+          <li><Tile entry={entry} on.choose={choose(entry.name)}/></li>
+        }
       </ul>
     }
   </tabs.Panel>
@@ -68,12 +80,8 @@ table when_empty(shelf: Shelf) -> Str {
   :rejected  => "No palette is rejected."
 }
 
-view Tile(entry: Entry) {
-  <button
-    class="tile plain"
-    aria-pressed={studio.shown.name == entry.name}
-    on.click={studio.change(it => it.choose(entry.name))}
-  >
+view Tile(entry: Entry, on.choose) {
+  <button class="tile plain" aria-pressed={studio.shown.name == entry.name} on.click={on.choose()}>
     <span class="picture">
       if entry.scheme() is some(found) { <Thumbnail scheme={found}/> }
       <Strip colors={entry.colors}/>

@@ -44,6 +44,7 @@ pub view PairChip(brief: Brief, front: Size, back: Size) {
       for preset in Preset.all {
         <button
           class="ghost"
+          autofocus={preset == :aa}
           aria-pressed={@marked == preset.target}
           on.click={mark(preset.target)}
         >
