@@ -5,14 +5,26 @@ with test_tabs
 
 test "every palette is on one of the three shelves" {
   tab = open_tab("/")
-  expect shelf_counts(tab) == ["34", "9", "17"]
+
+  // These counts come from a separate program, which tried every page, card and nudge.
+  expect shelf_counts(tab) == ["34", "12", "14"]
   expect listed(tab).size == 34 and listed(tab).has("Inkwell")
   open_shelf(tab, "Near misses")
-  expect listed(tab).size == 9
+  expect listed(tab).size == 12
   open_shelf(tab, "Rejected")
-  expect listed(tab).size == 17 and listed(tab).has("Sherbet")
+  expect listed(tab).size == 14 and listed(tab).has("Sherbet")
   choose(tab, "Sherbet")
   expect tab.texts(css(".tile[aria-pressed=true] strong")) == ["Sherbet"]
+}
+
+test "the palettes that allow a dark page come first, and are counted" {
+  tab = open_tab("/")
+  expect tab.count(css(".about strong")) == 0
+  tab.click("Prefer dark")
+  expect tab.texts(css(".about strong"))
+    == ["Your brand color and targets leave a dark page in only 6."]
+  expect listed(tab)[..6].sorted()
+    == ["Inkwell", "Neon Alley", "Plum Wine", "Polar Night", "Racing Green", "Velvet Seat"]
 }
 
 test "a phone shows one pane at a time, and choosing a palette opens its preview" {

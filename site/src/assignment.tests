@@ -1,4 +1,4 @@
-import test_tabs { BrowserTab, open_tab }
+import test_tabs { BrowserTab, css, open_tab }
 import ./helpers { assigned, choose, enter, paint, pick }
 
 with test_tabs
@@ -20,6 +20,8 @@ test "a swap moves the other roles only if it has to" {
   tab.click("#14162b for Page")
   expect assigned(tab) == ["#14162b", "#e3e7f3"]
   expect paint(tab, ".background") == "#14162b" and paint(tab, ".as-text") == "#e3e7f3"
+  expect paint(tab, "[aria-pressed=true] .thumbnail") == "#14162b"
+  expect tab.texts(css(".tile[aria-pressed=true] small")) == ["Uses 2/5"]
   tab.click("Reset")
   expect assigned(tab) == ["#fbfbfd", "#14162b"]
 }

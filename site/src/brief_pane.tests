@@ -6,12 +6,12 @@ with test_tabs
 test "the brand color is used as it's given, and filters the library" {
   tab = open_tab("/")
 
-  // These counts come from a separate program, which tried every page and card color.
+  // These counts come from a separate program, which tried every page, card and nudge.
   enter(tab, "Brand color", "2A5BD7")
-  expect shelf_counts(tab)[0] == "40"
+  expect shelf_counts(tab) == ["41", "6", "13"]
   expect paint(tab, ".at-hero .as-button") == "#2a5bd7"
   tab.type("Pick the brand color", "#ffcc00")
-  expect shelf_counts(tab)[0] == "12"
+  expect shelf_counts(tab) == ["12", "24", "24"]
   expect tab.value("Brand color") == "#ffcc00"
 }
 

@@ -1,3 +1,4 @@
+import ./brief { Pair }
 import ./color { rgb }
 import ./templates { Template }
 
@@ -8,6 +9,7 @@ const button = 6
 
 test "a button that sits on nothing is still drawn, and a link isn't" {
   var landing = Template.landing.brief(rgb(0))
+  landing.mark(Pair { front: button, back: card, target: 30 })
   landing.unmark(button, page)
   expect placed_on(landing, page, :button).is_empty()
   landing.unmark(button, card)

@@ -55,14 +55,28 @@ pub view LibraryPane(on.choose) {
     if @entries.is_empty() {
       <p class="empty">{when_empty(@shelf)}</p>
     } else {
-      <p class="about muted">{about(@shelf)}</p>
+      <p class="about muted">{about(@shelf)} <MoodNote entries={@entries}/></p>
       <ul class="tiles">
         for entry in @entries {
-          <li><Tile entry={entry} on.choose={choose(entry.name)}/></li>
+          // The chosen palette's tile shows the colors that were swapped in it.
+          drawn = if entry.name == studio.shown.name { studio.shown } else { entry }
+          <li><Tile entry={drawn} on.choose={choose(entry.name)}/></li>
         }
       </ul>
     }
   </tabs.Panel>
+}
+
+// Without this, a preference that the targets rule out would seem to do nothing.
+view MoodNote(entries: List<Entry>) {
+  suited = entries.count(entry => not entry.goes_against(studio.mood))
+
+  if suited == entries.size { return }
+
+  how_many = if suited == 0 { "none of them" } else { "only {suited}" }
+
+  " "
+  <strong>"Your brand color and targets leave a {studio.mood.name} page in {how_many}."</strong>
 }
 
 fn about(shelf: Shelf) -> Text {

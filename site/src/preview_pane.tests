@@ -19,7 +19,6 @@ test "the table has the ratio of every marked pair" {
     "Icon on Page 7.46 ≥ 3",
     "Icon on Card 6.24 ≥ 3",
     "Button on Page 5.01 ≥ 3",
-    "Button on Card 4.18 ≥ 3",
     "Button label on Button 5.01 ≥ 4.5",
   ]
 }
@@ -74,6 +73,8 @@ test "targets that only fail together are listed together" {
 
   // Only Beach Hut's darkest color is dark enough for a white button, and the card needs another.
   enter(tab, "Brand color", "#ffffff")
+  tab.click("Button on Card, not marked")
+  tab.click("3:1 Large text, icons and buttons")
   for name in ["Heading", "Body text", "Link", "Icon", "Button label"] {
     tab.click("Remove {name}")
   }

@@ -60,6 +60,11 @@ fn judge(brief: Brief, palette: Palette, mood: Mood) -> Entry {
 }
 
 pub fn Entry.arranged(self, mood: Mood, wishes: [Wish]) -> Entry {
+  claim result.name == @name and result.colors == @colors
+  claim every brief: Brief {
+    if is_fair(brief, self) { is_fair(brief, result) }
+  }
+
   arranged: Verdict = match @verdict {
     :readable(found) => :readable(taste.arrange(found, mood, wishes))
     :near_miss(nudge, found) => :near_miss(nudge, taste.arrange(found, mood, wishes))
@@ -69,19 +74,21 @@ pub fn Entry.arranged(self, mood: Mood, wishes: [Wish]) -> Entry {
   Entry { ..self, verdict: arranged }
 }
 
-// The smallest nudges come first, and then the schemes that use the most of their palettes.
-pub fn on_shelf(entries: [Entry], shelf: Shelf) -> List<Entry> {
+// The smallest nudges come first, then the pages that suit the mood, and then the schemes that use
+// the most of their palettes.
+pub fn on_shelf(entries: [Entry], shelf: Shelf, mood: Mood) -> List<Entry> {
   claim is_permutation(result, entries.filter(entry => entry.shelf() == shelf))
 
-  entries.filter(entry => entry.shelf() == shelf).sorted_by(entry => entry.rank())
+  entries.filter(entry => entry.shelf() == shelf).sorted_by(entry => entry.rank(mood))
 }
 
-fn Entry.rank(self) -> (Int, Int) {
-  match @verdict {
-    :readable(found) => (0, unused_colors(found))
-    :near_miss(nudge, found) => (nudge.points.abs(), unused_colors(found))
-    :rejected => (0, 0)
-  }
+fn Entry.rank(self, mood: Mood) -> (Int, Bool, Int) {
+  points = if @verdict is :near_miss(nudge, _) { nudge.points.abs() } else { 0 }
+  (points, @goes_against(mood), @scheme().map(found => unused_colors(found)) else 0)
+}
+
+pub fn Entry.goes_against(self, mood: Mood) -> Bool {
+  @scheme() is some(found) and taste.mood_of(found.colors[0]) != mood
 }
 
 // How many of its palette's colors a scheme gives to some role.

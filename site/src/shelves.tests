@@ -12,6 +12,7 @@ test "each palette goes on one shelf, with the most useful first" {
     Palette { name: "all used", colors: [rgb(0x000000)] },
   ]
   entries = judge_all(page, palettes, :light)
-  names = Shelf.all.map(shelf => on_shelf(entries, shelf).map(entry => entry.name).join(", "))
+  names =
+    Shelf.all.map(shelf => on_shelf(entries, shelf, :light).map(entry => entry.name).join(", "))
   expect names == ["all used, half used", "nearer, near", "far"]
 }

@@ -25,7 +25,7 @@ pub live own_colors = @current.own_colors
 
 live entries = shelves.judge_all(@brief, library.with_own(@own_colors), @mood)
 
-pub fn on_shelf(shelf: Shelf) -> List<Entry> { shelves.on_shelf(@entries, shelf) }
+pub fn on_shelf(shelf: Shelf) -> List<Entry> { shelves.on_shelf(@entries, shelf, @mood) }
 
 // The palette in the preview. Until one is chosen, that's the best there is.
 live chosen: Entry = @entries.first_where(entry => entry.name == @current.chosen) else best()

@@ -10,6 +10,10 @@ import ./scheme { Scheme, Wish }
 pub type Mood = light | dark
 pub Mood is Json
 
+pub fn mood_of(page: Color) -> Mood {
+  if Oklch(page).lightness < 0.6 { :dark } else { :light }
+}
+
 // Grants each wish that fits with those before it, and settles the other roles by taste.
 pub fn arrange(start: Scheme, mood: Mood, wishes: [Wish]) -> Scheme {
   claim identical(result.brief, start.brief) and result.palette == start.palette
@@ -63,7 +67,7 @@ fn Draft.appeal(self, role: Size, color: Color, mood: Mood) -> F64 {
   distance = (lightness - Oklch(ground).lightness).abs()
   novelty = if @settled.any(wish => wish.color == color) { 0.0 } else { 0.2 }
   fit = match @scheme.brief.roles[role].kind {
-    :background if role == 0 => (if mood == :light { lightness } else { -lightness }) - chroma
+    :background if role == 0 => page_appeal(color, mood)
     :background | :text => distance - chroma
     :card => novelty - distance - chroma
     :heading => novelty + distance + chroma
@@ -74,6 +78,13 @@ fn Draft.appeal(self, role: Size, color: Color, mood: Mood) -> F64 {
   borrowing = if color == @scheme.brief.brand { 0.1 } else { 0.0 }
   vanishing = if role != 0 and color == ground { 2.0 } else { 0.0 }
   fit - borrowing - vanishing
+}
+
+// Any color of the right mood beats all those of the other.
+fn page_appeal(color: Color, mood: Mood) -> F64 {
+  Oklch { lightness, chroma, .. } = Oklch(color)
+  bonus = if mood_of(color) == mood { 2.0 } else { 0.0 }
+  bonus + (if mood == :light { lightness } else { -lightness }) - chroma
 }
 
 // The color of the first thing that a role sits on, or else of the page.

@@ -28,7 +28,7 @@ fn add_landing(edit page: Brief) {
   add(edit page, "Body text", :text, [("Page", 70), ("Card", 70)])
   add(edit page, "Link", :link, [("Page", 45), ("Card", 45)])
   add(edit page, "Icon", :icon, [("Page", 30), ("Card", 30)])
-  add(edit page, "Button", :button, [("Page", 30), ("Card", 30)], is_brand: true)
+  add(edit page, "Button", :button, [("Page", 30)], is_brand: true)
   add(edit page, "Button label", :text, [("Button", 45)])
 }
 

@@ -32,3 +32,5 @@
   border-radius: 1rem;
   font-weight: 600;
 }
+
+:global(dialog) .strip { min-height: 3rem; box-shadow: 0 0 0 1px var(--edge); }
