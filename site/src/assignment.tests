@@ -14,6 +14,7 @@ fn open_inkwell() -> BrowserTab {
 test "a swap moves the other roles only if it has to" {
   tab = open_inkwell()
   expect assigned(tab) == ["#fbfbfd", "#14162b"] and tab.is_disabled("Reset")
+  expect paint(tab, `[aria-label="#3c4aa6 for Page"]`) == "#3c4aa6"
   tab.click("#3c4aa6 for Page")
   expect assigned(tab) == ["#3c4aa6", "#fbfbfd"]
   tab.click("#e3e7f3 for Body text")

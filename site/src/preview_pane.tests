@@ -21,6 +21,10 @@ test "the table has the ratio of every marked pair" {
     "Button on Page 5.01 ≥ 3",
     "Button label on Button 5.01 ≥ 4.5",
   ]
+
+  // The last specimen is a near-white bar on the brand color.
+  specimen = css(`.specimen[style^="color: rgb(251, 251, 253)"]`)
+  expect tab.attribute(specimen, "style")?.ends_with("background-color: rgb(194, 65, 12);") == true
 }
 
 test "the sample and the thumbnail are painted in the colors that were judged" {
@@ -47,12 +51,23 @@ test "the sample and the thumbnail are painted in the colors that were judged" {
   expect tab.attribute(css(".at-vases .as-link"), "data-tip") == "Link on Card, 6.24"
 }
 
+test "a second background is drawn in its own color, with only what's marked on it" {
+  tab = open_tab("/")
+  pick(tab, "Start from", "Shop with a footer")
+  choose(tab, "Inkwell")
+  expect paint(tab, ".background:last-child") == "#14162b"
+  expect paint(tab, ".at-band > .as-text") == "#fbfbfd"
+  expect tab.count(css(".at-band .as-heading")) == 0
+}
+
 test "a near miss names its change, and is shown with it" {
   tab = open_tab("/")
   open_shelf(tab, "Near misses")
   choose(tab, "Old Atlas")
   expect tab.texts(css(".tile[aria-pressed=true] small")) == ["2 points lighter"]
   expect tab.is_visible("Change #f3e9d2 to #faf0d9, 2 points lighter.")
+  expect paint(tab, ".change .swatch:first-child") == "#f3e9d2"
+  expect paint(tab, ".change .swatch:last-child") == "#faf0d9"
   expect paint(tab, ".background") == "#faf0d9"
   expect paint(tab, ".at-hero .as-button") == "#c2410c"
   expect not tab.is_visible("Meets every target")

@@ -36,6 +36,15 @@ test "each drag of the color picker is one step" {
   expect tab.value("Brand color") == "#c2410c" and tab.is_disabled("Undo")
 }
 
+test "another change ends a drag" {
+  tab = open_tab("/")
+  tab.type("Pick the brand color", "#111111")
+  tab.click("Remove Card")
+  tab.type("Pick the brand color", "#222222")
+  tab.click("Undo")
+  expect tab.value("Brand color") == "#111111" and not tab.is_visible("Remove Card")
+}
+
 test "two tabs share the project, and neither undoes the other's work" {
   (first, second) = (open_tab("/"), open_tab("/"))
   first.click("Remove Card")
