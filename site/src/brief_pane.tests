@@ -83,3 +83,9 @@ test "a full page takes no more roles" {
   pick(tab, "Start from", "Shop with a footer")
   expect tab.is_disabled(role(:button, "Add")) and tab.count(css(".background")) == 2
 }
+
+test "a double click removes one role" {
+  tab = open_tab("/")
+  tab.double_click("Remove Link")
+  expect not tab.is_visible("Remove Link") and tab.is_visible("Remove Icon")
+}

@@ -55,6 +55,11 @@ view RoleRow(brief: Brief, position: Size) {
     if not is_renamed { toasts.show("Another role is called {name}.", kind: :error) }
   }
 
+  // The next row moves up under the pointer, where a double click would remove it too.
+  fn remove(click: PointerEvent) {
+    if click.click_count <= 1 { studio.change(it => it.remove_role(position)) }
+  }
+
   role = brief.roles[position]
 
   <li>
@@ -85,7 +90,7 @@ view RoleRow(brief: Brief, position: Size) {
         class="remove ghost small icon"
         aria-label="Remove {role.name}"
         disabled={position == 0}
-        on.click={studio.change(it => it.remove_role(position))}
+        on.click={remove(event)}
       >
         <Icon name={icons.x}/>
       </button>
