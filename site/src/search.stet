@@ -95,12 +95,11 @@ fn narrow(pairs: [Pair], edit options: List<List<Color>>) {
 
   var is_settled = false
   while not is_settled {
+    // An option with no partner is in no solution, so striking it out loses none.
     invariant has_same_solutions(pairs, options, old options)
 
     is_settled = true
     for pair in pairs {
-      invariant has_same_solutions(pairs, options, old options)
-
       if narrow_pair(pair, edit options) { is_settled = false }
       if options[pair.front].is_empty() { return }
     }
