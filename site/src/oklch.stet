@@ -2,6 +2,11 @@
 import colors
 import ./color { Color }
 
+// sRGB has a dent beside pure blue. On the way there from gray, the red light dips below zero, by
+// up to 0.0008 of the blue, and then comes back. A search that stopped at the dent would lose a
+// sixth of the chroma, so this much counts as inside, and is drawn as no red.
+const blue_dent = 0.001
+
 // Lightness goes from 0 to 1, chroma from 0 to about 0.3, and the hue is in radians.
 pub data Oklch { lightness: F64, chroma: F64, hue: F64 }
 
@@ -36,11 +41,15 @@ fn is_in_srgb(lightness: F64, a: F64, b: F64) -> Bool {
   long = cube(lightness + 0.3963377774 * a + 0.2158037573 * b)
   medium = cube(lightness - 0.1055613458 * a - 0.0638541728 * b)
   short = cube(lightness - 0.0894841775 * a - 1.2914855480 * b)
-  is_channel(4.0767416621 * long - 3.3077115913 * medium + 0.2309699292 * short)
-    and is_channel(-1.2684380046 * long + 2.6097574011 * medium - 0.3413193965 * short)
-    and is_channel(-0.0041960863 * long - 0.7034186147 * medium + 1.7076147010 * short)
+  red = 4.0767416621 * long - 3.3077115913 * medium + 0.2309699292 * short
+  green = -1.2684380046 * long + 2.6097574011 * medium - 0.3413193965 * short
+  blue = -0.0041960863 * long - 0.7034186147 * medium + 1.7076147010 * short
+
+  // The allowance for rounding shrinks with the light, or near black any hue would pass.
+  least = -0.0001 * cube(lightness)
+  red >= min(least, -blue_dent * blue)
+    and min(green, blue) >= least
+    and max(red, max(green, blue)) <= 1.0001
 }
 
 fn cube(x: F64) -> F64 { x * x * x }
-
-fn is_channel(light: F64) -> Bool { -0.0001 <= light <= 1.0001 }

@@ -15,3 +15,10 @@ test "a shift moves the lightness by what it says, and keeps the hue" {
   expect (after.hue - before.hue).abs() < 0.04
   expect before.chroma * 0.7 < after.chroma < before.chroma + 0.003
 }
+
+test "a pure blue stays pure when it's darkened, and nearly so when it's lightened" {
+  // Its light goes as the cube of its lightness, which starts at 45.2 points.
+  expect [-1, -2, -8].map(points => shift(rgb(0x0000ff), points).hex())
+    == ["#0000f8", "#0000f0", "#0000c5"]
+  expect shift(rgb(0x0000c0), 1) == rgb(0x000bc3)
+}

@@ -34,3 +34,11 @@ test "a color can be rescued by lightening it" {
 test "the brand color isn't nudged, even where the palette has it too" {
   expect judge(Template.minimal.brief(rgb(0x777777)), [white, rgb(0x777777)]) is :rejected
 }
+
+test "a pure blue that's one point too light is rescued by one point" {
+  var page = Template.minimal.brief(rgb(0xe6e6e6))
+  page.set_is_brand(0, true)
+  page.mark(brief.Pair { front: 1, back: 0, target: 70 })
+  :near_miss(nudge, found) = judge(page, [rgb(0x0000ff), white]) else panic("missed")
+  expect nudge == Nudge { position: 0, points: -1 } and found.colors[1] == rgb(0x0000f8)
+}
