@@ -4,7 +4,7 @@ import ./color { Color }
 import ./library { Palette }
 import ./scheme { Scheme, Wish, nothing_works }
 import ./taste { Mood }
-import ./verdict { Verdict }
+import ./verdict { Verdict, is_right }
 
 pub table Shelf | label: Str {
   readable      | "Readable"
@@ -16,6 +16,9 @@ pub table Shelf | label: Str {
 pub data Entry { key name: Text, colors: List<Color>, verdict: Verdict }
 
 pub fn Entry.shelf(self) -> Shelf {
+  claim (result == :readable) == (@verdict is :readable(_))
+  claim (result == :rejected) == (@verdict is :rejected)
+
   match @verdict {
     :readable(_) => :readable
     :near_miss(_, _) => :near_miss
@@ -24,6 +27,9 @@ pub fn Entry.shelf(self) -> Shelf {
 }
 
 pub fn Entry.scheme(self) -> Scheme? {
+  claim (result is none) == (@verdict is :rejected)
+  claim if @verdict is :readable(found) | :near_miss(_, found) { identical(result, some(found)) }
+
   match @verdict {
     :readable(found) | :near_miss(_, found) => found
     :rejected => none
@@ -46,6 +52,7 @@ pub fn judge_all(brief: Brief, palettes: [Palette], mood: Mood) -> List<Entry> {
   claim every at in 0..result.size {
     result[at].name == palettes[at].name
       and result[at].colors == palettes[at].colors
+      and is_right(brief, palettes[at].colors, result[at].verdict)
       and is_fair(brief, result[at])
   }
 
@@ -54,13 +61,23 @@ pub fn judge_all(brief: Brief, palettes: [Palette], mood: Mood) -> List<Entry> {
 
 fn judge(brief: Brief, palette: Palette, mood: Mood) -> Entry {
   claim result.name == palette.name and result.colors == palette.colors and is_fair(brief, result)
+  claim is_right(brief, palette.colors, result.verdict)
 
   Palette { name, colors } = palette
   Entry { name, colors, verdict: verdict.judge(brief, colors) }.arranged(mood, [])
 }
 
+// Taste and wishes choose another scheme, and never another verdict.
 pub fn Entry.arranged(self, mood: Mood, wishes: [Wish]) -> Entry {
-  claim result.name == @name and result.colors == @colors
+  claim result.name == @name and result.colors == @colors and result.shelf() == @shelf()
+  claim if @verdict is :near_miss(nudge, _) {
+    result.verdict is :near_miss(same, _) and same == nudge
+  }
+
+  claim every brief: Brief {
+    if is_right(brief, @colors, @verdict) { is_right(brief, @colors, result.verdict) }
+  }
+
   claim every brief: Brief {
     if is_fair(brief, self) { is_fair(brief, result) }
   }
@@ -78,13 +95,17 @@ pub fn Entry.arranged(self, mood: Mood, wishes: [Wish]) -> Entry {
 // the most of their palettes.
 pub fn on_shelf(entries: [Entry], shelf: Shelf, mood: Mood) -> List<Entry> {
   claim is_permutation(result, entries.filter(entry => entry.shelf() == shelf))
+  claim every at in 1..result.size { result[at - 1].points() <= result[at].points() }
 
   entries.filter(entry => entry.shelf() == shelf).sorted_by(entry => entry.rank(mood))
 }
 
 fn Entry.rank(self, mood: Mood) -> (Int, Bool, Int) {
-  points = if @verdict is :near_miss(nudge, _) { nudge.points.abs() } else { 0 }
-  (points, @goes_against(mood), @scheme().map(found => unused_colors(found)) else 0)
+  (@points(), @goes_against(mood), @scheme().map(found => unused_colors(found)) else 0)
+}
+
+fn Entry.points(self) -> Int {
+  if @verdict is :near_miss(nudge, _) { nudge.points.abs() } else { 0 }
 }
 
 pub fn Entry.goes_against(self, mood: Mood) -> Bool {

@@ -8,8 +8,10 @@ import ./scheme { Scheme, nothing_works }
 // The most points of lightness, out of 100, that count as a small change.
 pub const max_points = 8
 
+type Points = Int where -max_points <= it <= max_points
+
 // One color of a palette is made lighter, or darker if `points` is negative.
-pub data Nudge { position: Size, points: Int }
+pub data Nudge { position: Size, points: Points }
 
 pub fn Nudge.summary(self) -> Text {
   direction = if @points < 0 { "darker" } else { "lighter" }
@@ -18,18 +20,22 @@ pub fn Nudge.summary(self) -> Text {
 
 pub type Verdict = readable(Scheme) | near_miss(Nudge, Scheme) | rejected
 
-pub fn judge(brief: Brief, palette: [Color]) -> Verdict {
-  claim if result is :readable(found) { identical(found.brief, brief) and found.palette == palette }
-  claim if result is not :readable(_) { nothing_works(brief, palette) }
-  claim if result is :near_miss(nudge, found) {
-    is_rescue(brief, palette, nudge, found)
+// What each verdict says about a palette. It leaves open only which scheme is shown, and which
+// nudge where several of the same size would do.
+pub spec fn is_right(brief: Brief, palette: [Color], verdict: Verdict) -> Bool {
+  match verdict {
+    :readable(found) => identical(found.brief, brief) and found.palette == palette
+    :near_miss(nudge, found) => nothing_works(brief, palette)
+      and is_rescue(brief, palette, nudge, found)
       and 1 <= nudge.points.abs() <= max_points
       and every smaller in 1..nudge.points.abs() { no_nudge_works(brief, palette, smaller) }
+    :rejected => nothing_works(brief, palette)
+      and every size in 1..=max_points { no_nudge_works(brief, palette, size) }
   }
+}
 
-  claim if result is :rejected {
-    every size in 1..=max_points { no_nudge_works(brief, palette, size) }
-  }
+pub fn judge(brief: Brief, palette: [Color]) -> Verdict {
+  claim is_right(brief, palette, result)
 
   if scheme.find(brief, palette) is some(found) { return :readable(found) }
   for size in 1..=max_points {
@@ -83,6 +89,7 @@ fn rescue(brief: Brief, palette: [Color], size: NudgeSize) -> (Nudge, Scheme)? {
 fn nudged(palette: [Color], position: Size, points: Int) -> List<Color> {
   require position < palette.size
   claim result.size == palette.size
+  claim result[position] == oklch.shift(palette[position], points)
   claim every other in 0..palette.size { other == position or result[other] == palette[other] }
 
   var colors: List<Color> = palette
