@@ -2,10 +2,24 @@ import icons { Icon }
 import widgets/shortcuts
 import widgets/toasts
 import widgets/tooltips
+import ./brand_field
+import ./brief
 import ./brief_pane { BriefPane }
 import ./library_pane { LibraryPane }
 import ./preview_pane { PreviewPane }
 import ./studio
+
+// The project only changes in these ways. studio.change is proved to keep the brand color, and only
+// the brand color's own fields can set it.
+claim never uses Storage.set except [
+  studio.change,
+  studio.step_back,
+  studio.step_forward,
+  studio.set_brand,
+  studio.drag_brand,
+]
+
+claim never uses brief.Brief.set_brand except [brand_field.BrandField]
 
 // A narrow window shows one of these at a time.
 table Pane | label: Str {

@@ -14,7 +14,7 @@ pub view BrandField() {
     }
 
     @refused = none
-    studio.change(it => it.brief.brand = color)
+    studio.set_brand(color)
   }
 
   <h3>"Brand color"</h3>

@@ -34,7 +34,11 @@ pub fn can_sit_on(roles: [Role], front: Size, back: Size) -> Bool {
   front < roles.size and back < roles.size and roles[front].kind.layer > roles[back].kind.layer
 }
 
-pub type Brief { pub brand: Color, pub readonly roles: List<Role>, pub readonly pairs: List<Pair> }
+pub type Brief {
+  pub readonly brand: Color,
+  pub readonly roles: List<Role>,
+  pub readonly pairs: List<Pair>,
+}
   // The first role is the page itself.
   claim 1 <= @roles.size <= max_roles and @roles[0].kind == :background
   claim every pair in @pairs { can_sit_on(@roles, pair.front, pair.back) }
@@ -45,11 +49,19 @@ pub type Brief { pub brand: Color, pub readonly roles: List<Role>, pub readonly 
       not @pairs[earlier].joins(@pairs[later].front, @pairs[later].back)
     }
   }
+  // Only the designer changes the brand color.
+  claim every method except [set_brand] { @brand == old @brand }
 
 pub Brief is Json
 
 pub fn Brief.new(brand: Color) -> Brief {
   Brief { brand, roles: [Role { name: "Page", kind: :background }], pairs: [] }
+}
+
+pub fn Brief.set_brand(edit self, color: Color) {
+  claim @brand == color and @roles == old @roles and @pairs == old @pairs
+
+  @brand = color
 }
 
 pub fn Brief.target(self, front: Int, back: Int) -> Target? {

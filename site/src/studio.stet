@@ -35,8 +35,27 @@ fn best() -> Entry { Shelf.all.flat_map(shelf => on_shelf(shelf))[0] }
 
 // Makes a change as one step, and saves it.
 pub fn change(make_change: fn(edit Project)) {
-  var next = copy @current
+  claim before save(next) { next.brief.brand == old @current.brief.brand }
+
+  take_step(changed(@current, make_change))
+}
+
+// This is proved for each edit that the page passes in, including any that's added later.
+fn changed(project: Project, make_change: fn(edit Project)) -> Project {
+  claim result.brief.brand == project.brief.brand
+
+  var next = copy project
   make_change(edit next)
+  next
+}
+
+pub fn set_brand(color: Color) {
+  var next = copy @current
+  next.brief.set_brand(color)
+  take_step(next)
+}
+
+fn take_step(next: Project) {
   if next == @current { return }
   @history.record(@current)
   save(next)
@@ -70,7 +89,7 @@ pub fn drag_brand(color: Color) {
   is_same_drag = @last_drag is some(last) and now - last < 2s
   if not is_same_drag { @history.record(@current) }
   @last_drag = now
-  @saved.change(it => it.brief.brand = color)
+  @saved.change(it => it.brief.set_brand(color))
 }
 
 // Gives a role another color, in the palette that's shown.

@@ -71,3 +71,33 @@ test "the page goes on working when nothing can be saved" {
   tab.type("Pick the brand color", "#123456")
   expect tab.value("Brand color") == "#123456" and not tab.is_visible("Remove Card")
 }
+
+test "no other edit changes the brand color, on the page or in what's saved" {
+  tab = open_tab("/")
+  enter(tab, "Brand color", "#123456")
+  always(
+    () => tab.value("Brand color") == "#123456",
+    () => {
+      pick(tab, "Start from", "Article, at AAA")
+      pick(tab, "Add", "Button")
+      enter(tab, "Name of Button", "Order")
+      tab.click("Lock Order to the brand color")
+      tab.click("Order on Aside, not marked")
+      tab.click("3:1 Large text, icons and buttons")
+      tab.click("Remove Link")
+      choose(tab, "Inkwell")
+      tab.click("#123456 for Body text")
+      tab.click("Prefer dark")
+      tab.click("Try your own")
+      enter(tab, "Hex codes", "#123457 #fff #eee")
+      tab.click("Undo")
+      tab.click("Redo")
+    },
+  )
+
+  tab.reload()
+  colors = assigned(tab)
+
+  // The title and the new button are the locked roles.
+  expect tab.value("Brand color") == "#123456" and [colors[2], colors[4]] == ["#123456", "#123456"]
+}

@@ -11,6 +11,8 @@ pub table Template | label: Str {
 }
 
 pub fn Template.brief(self, brand: Color) -> Brief {
+  claim result.brand == brand
+
   var page = Brief(brand)
   match self {
     :landing => add_landing(edit page)

@@ -27,7 +27,7 @@ test "eight points is a small change, and nine isn't" {
 
 test "a color can be rescued by lightening it" {
   var page = white_page()
-  page.brand = rgb(0x000000)
+  page.set_brand(rgb(0x000000))
   expect judge(page, [rgb(0x707070)]) is :near_miss(Nudge { points: 2, .. }, _)
 }
 
