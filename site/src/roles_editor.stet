@@ -50,9 +50,9 @@ view RoleRow(brief: Brief, position: Size) {
     name = Name.of(typed.trim())
       else return toasts.show("A name needs 1 to {max_name_length} characters.", kind: :error)
 
-    var is_renamed = false
-    studio.change(it => is_renamed = it.brief.rename(position, name))
-    if not is_renamed { toasts.show("Another role is called {name}.", kind: :error) }
+    var is_taken = false
+    studio.change(it => is_taken = not it.brief.rename(position, name))
+    if is_taken { toasts.show("Another role is called {name}.", kind: :error) }
   }
 
   // The next row moves up under the pointer, where a double click would remove it too.

@@ -1,6 +1,7 @@
 // The page's state: the project, and the verdicts that follow from it.
 import storage
 import extra/undo
+import widgets/toasts
 import ./color { Color }
 import ./library
 import ./project { Project }
@@ -35,6 +36,25 @@ fn best() -> Entry { Shelf.all.flat_map(shelf => on_shelf(shelf))[0] }
 
 // Makes a change as one step, and saves it.
 pub fn change(make_change: fn(edit Project)) {
+  drawn = copy @brief.roles
+  catch_up()
+
+  // An edit names a role by its position, which may now be another's.
+  if @brief.roles != drawn {
+    return toasts.show("The roles were changed in another tab. Please try that again.")
+  }
+
+  change_current(make_change)
+}
+
+// A frozen tab misses what others save, and would then write an old brand color over a newer one.
+fn catch_up() {
+  known = copy @current
+  @saved.read_again()
+  if @current != known { forget_history() }
+}
+
+fn change_current(make_change: fn(edit Project)) {
   claim before save(next) { next.brief.brand == old @current.brief.brand }
 
   take_step(changed(@current, make_change))
@@ -50,6 +70,7 @@ fn changed(project: Project, make_change: fn(edit Project)) -> Project {
 }
 
 pub fn set_brand(color: Color) {
+  catch_up()
   var next = copy @current
   next.brief.set_brand(color)
   take_step(next)
@@ -62,11 +83,13 @@ fn take_step(next: Project) {
 }
 
 pub fn step_back() {
+  catch_up()
   var next = copy @current
   if @history.undo(edit next) { save(next) }
 }
 
 pub fn step_forward() {
+  catch_up()
   var next = copy @current
   if @history.redo(edit next) { save(next) }
 }
@@ -84,6 +107,7 @@ fn forget_history() {
 // A drag of the color picker is one step. Browsers differ on the event that ends it, so it's taken
 // to end at a pause.
 pub fn drag_brand(color: Color) {
+  catch_up()
   if color == @brief.brand { return }
   now = Clock.now()
   is_same_drag = @last_drag is some(last) and now - last < 2s

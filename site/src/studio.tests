@@ -1,4 +1,5 @@
-import test_tabs { open_blank_tab, open_tab, wait }
+import json
+import test_tabs { BrowserTab, open_blank_tab, open_tab, wait }
 import ./helpers { assigned, choose, enter, pick }
 
 with test_tabs
@@ -70,6 +71,10 @@ test "the page goes on working when nothing can be saved" {
   tab.click("Remove Card")
   tab.type("Pick the brand color", "#123456")
   expect tab.value("Brand color") == "#123456" and not tab.is_visible("Remove Card")
+  tab.click("Remove Link")
+  expect tab.value("Brand color") == "#123456" and not tab.is_visible("Remove Link")
+  tab.click("Undo")
+  expect tab.is_visible("Remove Link") and not tab.is_visible("Remove Card")
 }
 
 test "no other edit changes the brand color, on the page or in what's saved" {
@@ -100,4 +105,45 @@ test "no other edit changes the brand color, on the page or in what's saved" {
 
   // The title and the new button are the locked roles.
   expect tab.value("Brand color") == "#123456" and [colors[2], colors[4]] == ["#123456", "#123456"]
+}
+
+// A tab that's frozen doesn't hear what another saves.
+fn save_unheard(tab: BrowserTab, make_change: fn(edit Project)) {
+  var newer = json.try_decode<Project>(tab.stored(:local, "project") else "") else Project()
+  make_change(edit newer)
+  tab.hide()
+  tab.store(:local, "project", json.encode(newer), is_heard: false)
+  tab.show()
+}
+
+test "a tab that slept through a change of the brand color doesn't put the old one back" {
+  tab = open_tab("/")
+  tab.click("Remove Link")
+  tab.click("Remove Icon")
+  tab.click("Undo")
+  save_unheard(tab, it => it.brief.set_brand(color.rgb(0x123456)))
+  step = each("Remove Card", "Undo", "Redo")
+  tab.click(step)
+  tab.reload()
+  expect tab.value("Brand color") == "#123456"
+  expect tab.is_visible("Remove Card") == (step != "Remove Card")
+  expect tab.is_visible("Remove Icon") and not tab.is_visible("Remove Link")
+}
+
+test "a tab that slept while the roles changed doesn't act on the wrong one" {
+  tab = open_tab("/")
+  save_unheard(tab, it => it.remove_role(1))
+  tab.click("Remove Link")
+  expect tab.is_visible("The roles were changed in another tab. Please try that again.")
+  expect tab.is_visible("Remove Link") and tab.is_visible("Remove Icon")
+  expect not tab.is_visible("Remove Card")
+}
+
+test "a new brand color keeps what another tab did while this one slept" {
+  tab = open_tab("/")
+  save_unheard(tab, it => it.remove_role(1))
+  enter(tab, each("Brand color", "Pick the brand color"), "#123456")
+  expect tab.value("Brand color") == "#123456" and not tab.is_visible("Remove Card")
+  tab.click("Undo")
+  expect tab.value("Brand color") == "#c2410c" and not tab.is_visible("Remove Card")
 }
