@@ -87,6 +87,11 @@ pub fn Brief.mark(edit self, pair: Pair) {
 }
 
 pub fn Brief.unmark(edit self, front: Int, back: Int) {
+  claim @roles == old @roles
+  claim every pair: Pair {
+    @pairs.has(pair) == ((old @pairs).has(pair) and (pair.front, pair.back) != (front, back))
+  }
+
   @pairs.retain(pair => not pair.joins(front, back))
 }
 

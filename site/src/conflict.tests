@@ -14,3 +14,15 @@ test "every pair of a conflict is needed" {
     }
   }
 }
+
+test "the most that a pair can have counts the brand color, and respects its lock" {
+  var page = Template.minimal.brief(rgb(0x808080))
+  (pair, grays) = (page.pairs[0], [rgb(0xcccccc), rgb(0x999999)])
+  expect best_try(page, grays, pair).ratio == 245
+  expect best_try(page, [rgb(0x000000), rgb(0xffffff)], pair).ratio == 2100
+  page.set_is_brand(pair.front, true)
+  expect best_try(page, [rgb(0xffffff), rgb(0x000000)], pair)
+    == Attempt { front: rgb(0x808080), back: rgb(0x000000), ratio: 531 }
+  page.set_is_brand(pair.back, true)
+  expect best_try(page, grays, pair).ratio == 100
+}

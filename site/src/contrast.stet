@@ -63,6 +63,8 @@ pub fn meets(a: Color, b: Color, target: Target) -> Bool {
 // a target just when the colors do.
 pub fn hundredths(a: Color, b: Color) -> Int {
   claim every target in 10..=210 { (result >= target * 10) == has_contrast(a, b, target) }
+  claim result * min(wcag_term(a), wcag_term(b)) <= 100 * max(wcag_term(a), wcag_term(b))
+  claim (result + 1) * min(wcag_term(a), wcag_term(b)) > 100 * max(wcag_term(a), wcag_term(b))
 
   (first, second) = (brightness(a), brightness(b))
   Int(100 * max(first, second) / min(first, second))

@@ -16,6 +16,11 @@ pub spec fn works(brief: Brief, palette: [Color], colors: [Color]) -> Bool {
     }
 }
 
+pub spec fn may_take(brief: Brief, palette: [Color], role: Size, color: Color) -> Bool {
+  role < brief.roles.size
+    and (color == brief.brand or (not brief.roles[role].is_brand and palette.has(color)))
+}
+
 pub spec fn nothing_works(brief: Brief, palette: [Color]) -> Bool {
   every colors: List<Color> { not works(brief, palette, colors) }
 }
@@ -71,6 +76,8 @@ pub fn find_granting(brief: Brief, palette: [Color], wishes: [Wish]) -> Scheme? 
 
 // The colors that a role may take.
 pub fn options(brief: Brief, palette: [Color], role: Size) -> List<Color> {
+  claim every color: Color { result.has(color) == may_take(brief, palette, role, color) }
+
   if brief.roles[role].is_brand { return [brief.brand] }
   palette.filter(color => color != brief.brand) + [brief.brand]
 }
