@@ -69,6 +69,15 @@ pub fn Project.prefer(edit self, mood: Mood) {
 // Puts a wish first, and then wishes that the other roles keep the colors that they have now.
 // Those that she picked most recently are the last to give way.
 pub fn Project.swap(edit self, wish: Wish, colors: [Color]) {
+  claim @wishes.first() == wish
+  claim every role in 0..colors.size {
+    role == wish.role or @wishes.has(Wish { role, color: colors[role] })
+  }
+
+  claim every other in @wishes[1..] {
+    other.role != wish.role and colors.get(other.role) == other.color
+  }
+
   var others = List.filled_by(colors.size, role => Wish { role, color: colors[role] })
   others.retain(other => other.role != wish.role)
   others.sort_by(

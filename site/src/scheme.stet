@@ -52,6 +52,10 @@ pub spec fn grants(colors: [Color], wishes: [Wish]) -> Bool {
   every wish in wishes { wish.role >= colors.size or colors[wish.role] == wish.color }
 }
 
+pub spec fn can_grant(brief: Brief, palette: [Color], wishes: [Wish]) -> Bool {
+  any colors: List<Color> { works(brief, palette, colors) and grants(colors, wishes) }
+}
+
 pub fn find(brief: Brief, palette: [Color]) -> Scheme? {
   claim if result is some(scheme) { identical(scheme.brief, brief) and scheme.palette == palette }
   claim if result is none { nothing_works(brief, palette) }

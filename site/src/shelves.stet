@@ -74,6 +74,7 @@ pub fn Entry.arranged(self, mood: Mood, wishes: [Wish]) -> Entry {
     result.verdict is :near_miss(same, _) and same == nudge
   }
 
+  claim if result.scheme() is some(shown) { taste.follows(shown, wishes) }
   claim every brief: Brief {
     if is_right(brief, @colors, @verdict) { is_right(brief, @colors, result.verdict) }
   }

@@ -4,7 +4,7 @@ import json { Json }
 import ./brief { Kind }
 import ./color { Color }
 import ./oklch { Oklch }
-import ./scheme { Scheme, Wish }
+import ./scheme { Scheme, Wish, can_grant, grants }
 
 // The kind of page to prefer, where a palette allows both.
 pub type Mood = light | dark
@@ -14,12 +14,36 @@ pub fn mood_of(page: Color) -> Mood {
   if Oklch(page).lightness < 0.6 { :dark } else { :light }
 }
 
+// A wish only gives way if no assignment has it along with those before it.
+pub spec fn follows(shown: Scheme, wishes: [Wish]) -> Bool {
+  every last in 0..wishes.size {
+    if can_grant(shown.brief, shown.palette, wishes[..last + 1]) {
+      grants(shown.colors, [wishes[last]])
+    }
+  }
+}
+
 // Grants each wish that fits with those before it, and settles the other roles by taste.
 pub fn arrange(start: Scheme, mood: Mood, wishes: [Wish]) -> Scheme {
   claim identical(result.brief, start.brief) and result.palette == start.palette
+  claim follows(result, wishes)
 
   var draft = Draft { scheme: start }
-  for wish in wishes { _ = draft.grant(wish) }
+  for at, wish in wishes {
+    invariant every settled in draft.settled { wishes[..at].has(settled) }
+    invariant every last in 0..at {
+      if can_grant(start.brief, start.palette, wishes[..last + 1]) {
+        draft.settled.has(wishes[last])
+      }
+    }
+
+    // Whatever grants all the wishes so far grants those that were settled.
+    prove every colors: List<Color> {
+      if grants(colors, wishes[..at + 1]) { grants(colors, draft.settled + [wish]) }
+    }
+
+    _ = draft.grant(wish)
+  }
 
   roles = start.brief.roles
   for role in List.filled_by(roles.size, at => at).sorted_by(at => turn(roles[at].kind)) {
@@ -46,10 +70,13 @@ table turn(kind: Kind) -> Int {
 
 // A scheme, and the choices in it that are settled.
 type Draft { scheme: Scheme, settled: List<Wish> = [] }
+  claim grants(@scheme.colors, @settled)
 
 // Returns false, and changes nothing, if no scheme has this wish along with those that are settled.
 fn Draft.grant(edit self, wish: Wish) -> Bool {
   claim identical(@scheme.brief, old @scheme.brief) and @scheme.palette == old @scheme.palette
+  claim result == can_grant(@scheme.brief, @scheme.palette, old @settled + [wish])
+  claim @settled == if result { old @settled + [wish] } else { old @settled }
 
   if @scheme.colors.get(wish.role) != wish.color {
     @scheme =
