@@ -65,6 +65,12 @@ pub fn Brief.set_brand(edit self, color: Color) {
 }
 
 pub fn Brief.target(self, front: Int, back: Int) -> Target? {
+  claim every target: Target {
+    (result == target) == any pair in @pairs {
+      (pair.front, pair.back, pair.target) == (front, back, target)
+    }
+  }
+
   @pairs.first_where(pair => pair.joins(front, back))?.target
 }
 
@@ -79,8 +85,11 @@ pub fn Brief.find_role(self, name: Str) -> Size? {
 // Marks a pair, or changes its target if it's marked already.
 pub fn Brief.mark(edit self, pair: Pair) {
   require can_sit_on(@roles, pair.front, pair.back)
-  claim @pairs.has(pair)
-  claim every other in old @pairs { other.joins(pair.front, pair.back) or @pairs.has(other) }
+  claim @roles == old @roles and @pairs.has(pair)
+  claim every other in @pairs { other == pair or (old @pairs).has(other) }
+  claim every other in old @pairs {
+    (other.front, other.back) == (pair.front, pair.back) or @pairs.has(other)
+  }
 
   @unmark(pair.front, pair.back)
   @pairs.push(pair)
@@ -96,11 +105,20 @@ pub fn Brief.unmark(edit self, front: Int, back: Int) {
 }
 
 pub fn Brief.set_is_brand(edit self, role: Size, is_brand: Bool) {
+  claim @pairs == old @pairs
+  claim @roles == (old @roles).with_item_at(role, Role { ..old @roles[role], is_brand })
+
   @roles[role].is_brand = is_brand
 }
 
 // Adds a role that sits on nothing, and returns its position, or none if the brief is full.
 pub fn Brief.add_role(edit self, kind: Kind) -> Size? {
+  claim @pairs == old @pairs and (old @roles).is_prefix_of(@roles)
+  claim (result is none) == (old @roles.size == max_roles)
+  claim if result is some(at) {
+    at == old @roles.size and @roles[at].kind == kind and not @roles[at].is_brand
+  }
+
   if @roles.size == max_roles { return none }
   @roles.push(Role { name: @unused_name(kind), kind })
   @roles.size - 1
@@ -118,6 +136,14 @@ fn Brief.unused_name(self, kind: Kind) -> Name {
 
 // Returns false, and changes nothing, if another role has that name.
 pub fn Brief.rename(edit self, role: Size, name: Name) -> Bool {
+  claim @pairs == old @pairs
+  claim @roles
+    == if result {
+      (old @roles).with_item_at(role, Role { ..old @roles[role], name })
+    } else {
+      old @roles
+    }
+
   if @find_role(name) is some(other) and other != role { return false }
   @roles[role].name = name
   true
@@ -126,10 +152,32 @@ pub fn Brief.rename(edit self, role: Size, name: Name) -> Bool {
 // Removes a role and its pairs. The page itself can't be removed.
 pub fn Brief.remove_role(edit self, role: Size) {
   require 0 < role < @roles.size
+  claim @roles == (old @roles).without(role)
+
+  // Every other pair stays, between the same two roles and with the same target.
+  claim every before in old @pairs {
+    before.front == role
+      or before.back == role
+      or any after in @pairs { is_same_pair(before, after, role) }
+  }
+
+  claim every after in @pairs {
+    any before in old @pairs { is_same_pair(before, after, role) }
+  }
 
   @pairs.retain(pair => pair.front != role and pair.back != role)
   @pairs = @pairs.map(pair => pair.closing_gap(role))
   _ = @roles.remove(role)
+}
+
+spec fn is_same_pair(before: Pair, after: Pair, removed: Int) -> Bool {
+  before.target == after.target
+    and before.front == former_position(after.front, removed)
+    and before.back == former_position(after.back, removed)
+}
+
+spec fn former_position(role: Int, removed: Int) -> Int {
+  if role < removed { role } else { role + 1 }
 }
 
 fn Pair.closing_gap(self, gap: Size) -> Pair {

@@ -17,6 +17,18 @@ pub fn placed_on(brief: Brief, surface: Size, kind: Kind) -> List<Size> {
     }
   }
 
+  // A card or a button is drawn on the page if it sits on nothing, and otherwise only as marked.
+  claim every role in 0..brief.roles.size {
+    if brief.roles[role].kind == kind and kind is :card | :button {
+      result.has(role)
+        == if every pair in brief.pairs { pair.front != role } {
+          surface == 0
+        } else {
+          any pair in brief.pairs { pair.joins(role, surface) }
+        }
+    }
+  }
+
   // A card or a button that sits on nothing goes on the page, so that what's on it can be seen.
   takes_strays = surface == 0 and kind is :card | :button
   of_kind(brief, kind).filter(role => {
