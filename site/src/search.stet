@@ -38,6 +38,9 @@ spec fn is_answer(pairs: [Pair], options: [List<Color>], answer: List<Color>?) -
   every colors: List<Color> { not is_solution(pairs, options, colors) }
 }
 
+// Each strike and each guess makes this smaller, which is why the search ends.
+spec fn option_count(options: [List<Color>]) -> Int { options.sum(colors => colors.size) }
+
 pub fn solve(pairs: [Pair], options: List<List<Color>>) -> List<Color>? {
   proved require are_in_range(pairs, options.size)
   claim is_answer(pairs, options, result)
@@ -57,6 +60,7 @@ pub fn solve(pairs: [Pair], options: List<List<Color>>) -> List<Color>? {
 fn explore(pairs: [Pair], options: List<List<Color>>, edit trouble: List<Int>) -> List<Color>? {
   proved require are_in_range(pairs, options.size)
   claim is_answer(pairs, options, result)
+  decreases option_count(options)
 
   var left = copy options
   narrow(pairs, edit left)
@@ -79,7 +83,7 @@ fn explore(pairs: [Pair], options: List<List<Color>>, edit trouble: List<Int>) -
 // Chooses among the roles that still have a choice.
 fn most_troublesome(options: [List<Color>], trouble: [Int]) -> Size? {
   claim if result is some(role) {
-    role < options.size
+    role < options.size and options[role].size > 1
   } else {
     every colors in options { colors.size <= 1 }
   }
@@ -92,14 +96,20 @@ fn most_troublesome(options: [List<Color>], trouble: [Int]) -> Size? {
 fn narrow(pairs: [Pair], edit options: List<List<Color>>) {
   proved require are_in_range(pairs, options.size)
   claim has_same_solutions(pairs, options, old options)
+  claim option_count(options) <= option_count(old options)
 
   var is_settled = false
   while not is_settled {
     // An option with no partner is in no solution, so striking it out loses none.
     invariant has_same_solutions(pairs, options, old options)
+    invariant option_count(options) <= option_count(old options)
+    decreases option_count(options) + if is_settled { 0 } else { 1 }
 
+    spec count = option_count(options)
     is_settled = true
     for pair in pairs {
+      invariant option_count(options) + (if is_settled { 0 } else { 1 }) <= count
+
       if narrow_pair(pair, edit options) { is_settled = false }
       if options[pair.front].is_empty() { return }
     }
@@ -109,15 +119,24 @@ fn narrow(pairs: [Pair], edit options: List<List<Color>>) {
 // Returns whether it struck anything out.
 fn narrow_pair(pair: Pair, edit options: List<List<Color>>) -> Bool {
   claim has_same_solutions([pair], options, old options)
+  claim option_count(options) + (if result { 1 } else { 0 }) <= option_count(old options)
 
-  fronts = with_partner(options[pair.front], options[pair.back], pair.target)
-  backs = with_partner(options[pair.back], fronts, pair.target)
-  has_struck = fronts.size < options[pair.front].size or backs.size < options[pair.back].size
-  options[pair.front] = fronts
-  options[pair.back] = backs
-  has_struck
+  has_struck = narrow_role(pair.front, pair.back, pair.target, edit options)
+  narrow_role(pair.back, pair.front, pair.target, edit options) or has_struck
 }
 
-fn with_partner(colors: [Color], partners: [Color], target: contrast.Target) -> List<Color> {
-  colors.filter(color => partners.any(partner => meets(color, partner, target)))
+// Strikes out the options of one role that have no partner among the other's.
+fn narrow_role(
+  role: Size,
+  other: Size,
+  target: contrast.Target,
+  edit options: List<List<Color>>,
+) -> Bool {
+  claim has_same_solutions([Pair { front: role, back: other, target }], options, old options)
+  claim option_count(options) + (if result { 1 } else { 0 }) <= option_count(old options)
+
+  kept = options[role].filter(color => options[other].any(partner => meets(color, partner, target)))
+  has_struck = kept.size < options[role].size
+  options[role] = kept
+  has_struck
 }

@@ -48,6 +48,7 @@ spec fn is_fair(brief: Brief, entry: Entry) -> Bool {
 }
 
 pub fn judge_all(brief: Brief, palettes: [Palette], mood: Mood) -> List<Entry> {
+  claim terminates
   claim result.size == palettes.size
   claim every at in 0..result.size {
     result[at].name == palettes[at].name
