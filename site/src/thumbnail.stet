@@ -12,10 +12,10 @@ pub view Strip(colors: [Color]) {
 }
 
 pub view Thumbnail(scheme: Scheme) {
-  <span class="thumbnail" aria-hidden="true" style.background-color="{scheme.colors[0].css()}">
+  <span class="thumbnail" aria-hidden="true" data-role={0} style.background-color="{scheme.colors[0].css()}">
     <span class="sketch"><Sketch scheme={scheme} surface={0}/></span>
     if first_on(scheme, 0, :card) is some(card) {
-      <span class="sketch inset" style.background-color="{scheme.colors[card].css()}">
+      <span class="sketch inset" data-role={card} style.background-color="{scheme.colors[card].css()}">
         <Sketch scheme={scheme} surface={card}/>
       </span>
     }
@@ -26,24 +26,24 @@ view Sketch(scheme: Scheme, surface: Size) {
   is_page = surface == 0
 
   if not is_page and first_on(scheme, surface, :icon) is some(role) {
-    <span style.color="{scheme.colors[role].css()}"><Icon name={icons.amphora}/></span>
+    <span data-role={role} style.color="{scheme.colors[role].css()}"><Icon name={icons.amphora}/></span>
   }
   if is_page and first_on(scheme, surface, :heading) is some(role) {
-    <span class="title" style.color="{scheme.colors[role].css()}">"Slow pots"</span>
+    <span class="title" data-role={role} style.color="{scheme.colors[role].css()}">"Slow pots"</span>
   }
   if first_on(scheme, surface, :text) is some(role) {
-    <span style.color="{scheme.colors[role].css()}">
+    <span data-role={role} style.color="{scheme.colors[role].css()}">
       if is_page { "Thrown by hand" } else { "Vases" }
     </span>
   }
   if is_page and first_on(scheme, surface, :button) is some(button) {
-    <span class="pill" style.background-color="{scheme.colors[button].css()}">
+    <span class="pill" data-role={button} style.background-color="{scheme.colors[button].css()}">
       if first_on(scheme, button, :text) is some(role) {
-        <span style.color="{scheme.colors[role].css()}">"Shop"</span>
+        <span data-role={role} style.color="{scheme.colors[role].css()}">"Shop"</span>
       }
     </span>
   } else if first_on(scheme, surface, :link) is some(role) {
-    <u style.color="{scheme.colors[role].css()}">"See all"</u>
+    <u data-role={role} style.color="{scheme.colors[role].css()}">"See all"</u>
   }
 }
 

@@ -1,0 +1,65 @@
+// Runs in the page, for test/painted.py. It only measures, and judges nothing.
+window.probe = {
+  all: selector => [...document.querySelectorAll(selector)],
+  texts: selector => probe.all(selector).map(element => element.textContent.trim()),
+
+  async until(selector) {
+    while (!document.querySelector(selector)) await new Promise(requestAnimationFrame);
+    await Promise.allSettled(document.getAnimations().map(animation => animation.finished));
+  },
+
+  async click(selector, text) {
+    probe.all(selector).find(element => element.textContent.includes(text)).click();
+    await new Promise(requestAnimationFrame);
+  },
+
+  box(selector) {
+    const { x, y, width, height } = document.querySelector(selector).getBoundingClientRect();
+    const [left, top] = [Math.floor(x), Math.floor(y)];
+    return { x: left, y: top, width: Math.ceil(x + width) - left, height: Math.ceil(y + height) - top };
+  },
+
+  // Where an element's words or icon are drawn, even if they spill over its sides.
+  inkBox(element) {
+    const range = document.createRange();
+    range.selectNodeContents(element);
+    const [own, ink] = [element.getBoundingClientRect(), range.getBoundingClientRect()];
+    return [ink.left, Math.max(own.top, ink.top), ink.right, Math.min(own.bottom, ink.bottom)];
+  },
+
+  // A strip along the top of a surface, clear of its corners and of what's on it.
+  fillBox(element) {
+    const { left, top, width } = element.getBoundingClientRect();
+    return [left + width * 0.4, top + 1, left + width * 0.6, top + 3];
+  },
+
+  // For each part of the sample or a thumbnail, counts the pixels of each color in a screenshot.
+  async measure(root, surfaces, png, scale) {
+    const bytes = Uint8Array.from(atob(png), letter => letter.charCodeAt(0));
+    const picture = await createImageBitmap(new Blob([bytes]));
+    const canvas = new OffscreenCanvas(picture.width, picture.height).getContext("2d");
+    canvas.drawImage(picture, 0, 0);
+    const origin = probe.box(root);
+    const parts = probe.all(`${root} [data-role]`);
+
+    return parts.map(element => {
+      const isSurface = element.matches(surfaces);
+      const [left, top, right, bottom] = isSurface ? probe.fillBox(element) : probe.inkBox(element);
+      const [x, y] = [Math.ceil((left - origin.x) * scale), Math.ceil((top - origin.y) * scale)];
+      const size = [right - left, bottom - top].map(length => Math.floor(length * scale) - 1);
+      const { data } = canvas.getImageData(x, y, ...size);
+      const counts = new Map();
+      for (let at = 0; at < data.length; at += 4) {
+        const code = (data[at] << 16) | (data[at + 1] << 8) | data[at + 2];
+        counts.set(code, (counts.get(code) ?? 0) + 1);
+      }
+
+      return {
+        role: Number(element.dataset.role),
+        parent: parts.indexOf(element.parentElement.closest(surfaces)),
+        isSurface,
+        pixels: [...counts],
+      };
+    });
+  },
+};
