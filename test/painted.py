@@ -1,16 +1,20 @@
 #!/usr/bin/env python3
 """Opens the built site on generated projects, and reads the colors that Chromium really paints.
 
-A page test can only read inline styles, so it misses whatever a style sheet does to them. The
-ratios here come from WCAG's formula and the screenshots' pixels, and share nothing with the page.
+A page test can only read inline styles, so it misses whatever a style sheet does to them. This also
+checks the verdict, the ratios and the CSS that the page gives. Its contrast and its search are
+plain ones, which share nothing with the page's.
 
     stet build && SITE=site/tmp/site test/painted.py [FIRST_SEED COUNT]
 """
 import collections
+import functools
+import itertools
 import json
 import os
 import pathlib
 import random
+import re
 import sys
 
 sys.dont_write_bytecode = True
@@ -18,6 +22,9 @@ from support.chromium import open_site
 
 PROBE = (pathlib.Path(__file__).parent / "support/probe.js").read_text()
 LAYERS = {"background": 0, "card": 1, "button": 2, "heading": 3, "text": 3, "link": 3, "icon": 3}
+SHELVES = {"Meets every target": "Readable", "Near miss": "Near misses", "Rejected": "Rejected"}
+FILL_TARGETS = [10, 11, 15]
+INK_TARGETS = [15, 20, 30, 45, 70]  # Above 1, so that the pixels differ from their surface's.
 SCALE = 3  # At this many pixels to one, the thinnest letter covers some of them fully.
 
 
@@ -30,14 +37,24 @@ def channels(code):
     return (code >> 16, code >> 8 & 255, code & 255)
 
 
+@functools.cache
 def ratio(first, second):
     def brightness(code):
         values = [value / 255 for value in channels(code)]
-        red, green, blue = [c / 12.92 if c <= 0.04045 else ((c + 0.055) / 1.055) ** 2.4 for c in values]
-        return 0.2126 * red + 0.7152 * green + 0.0722 * blue + 0.05
+        r, g, b = [c / 12.92 if c <= 0.04045 else ((c + 0.055) / 1.055) ** 2.4 for c in values]
+        return 0.2126 * r + 0.7152 * g + 0.0722 * b + 0.05
 
     darker, lighter = sorted([brightness(first), brightness(second)])
     return lighter / darker
+
+
+def ratio_text(first, second):
+    hundredths = int(ratio(first, second) * 100)
+    return f"{hundredths // 100}.{hundredths % 100:02}"
+
+
+def codes_in(text):
+    return [int(digits, 16) for digits in re.findall("#([0-9a-f]{6})", text)]
 
 
 class Project:
@@ -48,12 +65,12 @@ class Project:
         self.brand = rng.randrange(1 << 24)
         light, dark = rng.randrange(1 << 24) | 0xC0C0C0, rng.randrange(1 << 24) & 0x3F3F3F
         self.palette = [light, dark] + [rng.randrange(1 << 24) for _ in range(rng.randrange(4))]
-        self.kinds = ["background"] + rng.choices(list(LAYERS), k=rng.choice([0, 3, 5, 7, 9, 11, 11]))
+        others = rng.choice([0, 3, 5, 7, 9, 11, 11])
+        self.kinds = ["background"] + rng.choices(list(LAYERS), k=others)
         roles = range(len(self.kinds))
         self.locked = [role for role in roles if rng.random() < 0.08]
-        # Words and icons need at least 1.5, so that their pixels differ from their surface's.
         self.targets = {
-            (front, back): rng.choice([10, 11, 15] if self.layer(front) < 3 else [15, 20, 30, 45, 70])
+            (front, back): rng.choice(FILL_TARGETS if self.layer(front) < 3 else INK_TARGETS)
             for front in roles
             for back in roles
             if self.layer(front) > self.layer(back) and rng.random() < 0.5
@@ -73,7 +90,7 @@ class Project:
             {"name": f"R{role}", "kind": kind, "is_brand": role in self.locked}
             for role, kind in enumerate(self.kinds)
         ]
-        pairs = [{"front": f, "back": b, "target": target} for (f, b), target in self.targets.items()]
+        pairs = [{"front": f, "back": b, "target": t} for (f, b), t in self.targets.items()]
         return json.dumps({
             "brief": {"brand": color(self.brand), "roles": roles, "pairs": pairs},
             "mood": self.mood,
@@ -86,6 +103,23 @@ class Project:
         placed = {front for front, _ in self.targets}
         roles = range(len(self.kinds))
         return {(role, 0) for role in roles if self.layer(role) in (1, 2) and role not in placed}
+
+    def options(self, role, palette):
+        return [self.brand] if role in self.locked else palette + [self.brand]
+
+    def can_meet(self, pairs):
+        """Tries every coloring of the surfaces. Each other role then needs one color that fits."""
+        surfaces = sorted({back for _, back in pairs})
+
+        def fits(front, chosen):
+            needs = [(chosen[b], self.targets[f, b]) for f, b in pairs if f == front]
+            colors = [chosen[front]] if front in chosen else self.options(front, self.palette)
+            return any(all(ratio(c, back) >= t / 10 for back, t in needs) for c in colors)
+
+        colorings = itertools.product(*[self.options(role, self.palette) for role in surfaces])
+        fronts = {front for front, _ in pairs}
+        choices = (dict(zip(surfaces, coloring)) for coloring in colorings)
+        return any(all(fits(front, chosen) for front in fronts) for chosen in choices)
 
 
 def set_window(tab, project, height):
@@ -142,19 +176,19 @@ def painted(tab, project, root, surfaces):
             expect(len(codes) > 1, f"{where} can't be seen")
             expect(codes[0] == under.color, f"{where} isn't on its surface's color")
             color = codes[1]
-            expect(all(is_blend(code, *codes[:2]) for code in codes), f"{where} overlaps something")
+            expect(all(is_blend(code, *codes[:2]) for code in codes), f"{where} is overlapped")
         found.append(Part(one["role"], under.role, color, under.color))
     return found
 
 
 def check_parts(project, colors, parts):
-    """Returns the roles that could have been drawn on some surface, and weren't."""
+    """Returns each role and surface that could have been drawn, and wasn't."""
     backgrounds = {(role, None) for role, kind in enumerate(project.kinds) if kind == "background"}
     places = set(project.targets) | project.strays() | backgrounds
     for part in parts:
         expect((part.role, part.surface) in places, f"R{part.role} isn't marked on R{part.surface}")
         wanted = project.brand if part.role in project.locked else colors[part.role]
-        expect(part.color == wanted, f"R{part.role} is painted #{part.color:06x}, and not #{wanted:06x}")
+        expect(part.color == wanted, f"R{part.role} is #{part.color:06x}, and not #{wanted:06x}")
         if target := project.targets.get((part.role, part.surface)):
             expect(ratio(part.color, part.ground) >= target / 10, f"{part} is too faint")
     return places - {(part.role, part.surface) for part in parts}
@@ -172,20 +206,71 @@ def check_thumbnail(tab, project, colors, shelf):
     tile = ".tile[aria-pressed=true]"
 
     # Without the other tiles, this one is at the top.
-    tab.run(f"probe.all('.tiles > li:not(:has({tile}))').forEach(other => other.style.display = 'none')")
+    others = f".tiles > li:not(:has({tile}))"
+    tab.run(f"probe.all('{others}').forEach(other => other.style.display = 'none')")
     missing = check_parts(project, colors, painted(tab, project, tile, ".thumbnail, .inset, .pill"))
     expect((0, None) not in missing, "the thumbnail lacks the page")
+
+
+def check_assignment(tab, project, colors, shelf):
+    palette = project.palette
+    if shelf == "Near misses":
+        before, after = codes_in(texts(tab, ".rescue strong")[0])
+        expect(before in palette, "the rescue changes a color that isn't the palette's")
+        palette = [after if color == before else color for color in palette]
+    for role, color in enumerate(colors):
+        expect(color in project.options(role, palette), f"R{role} may not take #{color:06x}")
+
+
+def check_figures(tab, project, colors):
+    rows = [
+        (f"R{front} on R{back}", ratio_text(colors[front], colors[back]), f"{target / 10:g}")
+        for (front, back), target in project.targets.items()
+    ]
+    click(tab, "#details [role=tab]", "Contrast")
+    cells = [cell for name, shown, target in rows for cell in (name, shown, f"≥ {target}")]
+    expect(texts(tab, "tbody tr:has(.specimen) > *") == cells, "the table is wrong")
+
+    click(tab, "#details [role=tab]", "CSS")
+    [css] = texts(tab, ".details pre")
+    variables = [(f"r{role}", f"{color:06x}") for role, color in enumerate(colors)]
+    expect(re.findall(r"--(\w+): #(\w+);", css) == variables, "the CSS has the wrong colors")
+    expect(re.findall(r"/\* (.+?): (\S+), needs (\S+) \*/", css) == rows, "its ratios are wrong")
+
+
+def check_rejection(tab, project):
+    [reason] = texts(tab, ".reason")
+    blamed = {(int(front), int(back)) for front, back in re.findall(r"R(\d+) on R(\d+)", reason)}
+    expect(not project.can_meet(blamed), "the pairs that are blamed can be met")
+    expect(all(project.can_meet(blamed - {pair}) for pair in blamed), "a pair is blamed needlessly")
+    for front, back in blamed:
+        needs = f"R{front} on R{back} needs {project.targets[front, back] / 10:g}"
+        expect(needs in reason, "a pair is given the wrong target")
+    if len(blamed) == 1:
+        options = [project.options(role, project.palette) for role in blamed.pop()]
+        tries = list(itertools.product(*options))
+        best, named = max(tries, key=lambda two: ratio(*two)), tuple(codes_in(reason))
+        expect(f"The most it can have is {ratio_text(*best)}," in reason, "that isn't the most")
+        expect(named in tries and ratio_text(*named) == ratio_text(*best), "not with those colors")
 
 
 def check(tab, project):
     """Returns the shelf that the palette is on."""
     open_project(tab, project)
     [badge] = texts(tab, "#preview > header .badge")
-    shelf = {"Meets every target": "Readable", "Near miss": "Near misses", "Rejected": "Rejected"}[badge]
-    if shelf != "Rejected":
-        colors = [int(text[1:], 16) for text in texts(tab, ".hex")]
+    shelf = SHELVES[badge]
+    expect((shelf == "Readable") == project.can_meet(project.targets), f"{badge} is wrong")
+    if shelf == "Rejected":
+        check_rejection(tab, project)
+    else:
+        colors = codes_in(" ".join(texts(tab, ".hex")))
+        check_assignment(tab, project, colors, shelf)
         check_sample(tab, project, colors)
+        check_figures(tab, project, colors)
         check_thumbnail(tab, project, colors, shelf)
+
+    click(tab, "#shelves [role=tab]", shelf)
+    expect("Your palette" in texts(tab, ".tile strong"), "it isn't listed under its verdict's tab")
     return shelf
 
 

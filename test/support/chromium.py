@@ -54,7 +54,8 @@ class Tab:
 
     def run(self, script):
         """Returns the value of some JavaScript, once any promise has settled."""
-        reply = self.call("Runtime.evaluate", expression=script, awaitPromise=True, returnByValue=True)
+        options = {"awaitPromise": True, "returnByValue": True}
+        reply = self.call("Runtime.evaluate", expression=script, **options)
         if "exceptionDetails" in reply:
             raise RuntimeError(reply["result"].get("description"))
         return reply["result"].get("value")
@@ -88,8 +89,9 @@ def open_site(folder):
         # Chromium won't start its own sandbox as root. It only loads this site.
         flags += ["--no-sandbox"] if os.geteuid() == 0 else []
         # It reads requests from descriptor 3, and writes replies to 4.
+        redirect = 'exec "$@" 3<&0 4>&1 </dev/null >/dev/null'
         browser = subprocess.Popen(
-            ["sh", "-c", 'exec "$@" 3<&0 4>&1 </dev/null >/dev/null', "sh", find_chromium(), *flags],
+            ["sh", "-c", redirect, "sh", find_chromium(), *flags],
             stdin=their_input, stdout=their_output, stderr=subprocess.DEVNULL,
         )
         os.close(their_input)

@@ -16,7 +16,8 @@ window.probe = {
   box(selector) {
     const { x, y, width, height } = document.querySelector(selector).getBoundingClientRect();
     const [left, top] = [Math.floor(x), Math.floor(y)];
-    return { x: left, y: top, width: Math.ceil(x + width) - left, height: Math.ceil(y + height) - top };
+    const [right, bottom] = [Math.ceil(x + width), Math.ceil(y + height)];
+    return { x: left, y: top, width: right - left, height: bottom - top };
   },
 
   // Where an element's words or icon are drawn, even if they spill over its sides.
@@ -44,7 +45,7 @@ window.probe = {
 
     return parts.map(element => {
       const isSurface = element.matches(surfaces);
-      const [left, top, right, bottom] = isSurface ? probe.fillBox(element) : probe.inkBox(element);
+      const [left, top, right, bottom] = (isSurface ? probe.fillBox : probe.inkBox)(element);
       const [x, y] = [Math.ceil((left - origin.x) * scale), Math.ceil((top - origin.y) * scale)];
       const size = [right - left, bottom - top].map(length => Math.floor(length * scale) - 1);
       const { data } = canvas.getImageData(x, y, ...size);
