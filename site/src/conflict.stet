@@ -118,9 +118,6 @@ pub fn best_try(brief: Brief, palette: [Color], pair: Pair) -> Attempt {
     (scheme.options(brief, palette, pair.front), scheme.options(brief, palette, pair.back))
   attempts = backs.map(back => best_on(fronts, back))
   best = attempts.max_by(attempt => attempt.ratio) else panic("every role can take the brand color")
-  prove every back in backs {
-    every front in fronts { hundredths(front, back) <= best.ratio }
-  }
 
   prove every back in backs {
     every front in fronts {

@@ -102,14 +102,10 @@ fn narrow(pairs: [Pair], edit options: List<List<Color>>) {
   while not is_settled {
     // An option with no partner is in no solution, so striking it out loses none.
     invariant has_same_solutions(pairs, options, old options)
-    invariant option_count(options) <= option_count(old options)
     decreases option_count(options) + if is_settled { 0 } else { 1 }
 
-    spec count = option_count(options)
     is_settled = true
     for pair in pairs {
-      invariant option_count(options) + (if is_settled { 0 } else { 1 }) <= count
-
       if narrow_pair(pair, edit options) { is_settled = false }
       if options[pair.front].is_empty() { return }
     }

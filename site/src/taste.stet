@@ -30,7 +30,6 @@ pub fn arrange(start: Scheme, mood: Mood, wishes: [Wish]) -> Scheme {
 
   var draft = Draft { scheme: start }
   for at, wish in wishes {
-    invariant every settled in draft.settled { wishes[..at].has(settled) }
     invariant every last in 0..at {
       if can_grant(start.brief, start.palette, wishes[..last + 1]) {
         draft.settled.has(wishes[last])

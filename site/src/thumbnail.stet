@@ -12,10 +12,19 @@ pub view Strip(colors: [Color]) {
 }
 
 pub view Thumbnail(scheme: Scheme) {
-  <span class="thumbnail" aria-hidden="true" data-role={0} style.background-color="{scheme.colors[0].css()}">
+  <span
+    class="thumbnail"
+    aria-hidden="true"
+    data-role={0}
+    style.background-color="{scheme.colors[0].css()}"
+  >
     <span class="sketch"><Sketch scheme={scheme} surface={0}/></span>
     if first_on(scheme, 0, :card) is some(card) {
-      <span class="sketch inset" data-role={card} style.background-color="{scheme.colors[card].css()}">
+      <span
+        class="sketch inset"
+        data-role={card}
+        style.background-color="{scheme.colors[card].css()}"
+      >
         <Sketch scheme={scheme} surface={card}/>
       </span>
     }
@@ -26,10 +35,14 @@ view Sketch(scheme: Scheme, surface: Size) {
   is_page = surface == 0
 
   if not is_page and first_on(scheme, surface, :icon) is some(role) {
-    <span data-role={role} style.color="{scheme.colors[role].css()}"><Icon name={icons.amphora}/></span>
+    <span data-role={role} style.color="{scheme.colors[role].css()}">
+      <Icon name={icons.amphora}/>
+    </span>
   }
   if is_page and first_on(scheme, surface, :heading) is some(role) {
-    <span class="title" data-role={role} style.color="{scheme.colors[role].css()}">"Slow pots"</span>
+    <span class="title" data-role={role} style.color="{scheme.colors[role].css()}">
+      "Slow pots"
+    </span>
   }
   if first_on(scheme, surface, :text) is some(role) {
     <span data-role={role} style.color="{scheme.colors[role].css()}">
