@@ -65,6 +65,10 @@ class Project:
         self.brand = rng.randrange(1 << 24)
         light, dark = rng.randrange(1 << 24) | 0xC0C0C0, rng.randrange(1 << 24) & 0x3F3F3F
         self.palette = [light, dark] + [rng.randrange(1 << 24) for _ in range(rng.randrange(4))]
+        # A palette with no very light or very dark color is often a near miss, or rejected.
+        if seed % 3 == 0:
+            self.palette = [(code >> 1 & 0x7F7F7F) + 0x404040 for code in self.palette]
+        rng.shuffle(self.palette)
         others = rng.choice([0, 3, 5, 7, 9, 11, 11])
         self.kinds = ["background"] + rng.choices(list(LAYERS), k=others)
         roles = range(len(self.kinds))
@@ -107,19 +111,18 @@ class Project:
     def options(self, role, palette):
         return [self.brand] if role in self.locked else palette + [self.brand]
 
-    def can_meet(self, pairs):
-        """Tries every coloring of the surfaces. Each other role then needs one color that fits."""
-        surfaces = sorted({back for _, back in pairs})
-
-        def fits(front, chosen):
-            needs = [(chosen[b], self.targets[f, b]) for f, b in pairs if f == front]
+    def can_meet(self, pairs, chosen=None):
+        """Tries each color for each surface in turn, while every role still has one that fits."""
+        chosen = chosen or {}
+        for front in {front for front, _ in pairs}:
+            needs = [(chosen[b], self.targets[front, b]) for b in chosen if (front, b) in pairs]
             colors = [chosen[front]] if front in chosen else self.options(front, self.palette)
-            return any(all(ratio(c, back) >= t / 10 for back, t in needs) for c in colors)
+            if not any(all(ratio(c, back) >= t / 10 for back, t in needs) for c in colors):
+                return False
 
-        colorings = itertools.product(*[self.options(role, self.palette) for role in surfaces])
-        fronts = {front for front, _ in pairs}
-        choices = (dict(zip(surfaces, coloring)) for coloring in colorings)
-        return any(all(fits(front, chosen) for front in fronts) for chosen in choices)
+        surface = min({back for _, back in pairs} - set(chosen), default=None)
+        colors = self.options(surface, self.palette)
+        return surface is None or any(self.can_meet(pairs, chosen | {surface: c}) for c in colors)
 
 
 def set_window(tab, project, height):
@@ -239,6 +242,7 @@ def check_figures(tab, project, colors):
 
 
 def check_rejection(tab, project):
+    """Returns how many pairs are blamed."""
     [reason] = texts(tab, ".reason")
     blamed = {(int(front), int(back)) for front, back in re.findall(r"R(\d+) on R(\d+)", reason)}
     expect(not project.can_meet(blamed), "the pairs that are blamed can be met")
@@ -247,22 +251,24 @@ def check_rejection(tab, project):
         needs = f"R{front} on R{back} needs {project.targets[front, back] / 10:g}"
         expect(needs in reason, "a pair is given the wrong target")
     if len(blamed) == 1:
-        options = [project.options(role, project.palette) for role in blamed.pop()]
+        options = [project.options(role, project.palette) for role in min(blamed)]
         tries = list(itertools.product(*options))
         best, named = max(tries, key=lambda two: ratio(*two)), tuple(codes_in(reason))
         expect(f"The most it can have is {ratio_text(*best)}," in reason, "that isn't the most")
         expect(named in tries and ratio_text(*named) == ratio_text(*best), "not with those colors")
+    return len(blamed)
 
 
 def check(tab, project):
-    """Returns the shelf that the palette is on."""
+    """Returns what became of the palette."""
     open_project(tab, project)
     [badge] = texts(tab, "#preview > header .badge")
     shelf = SHELVES[badge]
     expect((shelf == "Readable") == project.can_meet(project.targets), f"{badge} is wrong")
     if shelf == "Rejected":
-        check_rejection(tab, project)
+        outcome = "One pair blamed" if check_rejection(tab, project) == 1 else "Several blamed"
     else:
+        outcome = shelf
         colors = codes_in(" ".join(texts(tab, ".hex")))
         check_assignment(tab, project, colors, shelf)
         check_sample(tab, project, colors)
@@ -271,21 +277,21 @@ def check(tab, project):
 
     click(tab, "#shelves [role=tab]", shelf)
     expect("Your palette" in texts(tab, ".tile strong"), "it isn't listed under its verdict's tab")
-    return shelf
+    return outcome
 
 
-def main(first_seed=0, count=40):
-    shelves = collections.Counter()
+def main(first_seed=0, count=48):
+    outcomes = collections.Counter()
     with open_site(os.environ["SITE"]) as tab:
         tab.load()
         for seed in range(first_seed, first_seed + count):
             try:
-                shelves[check(tab, Project(seed))] += 1
+                outcomes[check(tab, Project(seed))] += 1
             except Exception:
                 print(f"It failed with seed {seed}: {Project(seed).saved()}", file=sys.stderr)
                 raise
-    print(dict(shelves))
-    expect(count < 40 or len(shelves) == 3, "the projects should have all three verdicts")
+    print(dict(outcomes))
+    expect(count < 48 or sum(n >= 3 for n in outcomes.values()) == 4, "an outcome is too rare")
 
 
 main(*map(int, sys.argv[1:]))
