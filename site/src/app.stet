@@ -9,10 +9,10 @@ import ./library_pane { LibraryPane }
 import ./preview_pane { PreviewPane }
 import ./studio
 
-// The project only changes in these ways. studio.change is proved to keep the brand color, and only
-// the brand color's own fields can set it.
+// The project only changes in these ways. The first is proved to keep the brand color, and only the
+// brand color's own fields can set it.
 claim never uses Storage.set except [
-  studio.change,
+  studio.change_current,
   studio.step_back,
   studio.step_forward,
   studio.set_brand,

@@ -73,6 +73,8 @@ pub fn isolate(brief: Brief, palette: [Color]) -> Brief {
   core
 }
 
+// A lone pair that's in reach could be met with the brand color everywhere else. Of several, each
+// is met by the assignment that shows another to be needed.
 proof fn reach_of_conflict(core: Brief, palette: [Color]) {
   require nothing_works(core, palette)
   require every pair in core.pairs { is_needed(core, palette, pair) }
@@ -119,6 +121,7 @@ pub fn best_try(brief: Brief, palette: [Color], pair: Pair) -> Attempt {
   attempts = backs.map(back => best_on(fronts, back))
   best = attempts.max_by(attempt => attempt.ratio) else panic("every role can take the brand color")
 
+  // If the best misses the target, so does every other.
   prove every back in backs {
     every front in fronts {
       best.ratio >= pair.target * 10 or not has_contrast(front, back, pair.target)

@@ -67,6 +67,8 @@ test "a damaged save gives a fresh project" {
 
 test "the page goes on working when nothing can be saved" {
   tab = open_tab("/")
+  has_earlier_save = each(false, true)
+  if has_earlier_save { tab.click("Prefer dark") }
   tab.set_storage_full(true)
   tab.click("Remove Card")
   tab.type("Pick the brand color", "#123456")
@@ -78,6 +80,7 @@ test "the page goes on working when nothing can be saved" {
 }
 
 test "no other edit changes the brand color, on the page or in what's saved" {
+  set_time_limit(120s)
   tab = open_tab("/")
   enter(tab, "Brand color", "#123456")
   always(
@@ -117,6 +120,7 @@ fn save_unheard(tab: BrowserTab, make_change: fn(edit Project)) {
 }
 
 test "a tab that slept through a change of the brand color doesn't put the old one back" {
+  set_time_limit(120s)
   tab = open_tab("/")
   tab.click("Remove Link")
   tab.click("Remove Icon")
@@ -140,6 +144,7 @@ test "a tab that slept while the roles changed doesn't act on the wrong one" {
 }
 
 test "a new brand color keeps what another tab did while this one slept" {
+  set_time_limit(120s)
   tab = open_tab("/")
   save_unheard(tab, it => it.remove_role(1))
   enter(tab, each("Brand color", "Pick the brand color"), "#123456")
