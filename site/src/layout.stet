@@ -5,6 +5,8 @@ pub fn backgrounds(brief: Brief) -> List<Size> { of_kind(brief, :background) }
 
 // The roles of one kind that are drawn on a surface.
 pub fn placed_on(brief: Brief, surface: Size, kind: Kind) -> List<Size> {
+  claim every role in result { role < brief.roles.size and brief.roles[role].kind == kind }
+
   // Every marked pair is drawn.
   claim every pair in brief.pairs {
     if pair.back == surface and brief.roles[pair.front].kind == kind { result.has(pair.front) }
@@ -43,6 +45,7 @@ pub fn sits_on_nothing(brief: Brief, role: Size) -> Bool {
 
 fn of_kind(brief: Brief, kind: Kind) -> List<Size> {
   claim every role in 0..brief.roles.size { result.has(role) == (brief.roles[role].kind == kind) }
+  claim every role in result { role < brief.roles.size }
 
   var found = List<Size>()
   for position, role in brief.roles {
