@@ -1,4 +1,5 @@
 import ./color { rgb }
+import ./library
 import ./templates { Template }
 
 const white = rgb(0xffffff)
@@ -41,4 +42,16 @@ test "a pure blue that's one point too light is rescued by one point" {
   page.mark(brief.Pair { front: 1, back: 0, target: 70 })
   :near_miss(nudge, found) = judge(page, [rgb(0x0000ff), white]) else panic("missed")
   expect nudge == Nudge { position: 0, points: -1 } and found.colors[1] == rgb(0x0000f8)
+}
+
+test "a rescue that lies between two whole points is found" {
+  page = Template.article.brief(rgb(0x9e0c10))
+  peach_fuzz = library.palettes.first_where(one => one.name == "Peach Fuzz") else panic("it's gone")
+
+  // The aside has to be light enough for its text, and still be told apart from the page. Its color
+  // is too dark at one point lighter, and too light at two.
+  var mended = copy peach_fuzz.colors
+  mended[1] = rgb(0xffe7d9)
+  expect scheme.find(page, mended) is not none
+  expect judge(page, peach_fuzz.colors) is :near_miss(Nudge { position: 1, .. }, _)
 }
