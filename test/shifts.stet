@@ -4,7 +4,7 @@ import parallel
 import /site/src/color { Color }
 import /site/src/oklch
 import /site/src/srgb { lights }
-import /site/src/verdict { max_points }
+import /site/src/verdict { max_tenths }
 
 data Lab { lightness: F64, a: F64, b: F64 }
 
@@ -61,13 +61,13 @@ fn has_room_for(start: Lab, lightness: F64, least: F64) -> Bool {
   false
 }
 
-fn fault(before: Color, start: Lab, points: Int) -> Str? {
-  after = oklch.shift(before, points)
+fn fault(before: Color, start: Lab, tenths: Int) -> Str? {
+  after = oklch.shift(before, tenths)
   end = lab(after)
-  wanted = (start.lightness + F64(points) / 100.0).clamp(0.0, 1.0)
+  wanted = (start.lightness + F64(tenths) / 1000.0).clamp(0.0, 1.0)
   allowed = rounding(wanted)
   if (end.lightness - wanted).abs() > allowed { return "has the wrong lightness" }
-  if (luminance(after) - luminance(before)) * points < 0 { return "goes the wrong way" }
+  if (luminance(after) - luminance(before)) * tenths < 0 { return "goes the wrong way" }
   if end.chroma() > start.chroma() + allowed { return "gains chroma" }
   if has_room_for(start, wanted, end.chroma() + allowed) { return "gives up too much chroma" }
 
@@ -84,9 +84,9 @@ fn first_fault(red: u8, values: [u8]) -> Text? {
       color = Color { red, green, blue }
       start = lab(color)
       if oklch.shift(color, 0) != color { return "{color.hex()} changes with no shift" }
-      for points in -max_points..=max_points {
-        if points != 0 and fault(color, start, points) is some(why) {
-          return "{color.hex()} by {points} is {oklch.shift(color, points).hex()}, which {why}"
+      for tenths in -max_tenths..=max_tenths {
+        if tenths != 0 and fault(color, start, tenths) is some(why) {
+          return "{color.hex()} by {tenths} is {oklch.shift(color, tenths).hex()}, which {why}"
         }
       }
     }

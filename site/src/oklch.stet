@@ -15,11 +15,11 @@ pub fn Oklch.new(color: Color) -> Oklch {
   Oklch { lightness, chroma: a.hypot(b), hue: b.atan2(a) }
 }
 
-// Lightens a color by this many points out of 100, or darkens it if they're negative. It keeps its
-// hue, and gives up only as much chroma as it must to stay within sRGB.
-pub fn shift(color: Color, points: Int) -> Color {
+// Lightens a color by this many tenths of a point, or darkens it if they're negative. Lightness has
+// 100 points. It keeps its hue, and gives up only as much chroma as it must to stay within sRGB.
+pub fn shift(color: Color, tenths: Int) -> Color {
   (start, a, b) = color.css().to_oklab()
-  lightness = (start + F64(points) / 100.0).clamp(0.0, 1.0)
+  lightness = (start + F64(tenths) / 1000.0).clamp(0.0, 1.0)
   share = share_that_fits(lightness, a, b)
   Color.from_css(colors.oklab(lightness, a * share, b * share))
 }

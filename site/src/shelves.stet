@@ -97,17 +97,17 @@ pub fn Entry.arranged(self, mood: Mood, wishes: [Wish]) -> Entry {
 // the most of their palettes.
 pub fn on_shelf(entries: [Entry], shelf: Shelf, mood: Mood) -> List<Entry> {
   claim is_permutation(result, entries.filter(entry => entry.shelf() == shelf))
-  claim every at in 1..result.size { result[at - 1].points() <= result[at].points() }
+  claim every at in 1..result.size { result[at - 1].nudge_size() <= result[at].nudge_size() }
 
   entries.filter(entry => entry.shelf() == shelf).sorted_by(entry => entry.rank(mood))
 }
 
 fn Entry.rank(self, mood: Mood) -> (Int, Bool, Int) {
-  (@points(), @goes_against(mood), @scheme().map(found => unused_colors(found)) else 0)
+  (@nudge_size(), @goes_against(mood), @scheme().map(found => unused_colors(found)) else 0)
 }
 
-fn Entry.points(self) -> Int {
-  if @verdict is :near_miss(nudge, _) { nudge.points.abs() } else { 0 }
+fn Entry.nudge_size(self) -> Int {
+  if @verdict is :near_miss(nudge, _) { nudge.tenths.abs() } else { 0 }
 }
 
 pub fn Entry.goes_against(self, mood: Mood) -> Bool {

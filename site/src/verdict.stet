@@ -8,14 +8,19 @@ import ./scheme { Scheme, nothing_works }
 // The most points of lightness, out of 100, that count as a small change.
 pub const max_points = 8
 
-type Points = Int where -max_points <= it <= max_points
+// Nudges go in tenths of a point. A color that has to differ from both a lighter and a darker one
+// may only work over a few of those, and one gray's hex code is three or more from the next.
+pub const max_tenths = 10 * max_points
 
-// One color of a palette is made lighter, or darker if `points` is negative.
-pub data Nudge { position: Size, points: Points }
+type Tenths = Int where -max_tenths <= it <= max_tenths
+
+// One color of a palette is made lighter, or darker if `tenths` is negative.
+pub data Nudge { position: Size, tenths: Tenths }
 
 pub fn Nudge.summary(self) -> Text {
-  direction = if @points < 0 { "darker" } else { "lighter" }
-  "{@points.abs().with_noun("point", "points")} {direction}"
+  (whole, rest) = (@tenths.abs() / 10, @tenths.abs() % 10)
+  amount = if rest == 0 { whole.with_noun("point", "points") } else { "{whole}.{rest} points" }
+  "{amount} {if @tenths < 0 { "darker" } else { "lighter" }}"
 }
 
 pub type Verdict = readable(Scheme) | near_miss(Nudge, Scheme) | rejected
@@ -27,10 +32,10 @@ pub spec fn is_right(brief: Brief, palette: [Color], verdict: Verdict) -> Bool {
     :readable(found) => identical(found.brief, brief) and found.palette == palette
     :near_miss(nudge, found) => nothing_works(brief, palette)
       and is_rescue(brief, palette, nudge, found)
-      and 1 <= nudge.points.abs() <= max_points
-      and every smaller in 1..nudge.points.abs() { no_nudge_works(brief, palette, smaller) }
+      and 1 <= nudge.tenths.abs() <= max_tenths
+      and every smaller in 1..nudge.tenths.abs() { no_nudge_works(brief, palette, smaller) }
     :rejected => nothing_works(brief, palette)
-      and every size in 1..=max_points { no_nudge_works(brief, palette, size) }
+      and every size in 1..=max_tenths { no_nudge_works(brief, palette, size) }
   }
 }
 
@@ -38,8 +43,10 @@ pub fn judge(brief: Brief, palette: [Color]) -> Verdict {
   claim is_right(brief, palette, result)
 
   if scheme.find(brief, palette) is some(found) { return :readable(found) }
-  for size in 1..=max_points {
-    if rescue(brief, palette, size) is some((nudge, found)) { return :near_miss(nudge, found) }
+  for points in 1..=max_points {
+    if rescue(brief, palette, 10 * points) is some((nudge, found)) {
+      return :near_miss(nudge, found)
+    }
   }
 
   :rejected
@@ -51,7 +58,7 @@ spec fn is_rescue(brief: Brief, palette: [Color], nudge: Nudge, found: Scheme) -
   identical(found.brief, brief)
     and nudge.position < palette.size
     and palette[nudge.position] != brief.brand
-    and found.palette == nudged(palette, nudge.position, nudge.points)
+    and found.palette == nudged(palette, nudge.position, nudge.tenths)
 }
 
 spec fn no_nudge_works(brief: Brief, palette: [Color], size: NudgeSize) -> Bool {
@@ -63,22 +70,22 @@ spec fn no_nudge_works(brief: Brief, palette: [Color], size: NudgeSize) -> Bool 
   }
 }
 
-type NudgeSize = Int where 1 <= it <= max_points
+type NudgeSize = Int where 1 <= it <= max_tenths
 
-// Tries each color darker and lighter by this many points. A nudged color is judged as the hex code
+// Tries each color darker and lighter by this many tenths. A nudged color is judged as the hex code
 // that it becomes.
 fn rescue(brief: Brief, palette: [Color], size: NudgeSize) -> (Nudge, Scheme)? {
   claim if result is some((nudge, found)) {
-    is_rescue(brief, palette, nudge, found) and nudge.points.abs() == size
+    is_rescue(brief, palette, nudge, found) and nudge.tenths.abs() == size
   }
 
   claim if result is none { no_nudge_works(brief, palette, size) }
 
   for position, color in palette {
     if color == brief.brand { continue }
-    for points in [-size, size] {
-      if scheme.find(brief, nudged(palette, position, points)) is some(found) {
-        return (Nudge { position, points }, found)
+    for tenths in [-size, size] {
+      if scheme.find(brief, nudged(palette, position, tenths)) is some(found) {
+        return (Nudge { position, tenths }, found)
       }
     }
   }
@@ -86,13 +93,13 @@ fn rescue(brief: Brief, palette: [Color], size: NudgeSize) -> (Nudge, Scheme)? {
   none
 }
 
-fn nudged(palette: [Color], position: Size, points: Int) -> List<Color> {
+fn nudged(palette: [Color], position: Size, tenths: Int) -> List<Color> {
   require position < palette.size
   claim result.size == palette.size
-  claim result[position] == oklch.shift(palette[position], points)
+  claim result[position] == oklch.shift(palette[position], tenths)
   claim every other in 0..palette.size { other == position or result[other] == palette[other] }
 
   var colors: List<Color> = palette
-  colors[position] = oklch.shift(palette[position], points)
+  colors[position] = oklch.shift(palette[position], tenths)
   colors
 }
