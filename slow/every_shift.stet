@@ -1,4 +1,4 @@
-// Runs test/shifts.stet on every color. That takes over two minutes of one core, so the gate
+// Runs test/shifts.stet on every color. That takes about 25 minutes of one core, so the gate
 // doesn't run it. After a change to oklch.stet, use `stet run slow/every_shift.stet`.
 import /test/shifts
 

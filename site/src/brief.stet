@@ -74,6 +74,18 @@ pub fn Brief.target(self, front: Int, back: Int) -> Target? {
   @pairs.first_where(pair => pair.joins(front, back))?.target
 }
 
+// The targets of its pairs, without repeats.
+pub fn Brief.targets(self) -> List<Target> {
+  claim every pair in @pairs { result.has(pair.target) }
+
+  var found = List<Target>()
+  for pair in @pairs {
+    if not found.has(pair.target) { found.push(pair.target) }
+  }
+
+  found
+}
+
 pub fn Brief.pair_name(self, pair: Pair) -> Text {
   "{@roles[pair.front].name} on {@roles[pair.back].name}"
 }

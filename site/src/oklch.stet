@@ -27,8 +27,10 @@ pub fn shift(color: Color, tenths: Int) -> Color {
 // How much of this chroma a screen can show at this lightness, from 0 to 1.
 fn share_that_fits(lightness: F64, a: F64, b: F64) -> F64 {
   if is_in_srgb(lightness, a, b) { return 1.0 }
+
+  // Any rougher, and the chroma that's lost could outweigh the smallest change of lightness.
   var low = 0.0, high = 1.0
-  for _ in 0..10 {
+  for _ in 0..16 {
     middle = (low + high) / 2.0
     if is_in_srgb(lightness, a * middle, b * middle) { low = middle } else { high = middle }
   }

@@ -64,11 +64,11 @@ test "a near miss names its change, and is shown with it" {
   tab = open_tab("/")
   open_shelf(tab, "Near misses")
   choose(tab, "Old Atlas")
-  expect tab.texts(css(".tile[aria-pressed=true] small")) == ["2 points lighter"]
-  expect tab.is_visible("Change #f3e9d2 to #faf0d9, 2 points lighter.")
+  expect tab.texts(css(".tile[aria-pressed=true] small")) == ["1.7 points lighter"]
+  expect tab.is_visible("Change #f3e9d2 to #f9efd8, 1.7 points lighter.")
   expect paint(tab, ".change .swatch:first-child") == "#f3e9d2"
-  expect paint(tab, ".change .swatch:last-child") == "#faf0d9"
-  expect paint(tab, ".background") == "#faf0d9"
+  expect paint(tab, ".change .swatch:last-child") == "#f9efd8"
+  expect paint(tab, ".background") == "#f9efd8"
   expect paint(tab, ".at-hero .as-button") == "#c2410c"
   expect not tab.is_visible("Meets every target")
 }

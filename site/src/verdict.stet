@@ -2,8 +2,9 @@
 // would rescue, or it's rejected.
 import ./brief { Brief }
 import ./color { Color }
+import ./contrast { Target, has_contrast, meets }
 import ./oklch
-import ./scheme { Scheme, nothing_works }
+import ./scheme { Scheme, nothing_works, works }
 
 // The most points of lightness, out of 100, that count as a small change.
 pub const max_points = 8
@@ -43,13 +44,31 @@ pub fn judge(brief: Brief, palette: [Color]) -> Verdict {
   claim is_right(brief, palette, result)
 
   if scheme.find(brief, palette) is some(found) { return :readable(found) }
-  for points in 1..=max_points {
-    if rescue(brief, palette, 10 * points) is some((nudge, found)) {
-      return :near_miss(nudge, found)
+  var best = Verdict.rejected, limit = max_tenths
+  for position, color in palette {
+    // The limit stays just below the best nudge, and no color so far has one that works within it.
+    invariant match best {
+      :readable(_) => false
+      :near_miss(nudge, found) => is_rescue(brief, palette, nudge, found)
+        and 1 <= nudge.tenths.abs() <= max_tenths
+        and limit == nudge.tenths.abs() - 1
+      :rejected => limit == max_tenths
+    }
+
+    invariant every earlier in 0..position {
+      every size in 1..=limit { cant_be_nudged(brief, palette, earlier, size) }
+    }
+
+    if color == brief.brand { continue }
+    for direction in [-1, 1] {
+      if rescue(brief, palette, position, direction, limit) is some((nudge, found)) {
+        best = :near_miss(nudge, found)
+        limit = nudge.tenths.abs() - 1
+      }
     }
   }
 
-  :rejected
+  best
 }
 
 // The scheme keeps the same brief, and so the same brand color. Its palette differs in one color,
@@ -62,42 +81,98 @@ spec fn is_rescue(brief: Brief, palette: [Color], nudge: Nudge, found: Scheme) -
 }
 
 spec fn no_nudge_works(brief: Brief, palette: [Color], size: NudgeSize) -> Bool {
-  every position in 0..palette.size {
-    if palette[position] != brief.brand {
-      nothing_works(brief, nudged(palette, position, -size))
-        and nothing_works(brief, nudged(palette, position, size))
-    }
+  every position in 0..palette.size { cant_be_nudged(brief, palette, position, size) }
+}
+
+spec fn cant_be_nudged(brief: Brief, palette: [Color], position: Size, size: NudgeSize) -> Bool {
+  if position < palette.size and palette[position] != brief.brand {
+    nothing_works(brief, nudged(palette, position, -size))
+      and nothing_works(brief, nudged(palette, position, size))
   }
 }
 
 type NudgeSize = Int where 1 <= it <= max_tenths
 
-// Tries each color darker and lighter by this many tenths. A nudged color is judged as the hex code
-// that it becomes.
-fn rescue(brief: Brief, palette: [Color], size: NudgeSize) -> (Nudge, Scheme)? {
+// Finds the smallest nudge of one color in one direction, up to `limit`. A nudged color is judged
+// as the hex code that it becomes.
+fn rescue(
+  brief: Brief,
+  palette: [Color],
+  position: Size,
+  direction: Int,
+  limit: Int,
+) -> (Nudge, Scheme)? {
+  proved require position < palette.size and palette[position] != brief.brand
+  proved require direction.abs() == 1 and 0 <= limit <= max_tenths
+  proved require nothing_works(brief, palette)
   claim if result is some((nudge, found)) {
-    is_rescue(brief, palette, nudge, found) and nudge.tenths.abs() == size
+    is_rescue(brief, palette, nudge, found) and 1 <= nudge.tenths.abs() <= limit
   }
 
-  claim if result is none { no_nudge_works(brief, palette, size) }
+  claim every size in 1..=limit {
+    (result is some((nudge, _)) and size >= nudge.tenths.abs())
+      or nothing_works(brief, nudged(palette, position, direction * size))
+  }
 
-  for position, color in palette {
-    if color == brief.brand { continue }
-    for tenths in [-size, size] {
-      if scheme.find(brief, nudged(palette, position, tenths)) is some(found) {
-        return (Nudge { position, tenths }, found)
-      }
+  // A search at every tenth would be too slow, and few of them change which colors can be paired.
+  (partners, targets) = (palette + [brief.brand], brief.targets())
+  var failed = palette[position]
+  for size in 1..=limit {
+    invariant nothing_works(brief, palette.with_item_at(position, failed))
+
+    tenths = direction * size
+    color = oklch.shift(palette[position], tenths)
+    if not gains_on(color, failed, partners, targets) {
+      proof fails_without_gain(brief, palette, position, color, failed)
+      continue
     }
+
+    if scheme.find(brief, nudged(palette, position, tenths)) is some(found) {
+      return (Nudge { position, tenths }, found)
+    }
+
+    failed = color
   }
 
   none
 }
 
+// Whether a color meets some target, with some partner, that its rival misses.
+fn gains_on(color: Color, rival: Color, partners: [Color], targets: [Target]) -> Bool {
+  partners.any(partner => {
+    targets.any(target => meets(color, partner, target) and not meets(rival, partner, target))
+  })
+}
+
+// If a color worked and had nothing that its rival lacks, the rival would work in the same roles.
+proof fn fails_without_gain(
+  brief: Brief,
+  palette: [Color],
+  position: Size,
+  color: Color,
+  rival: Color,
+) {
+  require position < palette.size and nothing_works(brief, palette.with_item_at(position, rival))
+  require every partner in palette + [brief.brand] {
+    every pair in brief.pairs {
+      if has_contrast(color, partner, pair.target) { has_contrast(rival, partner, pair.target) }
+    }
+  }
+
+  claim nothing_works(brief, palette.with_item_at(position, color))
+
+  prove every colors: List<Color> {
+    not works(
+      brief,
+      palette.with_item_at(position, rival),
+      colors.map(one => if one == color and one != brief.brand { rival } else { one }),
+    )
+  }
+}
+
 fn nudged(palette: [Color], position: Size, tenths: Int) -> List<Color> {
   require position < palette.size
-  claim result.size == palette.size
-  claim result[position] == oklch.shift(palette[position], tenths)
-  claim every other in 0..palette.size { other == position or result[other] == palette[other] }
+  claim result == palette.with_item_at(position, oklch.shift(palette[position], tenths))
 
   var colors: List<Color> = palette
   colors[position] = oklch.shift(palette[position], tenths)

@@ -15,12 +15,15 @@ fn white_page() -> Brief {
 
 expect judge(white_page(), [rgb(0x767676)]) is :readable(_)
 
+expect [-2, 10, -15, 80].map(tenths => Nudge { position: 0, tenths }.summary())
+  == ["0.2 points darker", "1 point lighter", "1.5 points darker", "8 points lighter"]
+
 test "a near miss gets the smallest nudge, on the color that needs the least" {
   :near_miss(nudge, found) =
     judge(white_page(), [rgb(0x888888), rgb(0x777777)]) else panic("missed")
-  expect nudge == Nudge { position: 1, tenths: -10 }
-  expect found.palette == [rgb(0x888888), rgb(0x747474)]
-  expect found.colors == [white, rgb(0x747474)]
+  expect nudge == Nudge { position: 1, tenths: -2 }
+  expect found.palette == [rgb(0x888888), rgb(0x767676)]
+  expect found.colors == [white, rgb(0x767676)]
 }
 
 test "eight points is a small change, and nine isn't" {
@@ -31,19 +34,19 @@ test "eight points is a small change, and nine isn't" {
 test "a color can be rescued by lightening it" {
   var page = white_page()
   page.set_brand(rgb(0x000000))
-  expect judge(page, [rgb(0x707070)]) is :near_miss(Nudge { tenths: 20, .. }, _)
+  expect judge(page, [rgb(0x707070)]) is :near_miss(Nudge { tenths: 16, .. }, _)
 }
 
 test "the brand color isn't nudged, even where the palette has it too" {
   expect judge(Template.minimal.brief(rgb(0x777777)), [white, rgb(0x777777)]) is :rejected
 }
 
-test "a pure blue that's one point too light is rescued by one point" {
+test "a pure blue that's half a point too light is rescued by half a point" {
   var page = Template.minimal.brief(rgb(0xe6e6e6))
   page.set_is_brand(0, true)
   page.mark(brief.Pair { front: 1, back: 0, target: 70 })
   :near_miss(nudge, found) = judge(page, [rgb(0x0000ff), white]) else panic("missed")
-  expect nudge == Nudge { position: 0, tenths: -10 } and found.colors[1] == rgb(0x0000f8)
+  expect nudge == Nudge { position: 0, tenths: -5 } and found.colors[1] == rgb(0x0000fb)
 }
 
 test "a rescue that lies between two whole points is found" {
