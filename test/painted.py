@@ -82,6 +82,7 @@ class Project:
         self.mood = rng.choice(["light", "dark"])
         self.window_width = rng.choice([360, 800, 1400])
         self.window_mood = rng.choice(["light", "dark"])
+        self.forced_colors = "active" if seed == 2 else "none"
 
     def layer(self, role):
         return LAYERS[self.kinds[role]]
@@ -133,7 +134,8 @@ def set_window(tab, project, height):
 def open_project(tab, project):
     set_window(tab, project, 600)
     scheme = {"name": "prefers-color-scheme", "value": project.window_mood}
-    tab.call("Emulation.setEmulatedMedia", features=[scheme])
+    forced = {"name": "forced-colors", "value": project.forced_colors}
+    tab.call("Emulation.setEmulatedMedia", features=[scheme, forced])
     tab.run(f"localStorage.setItem('project', {json.dumps(project.saved())})")
     tab.load()
     tab.run(PROBE + "probe.until('#preview .badge')")
