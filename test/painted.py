@@ -82,7 +82,7 @@ class Project:
         self.mood = rng.choice(["light", "dark"])
         self.window_width = rng.choice([360, 800, 1400])
         self.window_mood = rng.choice(["light", "dark"])
-        self.forced_colors = "active" if seed == 2 else "none"
+        self.forced_colors = rng.choice(["active", "none"])
 
     def layer(self, role):
         return LAYERS[self.kinds[role]]
@@ -235,6 +235,7 @@ def check_figures(tab, project, colors):
     click(tab, "#details [role=tab]", "Contrast")
     cells = [cell for name, shown, target in rows for cell in (name, shown, f"≥ {target}")]
     expect(texts(tab, "tbody tr:has(.specimen) > *") == cells, "the table is wrong")
+    check_given_colors(tab)
 
     click(tab, "#details [role=tab]", "CSS")
     [css] = texts(tab, ".details pre")
@@ -261,12 +262,27 @@ def check_rejection(tab, project):
     return len(blamed)
 
 
+def check_given_colors(tab):
+    """Whatever the page gives a color, such as a swatch, has that color."""
+    given = tab.run("probe.givenColors()")
+    expect(given, "nothing is given a color")
+    for where, wanted, used in given:
+        expect(used == wanted, f"{where} is {used}, and not {wanted}")
+
+
+def check_tile_names(tab):
+    """The chosen palette's name is in the same ink as the others'."""
+    inks = tab.run("probe.all('.tile strong').map(name => getComputedStyle(name).color)")
+    expect(len(set(inks)) == 1, f"the palettes' names are in {set(inks)}")
+
+
 def check(tab, project):
     """Returns what became of the palette."""
     open_project(tab, project)
     [badge] = texts(tab, "#preview > header .badge")
     shelf = SHELVES[badge]
     expect((shelf == "Readable") == project.can_meet(project.targets), f"{badge} is wrong")
+    check_given_colors(tab)
     if shelf == "Rejected":
         outcome = "One pair blamed" if check_rejection(tab, project) == 1 else "Several blamed"
     else:
@@ -279,6 +295,7 @@ def check(tab, project):
 
     click(tab, "#shelves [role=tab]", shelf)
     expect("Your palette" in texts(tab, ".tile strong"), "it isn't listed under its verdict's tab")
+    check_tile_names(tab)
     return outcome
 
 

@@ -20,6 +20,18 @@ window.probe = {
     return { x: left, y: top, width: right - left, height: bottom - top };
   },
 
+  // Each color in an element's own style, beside the one that the browser uses for it.
+  givenColors: () =>
+    probe.all("[style]").flatMap(element =>
+      ["color", "background-color", "fill"]
+        .filter(property => element.style.getPropertyValue(property))
+        .map(property => [
+          `the ${property} of ${element.cloneNode().outerHTML}`,
+          element.style.getPropertyValue(property),
+          getComputedStyle(element).getPropertyValue(property),
+        ]),
+    ),
+
   // Where an element's words or icon are drawn, even if they spill over its sides.
   inkBox(element) {
     const range = document.createRange();
