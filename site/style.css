@@ -36,3 +36,6 @@ h3 { margin: 0; font-size: 0.92rem; }
 }
 
 .pane-title h2 { flex: 1; }
+
+/* Whatever's given a color is showing a palette, which no theme or printer should repaint. */
+[style*="color:"] { forced-color-adjust: none; print-color-adjust: exact; }

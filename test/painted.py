@@ -82,7 +82,6 @@ class Project:
         self.mood = rng.choice(["light", "dark"])
         self.window_width = rng.choice([360, 800, 1400])
         self.window_mood = rng.choice(["light", "dark"])
-        self.forced_colors = rng.choice(["active", "none"])
 
     def layer(self, role):
         return LAYERS[self.kinds[role]]
@@ -131,10 +130,10 @@ def set_window(tab, project, height):
     tab.call("Emulation.setDeviceMetricsOverride", **size, deviceScaleFactor=SCALE, mobile=False)
 
 
-def open_project(tab, project):
+def open_project(tab, project, forced_colors):
     set_window(tab, project, 600)
     scheme = {"name": "prefers-color-scheme", "value": project.window_mood}
-    forced = {"name": "forced-colors", "value": project.forced_colors}
+    forced = {"name": "forced-colors", "value": forced_colors}
     tab.call("Emulation.setEmulatedMedia", features=[scheme, forced])
     tab.run(f"localStorage.setItem('project', {json.dumps(project.saved())})")
     tab.load()
@@ -276,9 +275,9 @@ def check_tile_names(tab):
     expect(len(set(inks)) == 1, f"the palettes' names are in {set(inks)}")
 
 
-def check(tab, project):
+def check(tab, project, forced_colors):
     """Returns what became of the palette."""
-    open_project(tab, project)
+    open_project(tab, project, forced_colors)
     [badge] = texts(tab, "#preview > header .badge")
     shelf = SHELVES[badge]
     expect((shelf == "Readable") == project.can_meet(project.targets), f"{badge} is wrong")
@@ -305,7 +304,9 @@ def main(first_seed=0, count=48):
         tab.load()
         for seed in range(first_seed, first_seed + count):
             try:
-                outcomes[check(tab, Project(seed))] += 1
+                outcomes[check(tab, Project(seed), forced_colors="none")] += 1
+                if seed % 2 == 0:
+                    check(tab, Project(seed), forced_colors="active")
             except Exception:
                 print(f"It failed with seed {seed}: {Project(seed).saved()}", file=sys.stderr)
                 raise

@@ -51,3 +51,8 @@
 @media (width < 26rem) {
   header :global(svg) { display: none; }
 }
+
+/* The look gives a pressed button the ink for a highlight, but a tile has no fill. */
+@media (forced-colors: active) {
+  .tile[aria-pressed="true"] { color: CanvasText; }
+}
