@@ -89,3 +89,12 @@ test "a double click removes one role" {
   tab.double_click("Remove Link")
   expect not tab.is_visible("Remove Link") and tab.is_visible("Remove Icon")
 }
+
+test "an open panel doesn't turn into another pair's when undo brings a role back" {
+  tab = open_tab("/")
+  tab.click("Remove Card")
+  tab.click("Link on Page, 4.5")
+  expect tab.texts(css(".targets h3")) == ["Link on Page"]
+  tab.press("ctrl+z")
+  expect tab.texts(css(".targets h3")).is_empty()
+}
