@@ -98,3 +98,21 @@ test "an open panel doesn't turn into another pair's when undo brings a role bac
   tab.press("ctrl+z")
   expect tab.texts(css(".targets h3")).is_empty()
 }
+
+test "however the roles move, a panel stays open just if its pair is still in its place" {
+  set_time_limit(120s)
+  (removed, is_in_place) = each(("Card", false), ("Heading", false), ("Icon", true))
+  cause = each("undo", "redo", "another tab")
+  tab = open_tab("/")
+  if cause != "another tab" { tab.click("Remove {removed}") }
+  if cause == "redo" { tab.click("Undo") }
+  tab.click("Link on Page, 4.5")
+  match cause {
+    "undo" => tab.press("ctrl+z")
+    "redo" => tab.press("ctrl+shift+z")
+    else => open_tab("/").click("Remove {removed}")
+  }
+
+  expect tab.is_visible("Remove {removed}") == (cause == "undo")
+  expect tab.texts(css(".targets h3")) == if is_in_place { ["Link on Page"] } else { [] }
+}
