@@ -39,7 +39,7 @@ pub view PairChip(brief: Brief, front: Size, back: Size) {
       if @marked is not none { <strong>{@status}</strong> }
     }
     <div class="targets">
-      <h3>{@name}</h3>
+      <PanelTitle name={@name}/>
       <p class="hint">"The least contrast that it needs"</p>
       for preset in Preset.all {
         <button
@@ -58,6 +58,19 @@ pub view PairChip(brief: Brief, front: Size, back: Size) {
       }
     </div>
   </menus.Popover>
+}
+
+// Undo or another tab can move another pair into this one's place, and then the panel closes.
+view PanelTitle(name: Str) {
+  var opened_for: Text = name
+
+  task close {
+    run while name != @opened_for
+
+    menus.close_popover()
+  }
+
+  <h3>{name}</h3>
 }
 
 view OtherTarget(on.choose: Target) {
