@@ -1,5 +1,5 @@
 import json
-import test_tabs { BrowserTab, open_blank_tab, open_tab, wait }
+import test_tabs { BrowserTab, css, open_blank_tab, open_tab, wait }
 import ./helpers { assigned, choose, enter, pick }
 
 with test_tabs
@@ -151,4 +151,16 @@ test "a new brand color keeps what another tab did while this one slept" {
   expect tab.value("Brand color") == "#123456" and not tab.is_visible("Remove Card")
   tab.click("Undo")
   expect tab.value("Brand color") == "#c2410c" and not tab.is_visible("Remove Card")
+}
+
+test "a pasted palette isn't lost when its tab slept while the roles changed" {
+  tab = open_tab("/")
+  tab.click("Try your own")
+  tab.type("Hex codes", "#fff #eee #123")
+  save_unheard(tab, it => it.remove_role(1))
+  tab.click("Judge it")
+  expect tab.is_visible("The roles were changed in another tab. Please try that again.")
+  expect tab.count(css("dialog[open]")) == 1 and tab.value("Hex codes") == "#fff #eee #123"
+  tab.click("Judge it")
+  expect tab.texts(css("#preview h2")) == ["Your palette"]
 }
