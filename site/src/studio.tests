@@ -1,5 +1,5 @@
 import json
-import test_tabs { BrowserTab, css, open_blank_tab, open_tab, wait }
+import test_tabs { BrowserTab, css, open_blank_tab, open_tab, role, wait }
 import ./helpers { assigned, choose, enter, pick }
 
 with test_tabs
@@ -163,4 +163,43 @@ test "a pasted palette isn't lost when its tab slept while the roles changed" {
   expect tab.count(css("dialog[open]")) == 1 and tab.value("Hex codes") == "#fff #eee #123"
   tab.click("Judge it")
   expect tab.texts(css("#preview h2")) == ["Your palette"]
+}
+
+// The pane that shows, any open dialog, and the text field that has the focus.
+fn whereabouts(tab: BrowserTab) -> (Text?, Int, Int) {
+  (
+    tab.attribute(css("main"), "class"),
+    tab.count(css("dialog[open]")),
+    tab.count(css("input:focus")),
+  )
+}
+
+test "a refused edit leaves her where she was, and works when she tries it again" {
+  set_time_limit(120s)
+  steps: List<Text> = each(
+    ["Try your own", "Judge it"],
+    ["Try your own", "Remove it"],
+    ["Add", role(:menuitem, "Icon")],
+    ["Start from", role(:menuitem, "Just text on a page")],
+    [css(".tile", showing: "Inkwell")],
+    ["Prefer dark"],
+    ["Lock Link to the brand color"],
+    ["Link on Page, 4.5", "Unmark this pair"],
+  )
+
+  var project = Project()
+  project.own_colors = library.parse_colors("#fff #eee #123")
+  tab = open_blank_tab()
+  tab.store(:local, "project", json.encode(project))
+  tab.visit("/")
+  for step in steps[..steps.size - 1] { tab.click(step) }
+  (pane, dialogs, _) = whereabouts(tab)
+
+  save_unheard(tab, it => it.remove_role(1))
+  theirs = tab.stored(:local, "project")
+  tab.click(steps[steps.size - 1])
+  expect tab.stored(:local, "project") == theirs and whereabouts(tab) == (pane, dialogs, 0)
+
+  for step in steps[dialogs..] { tab.click(step) }
+  expect tab.stored(:local, "project") != theirs
 }
