@@ -13,8 +13,7 @@ pub view LibraryPane(on.choose) {
   live entries = studio.on_shelf(@shelf)
 
   fn choose(name: Str) {
-    studio.change(it => it.choose(name))
-    on.choose()
+    if studio.change(it => it.choose(name)) { on.choose() }
   }
 
   fn show_own() {

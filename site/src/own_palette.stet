@@ -24,14 +24,13 @@ view Editor(on.close, on.saved) {
   fn submit() {
     @is_refused = @parsed is none
     colors = copy (@parsed else return)
-    studio.change(it => it.set_own_colors(colors))
+    if not studio.change(it => it.set_own_colors(colors)) { return }
     on.saved()
     on.close()
   }
 
   fn remove() {
-    studio.change(it => it.remove_own_colors())
-    on.close()
+    if studio.change(it => it.remove_own_colors()) { on.close() }
   }
 
   <dialog.Dialog aria-label="Your own palette" on.close={on.close()}>

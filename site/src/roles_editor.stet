@@ -19,7 +19,7 @@ table icon(kind: Kind) -> icons.Drawing {
 
 pub view RolesEditor(brief: Brief) {
   fn add(kind: Kind) {
-    studio.change(it => it.add_role(kind))
+    if not studio.change(it => it.add_role(kind)) { return }
     Window.focus("role-{studio.brief.roles.size - 1}")
   }
 

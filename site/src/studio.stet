@@ -34,17 +34,19 @@ pub live shown = @chosen.arranged(@mood, @current.wishes)
 
 fn best() -> Entry { Shelf.all.flat_map(shelf => on_shelf(shelf))[0] }
 
-// Makes a change as one step, and saves it.
-pub fn change(make_change: fn(edit Project)) {
+// Makes a change as one step, and saves it. Returns false if she's been asked to try it again.
+pub fn change(make_change: fn(edit Project)) -> ignorable Bool {
   drawn = copy @brief.roles
   catch_up()
 
   // An edit names a role by its position, which may now be another's.
   if @brief.roles != drawn {
-    return toasts.show("The roles were changed in another tab. Please try that again.")
+    toasts.show("The roles were changed in another tab. Please try that again.")
+    return false
   }
 
   change_current(make_change)
+  true
 }
 
 // A frozen tab misses what others save, and would then write an old brand color over a newer one.
