@@ -116,3 +116,25 @@ test "however the roles move, a panel stays open just if its pair is still in it
   expect tab.is_visible("Remove {removed}") == (cause == "undo")
   expect tab.texts(css(".targets h3")) == if is_in_place { ["Link on Page"] } else { [] }
 }
+
+test "any kind of space is taken as a space, as in text that's pasted from a document" {
+  set_time_limit(120s)
+  space = each("\u{a0}", "\u{3000}")
+  tab = open_tab("/")
+  pick(tab, "Start from", "Just text on a page")
+  enter(tab, "Brand color", "{space}#123456{space}")
+  expect tab.value("Brand color") == "#123456"
+
+  tab.click("Body text on Page, 4.5")
+  enter(tab, "Another ratio", "7{space}")
+  tab.click("Try your own")
+  enter(tab, "Hex codes", "#fff{space}#000")
+  enter(tab, "Name of Page", "Paper{space}")
+  expect tab.value("Name of Paper") == "Paper"
+  enter(tab, "Name of Body text", "Small{space}print")
+  tab.click("CSS")
+  tab.click("Copy code")
+  css_text = tab.copied() else ""
+  expect css_text.contains("--paper: #ffffff;\n  --small-print: #000000;")
+  expect css_text.ends_with("needs 7 */")
+}
