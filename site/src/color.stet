@@ -1,6 +1,7 @@
 // An opaque sRGB color, as a stylesheet would give it.
 import colors
 import json { Json }
+import unicode
 
 pub data Color { red: u8, green: u8, blue: u8 }
 pub Color is Json
@@ -13,7 +14,8 @@ pub fn rgb(code: u32) -> Color {
 // Reads a hex code of three or six digits, with or without its #. CSS's other forms are refused,
 // since they can name colors that would have to be rounded, clamped or made opaque.
 pub fn Color.parse(text: Str) -> Color? {
-  digits = text.trim().strip_prefix("#") else text.trim()
+  trimmed = unicode.trim(text)
+  digits = trimmed.strip_prefix("#") else trimmed
   if digits.size != 3 and digits.size != 6 { return none }
   Color.from_css(try colors.parse("#{digits}"))
 }

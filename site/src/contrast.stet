@@ -1,4 +1,5 @@
 // WCAG 2's contrast ratio. A pair is judged by multiplying out, so the ratio is never rounded.
+import unicode
 import ./color { Color }
 import ./srgb { full_light, lights }
 
@@ -80,6 +81,7 @@ type Tenths = Decimal(1)
 
 // Reads a target such as "4.5" or "7:1". One with a second decimal is refused, and not rounded.
 pub fn parse_target(text: Str) -> Target? {
-  number = text.trim().strip_suffix(":1") else text.trim()
+  trimmed = unicode.trim(text)
+  number = trimmed.strip_suffix(":1") else trimmed
   Target.of((try Tenths.read(number.replace(",", "."))).units)
 }

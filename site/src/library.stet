@@ -1,4 +1,5 @@
 // The made-up palettes. They were chosen for their looks, so plenty of them are hard to read in.
+import unicode
 import ./color { Color, rgb }
 
 pub data Palette { name: Text, colors: List<Color> }
@@ -12,7 +13,8 @@ pub type OwnColors = List<Color> where 2 <= it.size <= max_colors
 // Reads a list of hex codes, and leaves out repeats.
 pub fn parse_colors(text: Str) -> OwnColors? {
   var colors = List<Color>()
-  for word in text.replace(",", " ").replace("-", " ").words() {
+  spaced = text.replace(",", " ").replace("-", " ")
+  for word in unicode.words(spaced) {
     color = try Color.parse(word)
     if not colors.has(color) { colors.push(color) }
   }

@@ -1,5 +1,6 @@
 // The list of roles, and what each sits on.
 import icons { Icon }
+import unicode
 import widgets/menus
 import widgets/toasts
 import ./brief { Brief, Kind, Name, can_sit_on, max_name_length, max_roles }
@@ -47,7 +48,7 @@ pub view RolesEditor(brief: Brief) {
 
 view RoleRow(brief: Brief, position: Size) {
   fn rename(typed: Str) {
-    name = Name.of(typed.trim())
+    name = Name.of(unicode.trim(typed))
       else return toasts.show("A name needs 1 to {max_name_length} characters.", kind: :error)
 
     var is_taken = false

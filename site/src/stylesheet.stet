@@ -1,4 +1,5 @@
 // Writes a scheme as CSS variables.
+import unicode
 import ./contrast { hundredths, ratio_text, target_text }
 import ./scheme { Scheme }
 
@@ -50,7 +51,7 @@ fn slug(name: Str) -> Text {
     )
   }
 
-  if spaced.is_blank() { "role" } else { spaced.words().list().join("-") }
+  if spaced.is_blank() { "role" } else { unicode.words(spaced).join("-") }
 }
 
 expect variable_names(["Body text", "body-text", "?!", "Légende (2)"])
