@@ -1,4 +1,4 @@
-import test_tabs { css, open_tab, role }
+import test_tabs { css, open_tab, role, wait }
 import ./helpers { choose, enter, paint, pick, readings, shelf_counts }
 
 with test_tabs
@@ -137,4 +137,15 @@ test "any kind of space is taken as a space, as in text that's pasted from a doc
   css_text = tab.copied() else ""
   expect css_text.contains("--paper: #ffffff;\n  --small-print: #000000;")
   expect css_text.ends_with("needs 7 */")
+}
+
+test "the keyboard can find out a role's kind, which its name needn't give" {
+  tab = open_tab("/")
+  tab.focus("Remove Button")
+  tab.press("tab")
+  tab.press("tab")
+  tab.press("tab")
+  expect tab.is_focused("Name of Button label")
+  wait(1s)
+  expect tab.texts(role(:tooltip)) == ["Kind: Text"]
 }
