@@ -1,4 +1,4 @@
-import test_tabs { css, open_tab }
+import test_tabs { css, open_tab, role }
 import ./helpers { choose, listed, open_shelf, shelf_counts }
 
 with test_tabs
@@ -35,6 +35,16 @@ test "a phone shows one pane at a time, and choosing a palette opens its preview
   expect tab.is_visible(css(".sample")) and not tab.overflows_horizontally(css(".preview-pane"))
   tab.click("Show Your page")
   expect tab.is_visible("Remove Card") and not tab.overflows_horizontally(css(".brief-pane"))
+}
+
+test "every tooltip can be had by keyboard" {
+  tab = open_tab("/")
+  tab.click(role(:tab, each("Colors", "Contrast", "CSS")))
+
+  // The sample's tooltips name a pair and its ratio, as the contrast table does.
+  takes_focus = "button, input, :has(> input)"
+  expect tab.count(css("[data-tip]:is({takes_focus})")) > 0
+  expect tab.count(css("[data-tip]:not({takes_focus}, .sample *)")) == 0
 }
 
 test "random use doesn't break the page" {
