@@ -42,9 +42,8 @@ test "every tooltip can be had by keyboard" {
   tab.click(role(:tab, each("Colors", "Contrast", "CSS")))
 
   // The sample's tooltips name a pair and its ratio, as the contrast table does.
-  takes_focus = "button, input, :has(> input)"
-  expect tab.count(css("[data-tip]:is({takes_focus})")) > 0
-  expect tab.count(css("[data-tip]:not({takes_focus}, .sample *)")) == 0
+  expect tab.count(css("[data-tip]:is(button, input)")) > 0
+  expect tab.count(css("[data-tip]:not(button, input, .sample *)")) == 0
 }
 
 test "random use doesn't break the page" {

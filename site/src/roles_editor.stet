@@ -65,12 +65,13 @@ view RoleRow(brief: Brief, position: Size) {
 
   <li>
     <div class="title">
-      <span class="kind" role="img" aria-label="Kind: {role.kind.label}" data-tip={role.kind.label}>
+      <span class="kind" role="img" aria-label="Kind: {role.kind.label}">
         <Icon name={icon(role.kind)}/>
       </span>
       <input
         id="role-{position}"
         aria-label="Name of {role.name}"
+        data-tip="Kind: {role.kind.label}"
         autocomplete="off"
         value="{role.name}"
         on.change={rename(value)}
