@@ -4,6 +4,8 @@ import ./helpers { assigned, choose, enter, pick }
 
 with test_tabs
 
+const unreadable_notice = "Your saved work couldn't be read, so this is a fresh project."
+
 test "the project is still there after a reload" {
   tab = open_tab("/")
   enter(tab, "Brand color", "#123456")
@@ -54,7 +56,7 @@ test "two tabs share the project, and neither undoes the other's work" {
   expect not second.is_visible("Remove Card")
 }
 
-test "a damaged save gives a fresh project" {
+test "a damaged save gives a fresh project, and says so" {
   tab = open_blank_tab()
   tab.store(
     :local,
@@ -63,6 +65,7 @@ test "a damaged save gives a fresh project" {
   )
   tab.visit("/")
   expect tab.value("Brand color") == "#c2410c"
+  expect tab.is_visible(unreadable_notice)
 }
 
 test "the page goes on working when nothing can be saved" {
