@@ -206,3 +206,24 @@ test "a refused edit leaves her where she was, and works when she tries it again
   for step in steps[dialogs..] { tab.click(step) }
   expect tab.stored(:local, "project") != theirs
 }
+
+test "whatever is saved, and whenever it comes, she either has her brand color or is told" {
+  set_time_limit(120s)
+  var project = Project()
+  project.brief.set_brand(color.rgb(0x123456))
+  (good, bad) = each(
+    (`"light"`, `"dark"`),
+    (`"light"`, `"dusk"`),
+    (`"icon"`, `"border"`),
+    (`"target":45`, `"target":450`),
+    (`"pairs":`, ""),
+  )
+
+  text = json.encode(project).replace(good, bad)
+  tab = open_tab("/")
+  tab.store(:local, "project", text)
+  if each(false, true) { tab.reload() }
+  expect tab.is_visible(unreadable_notice) == (tab.value("Brand color") != "#123456")
+  enter(tab, "Brand color", "#123456")
+  expect not tab.is_visible(unreadable_notice)
+}
