@@ -19,6 +19,8 @@
 
 .masthead p { margin: 0; color: var(--muted-foreground); font-size: 0.85rem; }
 
+.alert { margin: 0.6rem 1.25rem; }
+
 .logo {
   display: grid;
   flex: none;

@@ -55,6 +55,11 @@ view Page() {
 
   <div class="app" on.keydown={press(event)}>
     <Masthead/>
+    if studio.is_unreadable {
+      <p class="alert warning" role="alert">
+        "Your saved work couldn't be read, so this is a fresh project."
+      </p>
+    }
     <main class="showing-{@pane.name}">
       <section class="brief-pane" aria-label="Your page"><BriefPane/></section>
       <section class="library-pane" aria-label="Palettes">

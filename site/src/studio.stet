@@ -11,6 +11,7 @@ import ./shelves { Entry, Shelf }
 // Undo mustn't erase what another tab has done, so a change from there ends the history.
 live saved = storage.slot("project", Project(), on.outside_change: forget_history())
 pub live current = @saved.value
+pub live is_unreadable = @saved.is_unreadable
 
 var history = undo.History<Project>.new()
 pub live can_undo = @history.can_undo()
