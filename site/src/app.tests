@@ -1,5 +1,5 @@
 import test_tabs { css, open_tab, role }
-import ./helpers { choose, listed, open_shelf, shelf_counts }
+import ./helpers { choose, enter, listed, open_shelf, shelf_counts }
 
 with test_tabs
 
@@ -35,6 +35,14 @@ test "a phone shows one pane at a time, and choosing a palette opens its preview
   expect tab.is_visible(css(".sample")) and not tab.overflows_horizontally(css(".preview-pane"))
   tab.click("Show Your page")
   expect tab.is_visible("Remove Card") and not tab.overflows_horizontally(css(".brief-pane"))
+}
+
+test "a long name doesn't push its pairs' targets off a phone's screen" {
+  tab = open_tab("/")
+  enter(tab, "Name of Card", "W".repeat(brief.max_name_length))
+  tab.resize(320, 640)
+  tab.click("Show Your page")
+  expect not tab.overflows_horizontally(css(".brief-pane"))
 }
 
 test "every tooltip can be had by keyboard" {
