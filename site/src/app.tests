@@ -37,12 +37,32 @@ test "a phone shows one pane at a time, and choosing a palette opens its preview
   expect tab.is_visible("Remove Card") and not tab.overflows_horizontally(css(".brief-pane"))
 }
 
-test "a long name doesn't push its pairs' targets off a phone's screen" {
+test "the longest names fit on a small phone, wherever they're shown" {
+  set_time_limit(120s)
+  letter = each("W", "色")
   tab = open_tab("/")
-  enter(tab, "Name of Card", "W".repeat(brief.max_name_length))
+  for at, name in ["Page", "Card", "Body text", "Button"] {
+    enter(tab, "Name of {name}", "{letter.repeat(brief.max_name_length - 1)}{at}")
+  }
+
   tab.resize(320, 640)
   tab.click("Show Your page")
   expect not tab.overflows_horizontally(css(".brief-pane"))
+  tab.click(css("li:nth-child(2) .pair"))
+  panel = tab.bounding_box(css(".targets"))
+  expect panel.x + panel.width <= 320.0 and not tab.overflows_horizontally(css(".targets"))
+  tab.press("escape")
+
+  tab.click("Show Preview")
+  for detail in ["Colors", "Contrast", "CSS"] {
+    tab.click(role(:tab, detail))
+    expect not tab.overflows_horizontally(css(".preview-pane"))
+  }
+
+  tab.click("Show Palettes")
+  open_shelf(tab, "Rejected")
+  choose(tab, "Sherbet")
+  expect not tab.overflows_horizontally(css(".preview-pane"))
 }
 
 test "every tooltip can be had by keyboard" {
