@@ -8,4 +8,4 @@
 
 .colors .swatch { display: block; width: auto; height: 10rem; margin-bottom: 0.4rem; }
 .reason { padding: 1.25rem; border-radius: 0.7rem; background: var(--muted); }
-.reason :is(p, ul) { margin: 0.6rem 0 0; }
+.reason :is(p, ul) { margin: 0.6rem 0 0; overflow-wrap: anywhere; }
