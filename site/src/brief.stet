@@ -149,6 +149,10 @@ fn Brief.unused_name(self, kind: Kind) -> Name {
 // Returns false, and changes nothing, if another role has that name.
 pub fn Brief.rename(edit self, role: Size, name: Name) -> Bool {
   claim @pairs == old @pairs
+  claim result or any at, other in @roles {
+    at != role and unicode.name_key(other.name) == unicode.name_key(name)
+  }
+
   claim @roles
     == if result {
       (old @roles).with_item_at(role, Role { ..old @roles[role], name })

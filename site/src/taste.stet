@@ -4,7 +4,7 @@ import json { Json }
 import ./brief { Kind }
 import ./color { Color }
 import ./oklch { Oklch }
-import ./scheme { Scheme, Wish, can_grant, grants }
+import ./scheme { Scheme, Wish, can_grant, grants, works }
 
 // The kind of page to prefer, where a palette allows both.
 pub type Mood = light | dark
@@ -14,11 +14,15 @@ pub fn mood_of(page: Color) -> Mood {
   if Oklch(page).lightness < 0.6 { :dark } else { :light }
 }
 
-// A wish only gives way if no assignment has it along with those before it.
+// A wish only gives way if no assignment has it along with the earlier ones that were granted.
 pub spec fn follows(shown: Scheme, wishes: [Wish]) -> Bool {
-  every last in 0..wishes.size {
-    if can_grant(shown.brief, shown.palette, wishes[..last + 1]) {
-      grants(shown.colors, [wishes[last]])
+  every at, wish in wishes {
+    grants(shown.colors, [wish]) or every colors: List<Color> {
+      if works(shown.brief, shown.palette, colors) and grants(colors, [wish]) {
+        any earlier in wishes[..at] {
+          grants(shown.colors, [earlier]) and not grants(colors, [earlier])
+        }
+      }
     }
   }
 }
@@ -30,15 +34,15 @@ pub fn arrange(start: Scheme, mood: Mood, wishes: [Wish]) -> Scheme {
 
   var draft = Draft { scheme: start }
   for at, wish in wishes {
-    invariant every last in 0..at {
-      if can_grant(start.brief, start.palette, wishes[..last + 1]) {
-        draft.settled.has(wishes[last])
+    invariant every settled in draft.settled { wishes[..at].has(settled) }
+    invariant every done in 0..at {
+      draft.settled.has(wishes[done]) or every colors: List<Color> {
+        if works(start.brief, start.palette, colors) and grants(colors, [wishes[done]]) {
+          any earlier in wishes[..done] {
+            draft.settled.has(earlier) and not grants(colors, [earlier])
+          }
+        }
       }
-    }
-
-    // Whatever grants all the wishes so far grants those that were settled.
-    prove every colors: List<Color> {
-      if grants(colors, wishes[..at + 1]) { grants(colors, draft.settled + [wish]) }
     }
 
     _ = draft.grant(wish)

@@ -27,6 +27,15 @@ test "of two wishes that clash, the first is granted" {
     == [plum, cream]
 }
 
+test "a wish that gives way doesn't take the later ones with it" {
+  wishes = [
+    Wish { role: 0, color: plum },
+    Wish { role: 1, color: navy },
+    Wish { role: 1, color: sand },
+  ]
+  expect arranged(:light, wishes) == [plum, sand]
+}
+
 test "a wish for a color or a role that has gone is passed over" {
   expect arranged(:light, [Wish { role: 1, color: rgb(0) }, Wish { role: 7, color: plum }])
     == [cream, navy]
