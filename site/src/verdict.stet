@@ -118,6 +118,7 @@ fn rescue(
   (partners, targets) = (palette + [brief.brand], brief.targets())
   var failed = palette[position]
   for size in 1..=limit {
+    // `failed` is the last color that was searched in this place.
     invariant nothing_works(brief, palette.with_item_at(position, failed))
 
     tenths = direction * size
