@@ -45,6 +45,13 @@ pub fn arrange(start: Scheme, mood: Mood, wishes: [Wish]) -> Scheme {
       }
     }
 
+    // A wish is refused only because of one that's settled, which came before it.
+    prove every colors: List<Color> {
+      if grants(colors, [wish]) and not grants(colors, draft.settled + [wish]) {
+        any earlier in wishes[..at] { draft.settled.has(earlier) and not grants(colors, [earlier]) }
+      }
+    }
+
     _ = draft.grant(wish)
   }
 
