@@ -1,6 +1,6 @@
 // The ratios here were worked out separately, from WCAG's formula.
 import test_tabs { css, open_tab }
-import ./helpers { choose, enter, open_shelf, paint, pick, readings }
+import ./helpers { choose, enter, listed, open_shelf, paint, pick, readings, shelf_counts }
 
 with test_tabs
 
@@ -71,6 +71,39 @@ test "a near miss names its change, and is shown with it" {
   expect paint(tab, ".background") == "#f9efd8"
   expect paint(tab, ".at-hero .as-button") == "#c2410c"
   expect not tab.is_visible("Meets every target")
+}
+
+test "a palette that only works with its yellow washed out is rejected" {
+  tab = open_tab("/")
+  open_shelf(tab, "Rejected")
+
+  // The yellow would have to become #fff0a9, which loses 7.2 points of chroma, and then #fffbe5.
+  expect listed(tab).has("Arcade Carpet") and shelf_counts(tab) == ["34", "11", "15"]
+  enter(tab, "Brand color", "#635bff")
+  expect listed(tab).has("Arcade Carpet") and shelf_counts(tab) == ["6", "34", "20"]
+}
+
+test "a nudge may lose a little chroma" {
+  (brand, palette, change) = each(
+    ("#635bff", "Campfire", "Change #ffeccc to #fffaf1"),
+    ("#0f766e", "Arcade Carpet", "Change #ffe14d to #ffea86, 2.3 points lighter."),
+  )
+
+  tab = open_tab("/")
+  enter(tab, "Brand color", brand)
+  open_shelf(tab, "Near misses")
+  choose(tab, palette)
+  expect tab.texts(css(".rescue strong"))[0].starts_with(change)
+}
+
+test "a larger nudge of another color is offered in place of one that washes out" {
+  tab = open_tab("/")
+  pick(tab, "Start from", "Just text on a page")
+  enter(tab, "Brand color", "#707070")
+  tab.click("Lock Body text to the brand color")
+  tab.click("Try your own")
+  enter(tab, "Hex codes", "#ffe14d #dddddd")
+  expect tab.texts(css(".rescue strong")) == ["Change #dddddd to #f4f4f4, 6.9 points lighter."]
 }
 
 test "a rejected palette has no sample, and names the pair that's out of reach" {
