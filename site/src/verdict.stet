@@ -3,7 +3,7 @@
 import ./brief { Brief }
 import ./color { Color }
 import ./contrast { Target, has_contrast, meets }
-import ./oklch
+import ./oklch { Oklch }
 import ./scheme { Scheme, nothing_works, works }
 
 // The most points of lightness, out of 100, that count as a small change.
@@ -12,6 +12,13 @@ pub const max_points = 8
 // Nudges go in tenths of a point. A color that has to differ from both a lighter and a darker one
 // may only work over a few of those, and one gray's hex code is three or more from the next.
 pub const max_tenths = 10 * max_points
+
+// A bright color has to give up chroma to get lighter. Past this, it no longer looks like itself.
+const max_chroma_loss = 0.06
+
+fn washes_out(before: Color, after: Color) -> Bool {
+  Oklch(before).chroma - Oklch(after).chroma > max_chroma_loss
+}
 
 type Tenths = Int where -max_tenths <= it <= max_tenths
 
@@ -72,12 +79,13 @@ pub fn judge(brief: Brief, palette: [Color]) -> Verdict {
 }
 
 // The scheme keeps the same brief, and so the same brand color. Its palette differs in one color,
-// which isn't the brand's.
+// which isn't the brand's, and isn't washed out.
 spec fn is_rescue(brief: Brief, palette: [Color], nudge: Nudge, found: Scheme) -> Bool {
   identical(found.brief, brief)
     and nudge.position < palette.size
     and palette[nudge.position] != brief.brand
     and found.palette == nudged(palette, nudge.position, nudge.tenths)
+    and not washes_out(palette[nudge.position], found.palette[nudge.position])
 }
 
 spec fn no_nudge_works(brief: Brief, palette: [Color], size: NudgeSize) -> Bool {
@@ -86,9 +94,16 @@ spec fn no_nudge_works(brief: Brief, palette: [Color], size: NudgeSize) -> Bool 
 
 spec fn cant_be_nudged(brief: Brief, palette: [Color], position: Size, size: NudgeSize) -> Bool {
   if position < palette.size and palette[position] != brief.brand {
-    nothing_works(brief, nudged(palette, position, -size))
-      and nothing_works(brief, nudged(palette, position, size))
+    is_no_use(brief, palette, position, -size) and is_no_use(brief, palette, position, size)
   }
+}
+
+// A nudge that washes its color out doesn't count, even if it works.
+spec fn is_no_use(brief: Brief, palette: [Color], position: Size, tenths: Int) -> Bool {
+  require position < palette.size
+
+  washes_out(palette[position], oklch.shift(palette[position], tenths))
+    or nothing_works(brief, nudged(palette, position, tenths))
 }
 
 type NudgeSize = Int where 1 <= it <= max_tenths
@@ -111,7 +126,7 @@ fn rescue(
 
   claim every size in 1..=limit {
     (result is some((nudge, _)) and size >= nudge.tenths.abs())
-      or nothing_works(brief, nudged(palette, position, direction * size))
+      or is_no_use(brief, palette, position, direction * size)
   }
 
   // A search at every tenth would be too slow, and few of them change which colors can be paired.

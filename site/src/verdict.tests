@@ -1,3 +1,4 @@
+import random
 import ./color { rgb }
 import ./contrast { hundredths }
 import ./library
@@ -88,4 +89,68 @@ test "a gray is rescued by the nearest gray that works, however few of them do" 
     :near_miss(_, found) => expect found.palette == [gray(0), nearest]
     :rejected => expect points_apart(nearest, start) > 8.0
   }
+}
+
+// This is written out from Oklab's definition, and shares nothing with the page.
+fn points_of_chroma(color: Color) -> F64 {
+  [red, green, blue] = [color.red, color.green, color.blue].map(channel => {
+    value = F64(channel) / 255.0
+    if value <= 0.04045 { value / 12.92 } else { ((value + 0.055) / 1.055).pow(2.4) }
+  }) else panic("there are three channels")
+
+  long = (0.4122214708 * red + 0.5363325363 * green + 0.0514459929 * blue).cbrt()
+  medium = (0.2119034982 * red + 0.6806995451 * green + 0.1073969566 * blue).cbrt()
+  short = (0.0883024619 * red + 0.2817188376 * green + 0.6299787005 * blue).cbrt()
+  a = 1.9779984951 * long - 2.4285922050 * medium + 0.4505937099 * short
+  b = 0.0259040371 * long + 0.7827717662 * medium - 0.8086757660 * short
+  100.0 * a.hypot(b)
+}
+
+// The slow, plain model. It searches with every nudge that loses no more than `most_lost` points of
+// chroma, and returns the size of the smallest that works.
+fn smallest_nudge(page: Brief, palette: [Color], most_lost: F64) -> Int? {
+  for size in 0..=80 {
+    for position, before in palette {
+      for tenths in [-size, size] {
+        var changed: List<Color> = palette
+        changed[position] = oklch.shift(before, tenths)
+        lost = points_of_chroma(before) - points_of_chroma(changed[position])
+        if lost <= most_lost and scheme.find(page, changed) is not none { return size }
+      }
+    }
+  }
+
+  none
+}
+
+test "a near miss has the smallest nudge that loses no more than 6 points of chroma" {
+  set_time_limit(120s)
+  var rng = random.new(1), page = white_page(), enlarged = 0, rejected = 0
+  page.set_brand(rgb(0x000000))
+  for _ in 0..300 {
+    // These colors are vivid, and the target is just beyond the lighter of them.
+    palette = List.filled_by(2, _ => {
+      var channels = [255, u8(rng.below(256)), u8(rng.below(80))]
+      rng.shuffle(edit channels)
+      Color { red: channels[0], green: channels[1], blue: channels[2] }
+    })
+
+    most = max(hundredths(palette[0], page.brand), hundredths(palette[1], page.brand)) / 10
+    page.mark(brief.Pair { front: 1, back: 0, target: min(most + 1 + rng.below(25), 210) })
+    allowed = smallest_nudge(page, palette, 6.0)
+    if judge(page, palette) is :near_miss(nudge, found) {
+      at = nudge.position
+      expect points_of_chroma(palette[at]) - points_of_chroma(found.palette[at]) <= 6.0
+      expect allowed == nudge.tenths.abs()
+    } else {
+      expect allowed is none
+    }
+
+    if allowed != smallest_nudge(page, palette, 100.0) {
+      if allowed is none { rejected += 1 } else { enlarged += 1 }
+    }
+  }
+
+  // The limit has to decide plenty of them for the comparison to mean much.
+  expect rejected >= 20 and enlarged >= 3
 }
