@@ -7,12 +7,12 @@ test "every palette is on one of the three shelves" {
   tab = open_tab("/")
 
   // These counts come from a separate program, which tried every page, card and nudge.
-  expect shelf_counts(tab) == ["34", "12", "14"]
+  expect shelf_counts(tab) == ["34", "11", "15"]
   expect listed(tab).size == 34 and listed(tab).has("Inkwell")
   open_shelf(tab, "Near misses")
-  expect listed(tab).size == 12
+  expect listed(tab).size == 11
   open_shelf(tab, "Rejected")
-  expect listed(tab).size == 14 and listed(tab).has("Sherbet")
+  expect listed(tab).size == 15 and listed(tab).has("Sherbet")
   choose(tab, "Sherbet")
   expect tab.texts(css(".tile[aria-pressed=true] strong")) == ["Sherbet"]
 }

@@ -83,7 +83,8 @@ fn about(shelf: Shelf) -> Text {
     :readable => "Each of these meets all your targets, with its colors as they are."
     :near_miss => "Each of these works once one color is a little lighter or darker."
     :rejected =>
-      "No assignment works, even with one color up to {max_points} points lighter or darker."
+      "No assignment works, even with one color up to {max_points} points lighter or darker, "
+        + "not counting changes that would wash a color out."
   }
 }
 

@@ -7,12 +7,12 @@ test "a pasted palette is judged, and can be corrected and removed" {
   tab = open_tab("/")
   tab.click("Try your own")
   enter(tab, "Hex codes", "#ccc, #ddd")
-  expect shelf_counts(tab) == ["34", "12", "15"] and listed(tab)[0] == "Your palette"
+  expect shelf_counts(tab) == ["34", "11", "16"] and listed(tab)[0] == "Your palette"
 
   tab.click("Try your own")
   expect tab.value("Hex codes") == "#cccccc #dddddd"
   enter(tab, "Hex codes", "fff-eee-111")
-  expect shelf_counts(tab) == ["35", "12", "14"]
+  expect shelf_counts(tab) == ["35", "11", "15"]
   pick(tab, "Start from", "Just text on a page")
   expect assigned(tab) == ["#ffffff", "#111111"]
 

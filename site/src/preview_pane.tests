@@ -81,6 +81,12 @@ test "a palette that only works with its yellow washed out is rejected" {
   expect listed(tab).has("Arcade Carpet") and shelf_counts(tab) == ["34", "11", "15"]
   enter(tab, "Brand color", "#635bff")
   expect listed(tab).has("Arcade Carpet") and shelf_counts(tab) == ["6", "34", "20"]
+
+  // Some nudge does work, so the page mustn't say that none does.
+  choose(tab, "Arcade Carpet")
+  for selector in [".library-pane .about", ".reason .hint"] {
+    expect tab.has_text(css(selector), "not counting changes that would wash a color out.")
+  }
 }
 
 test "a nudge may lose a little chroma" {

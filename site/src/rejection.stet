@@ -32,7 +32,7 @@ pub view Rejection(brief: Brief, palette: List<Color>) {
     }
     <p class="hint">
       "Other pairs may be in the way too. Making one color up to {max_points} points lighter or "
-      "darker doesn't rescue this palette."
+      "darker doesn't rescue this palette, not counting changes that would wash a color out."
     </p>
   </div>
 }

@@ -143,6 +143,7 @@ fn rescue(
       continue
     }
 
+    if washes_out(palette[position], color) { continue }
     if scheme.find(brief, nudged(palette, position, tenths)) is some(found) {
       return (Nudge { position, tenths }, found)
     }

@@ -127,16 +127,18 @@ test "a near miss has the smallest nudge that loses no more than 6 points of chr
   set_time_limit(120s)
   var rng = random.new(1), page = white_page(), enlarged = 0, rejected = 0
   page.set_brand(rgb(0x000000))
+  grays = List.filled_by(256, value => gray(u8(value)))
   for _ in 0..300 {
-    // These colors are vivid, and the target is just beyond the lighter of them.
-    palette = List.filled_by(2, _ => {
-      var channels = [255, u8(rng.below(256)), u8(rng.below(80))]
-      rng.shuffle(edit channels)
-      Color { red: channels[0], green: channels[1], blue: channels[2] }
-    })
-
-    most = max(hundredths(palette[0], page.brand), hundredths(palette[1], page.brand)) / 10
-    page.mark(brief.Pair { front: 1, back: 0, target: min(most + 1 + rng.below(25), 210) })
+    // The target is just beyond a vivid color, and there's a gray that's a little darker.
+    var channels = [255, u8(rng.below(256)), u8(rng.below(80))]
+    rng.shuffle(edit channels)
+    vivid = Color { red: channels[0], green: channels[1], blue: channels[2] }
+    ratio = hundredths(vivid, page.brand)
+    rival =
+      grays.last_where(one => hundredths(one, page.brand) + 100 < ratio) else panic("it's dark")
+    palette = [vivid, rival]
+    target = min(ratio / 10 + 1 + rng.below(25), 210)
+    page.mark(brief.Pair { front: 1, back: 0, target })
     allowed = smallest_nudge(page, palette, 6.0)
     if judge(page, palette) is :near_miss(nudge, found) {
       at = nudge.position
@@ -152,5 +154,5 @@ test "a near miss has the smallest nudge that loses no more than 6 points of chr
   }
 
   // The limit has to decide plenty of them for the comparison to mean much.
-  expect rejected >= 20 and enlarged >= 3
+  expect rejected >= 20 and enlarged >= 20
 }
