@@ -63,3 +63,30 @@ test "preferring a dark page turns the scheme over" {
   expect assigned(tab) == ["#14162b", "#fbfbfd"]
   expect paint(tab, "[aria-pressed=true] .thumbnail") == "#14162b"
 }
+
+// Here Heading is the third role, Link the fifth and Icon the sixth.
+fn open_honey_jar() -> BrowserTab {
+  tab = open_tab("/")
+  choose(tab, "Honey Jar")
+  tab
+}
+
+test "a swap is still there after a look at another palette" {
+  tab = open_honey_jar()
+  tab.click("#8f5b12 for Heading")
+  choose(tab, "Harbor Morning")
+  choose(tab, "Honey Jar")
+  expect assigned(tab)[2] == "#8f5b12"
+}
+
+test "light and dark each keep their own swaps" {
+  tab = open_honey_jar()
+  tab.click("#8f5b12 for Heading")
+  tab.click("Prefer dark")
+  expect assigned(tab)[2] == "#38260f"
+  tab.click("#38260f for Icon")
+  tab.click("Prefer light")
+  expect assigned(tab)[2] == "#8f5b12" and assigned(tab)[5] == "#c2410c"
+  tab.click("Prefer dark")
+  expect assigned(tab)[5] == "#38260f"
+}
