@@ -1,3 +1,4 @@
+import random
 import test_tabs { BrowserTab, css, open_tab }
 import ./helpers { assigned, choose, enter, paint, pick }
 
@@ -89,4 +90,50 @@ test "light and dark each keep their own swaps" {
   expect assigned(tab)[2] == "#8f5b12" and assigned(tab)[5] == "#c2410c"
   tab.click("Prefer dark")
   expect assigned(tab)[5] == "#38260f"
+}
+
+test "each palette is as she left it, in light and in dark, whatever she's done in the others" {
+  set_time_limit(120s)
+  tab = open_tab("/")
+  pick(tab, "Start from", "Just text on a page")
+  tab.click("Try your own")
+  enter(tab, "Hex codes", "#fbfbfd #e3e7f3 #3c4aa6 #14162b")
+
+  // Her palette is cut from Inkwell, so a swap that strayed from one would fit the other.
+  names = ["Your palette", "Inkwell"]
+  hexes = ["#fbfbfd", "#e3e7f3", "#3c4aa6", "#14162b"]
+  var left = Map<(Str, Str), List<Text>>()
+  for mood in ["dark", "light"] {
+    tab.click("Prefer {mood}")
+    for name in names {
+      choose(tab, name)
+      left[(name, mood)] = assigned(tab)
+    }
+  }
+
+  untouched = copy left
+  var rng = random.new(each(1, 2)), name = "Inkwell"[..], mood = "light"[..]
+  for _ in 0..50 {
+    match rng.below(8) {
+      0..=2 => {
+        tab.click("{hexes[rng.below(4)]} for {["Page", "Body text"][rng.below(2)]}")
+        left[(name, mood)] = assigned(tab)
+      }
+      3 => {
+        if tab.is_enabled("Reset") { tab.click("Reset") }
+        left[(name, mood)] = untouched.get((name, mood)) else panic("it was seen")
+      }
+      4 | 5 => {
+        name = if name == names[0] { names[1] } else { names[0] }
+        choose(tab, name)
+      }
+      6 => {
+        mood = if mood == "light" { "dark" } else { "light" }
+        tab.click("Prefer {mood}")
+      }
+      else => tab.reload()
+    }
+
+    expect assigned(tab) == left.get((name, mood))
+  }
 }
