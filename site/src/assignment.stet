@@ -11,8 +11,8 @@ pub view Assignment(shown: Scheme) {
     </p>
     <button
       class="ghost small"
-      disabled={studio.current.wishes.is_empty()}
-      on.click={studio.change(it => it.wishes = [])}
+      disabled={not studio.has_swaps(studio.shown.name)}
+      on.click={studio.reset_swaps()}
     >
       "Reset"
     </button>

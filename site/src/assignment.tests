@@ -92,6 +92,31 @@ test "light and dark each keep their own swaps" {
   expect assigned(tab)[5] == "#38260f"
 }
 
+test "swaps are kept while their palette is rejected" {
+  tab = open_honey_jar()
+  tab.click("#8f5b12 for Heading")
+  tab.click("Heading on Page, 4.5")
+  enter(tab, "Another ratio", "21")
+  expect tab.texts(css("#preview header .badge")) == ["Rejected"]
+  tab.reload()
+  tab.click("Heading on Page, 21")
+  enter(tab, "Another ratio", "4.5")
+  expect assigned(tab)[2] == "#8f5b12"
+}
+
+test "removing a role removes its swaps everywhere, and the others stay with their roles" {
+  tab = open_honey_jar()
+  tab.click("#38260f for Icon")
+  tab.click("Prefer dark")
+  tab.click("#8f5b12 for Heading")
+  choose(tab, "Harbor Morning")
+  tab.click("Remove Heading")
+  choose(tab, "Honey Jar")
+  expect tab.is_disabled("Reset")
+  tab.click("Prefer light")
+  expect assigned(tab)[3..5] == ["#8f5b12", "#38260f"] and tab.is_enabled("Reset")
+}
+
 test "each palette is as she left it, in light and in dark, whatever she's done in the others" {
   set_time_limit(120s)
   tab = open_tab("/")

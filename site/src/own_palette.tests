@@ -1,5 +1,5 @@
 import test_tabs { css, open_tab }
-import ./helpers { assigned, enter, listed, pick, shelf_counts }
+import ./helpers { assigned, choose, enter, listed, pick, shelf_counts }
 
 with test_tabs
 
@@ -28,4 +28,32 @@ test "a palette with a bad code is turned down, and canceling changes nothing" {
   expect tab.count(css("dialog .mistake")) == 1
   tab.click("Cancel")
   expect tab.is_disabled("Undo")
+}
+
+test "a pasted palette's swaps outlast a correction, and are removed with it" {
+  tab = open_tab("/")
+  pick(tab, "Start from", "Just text on a page")
+  tab.click("Try your own")
+  enter(tab, "Hex codes", "#fff #eee #111")
+  for mood in ["dark", "light"] {
+    tab.click("Prefer {mood}")
+    tab.click("#eeeeee for Page")
+  }
+
+  choose(tab, "Inkwell")
+  tab.click("#e3e7f3 for Page")
+  tab.click("Try your own")
+  enter(tab, "Hex codes", "#fff #eee #111 #888")
+  expect assigned(tab) == ["#eeeeee", "#111111"]
+
+  choose(tab, "Inkwell")
+  tab.click("Try your own")
+  tab.click("Remove it")
+  expect assigned(tab)[0] == "#e3e7f3"
+  tab.click("Try your own")
+  enter(tab, "Hex codes", "#fff #eee #111")
+  for mood in ["light", "dark"] {
+    tab.click("Prefer {mood}")
+    expect tab.is_disabled("Reset")
+  }
 }

@@ -4,6 +4,7 @@ import ./brief { Brief, Kind, Pair }
 import ./color { Color, rgb }
 import ./library { OwnColors, own_name }
 import ./scheme { Wish }
+import ./swaps { Owner, Swaps }
 import ./taste { Mood }
 import ./templates { Template }
 
@@ -13,18 +14,47 @@ pub data Project {
   own_colors: OwnColors? = none,
   // The name of the palette in the preview.
   chosen: Text? = none,
-  // The colors that she wants in that palette's roles, with the most recent first.
+  swaps: Map<Owner, Swaps> = Map(),
+}
+
+pub Project is Json {
+  is_saved = true
+  version = 2
+
+  // This version didn't tell her picks from the other wishes, so they all count as picks.
+  fn upgrade(take old: ProjectV1) -> Project {
+    var swaps = Map<Owner, Swaps>()
+    if old.chosen is some(palette) and not old.wishes.is_empty() {
+      swaps[Owner { palette, mood: old.mood }] = Swaps { picks: old.wishes, wishes: old.wishes }
+    }
+
+    Project {
+      brief: old.brief,
+      mood: old.mood,
+      own_colors: old.own_colors,
+      chosen: old.chosen,
+      swaps,
+    }
+  }
+}
+
+// A project as it was saved when only the chosen palette had swaps.
+data ProjectV1 {
+  brief: Brief,
+  mood: Mood = :light,
+  own_colors: OwnColors? = none,
+  chosen: Text? = none,
   wishes: List<Wish> = [],
 }
 
-pub Project is Json
+pub ProjectV1 is Json
 
 pub fn Project.new() -> Project { Project { brief: Template.landing.brief(rgb(0xc2410c)) } }
 
 // Replaces the roles and their pairs, and keeps the brand color.
 pub fn Project.start_from(edit self, template: Template) {
   @brief = template.brief(@brief.brand)
-  @wishes = []
+  @swaps.clear()
 }
 
 // A new role starts out on the page, with the usual target for its kind.
@@ -37,16 +67,11 @@ pub fn Project.add_role(edit self, kind: Kind) {
 
 pub fn Project.remove_role(edit self, role: Size) {
   @brief.remove_role(role)
-  @wishes.retain(wish => wish.role != role)
-  for edit wish in @wishes {
-    if wish.role > role { wish.role -= 1 }
-  }
+  for _, edit kept in @swaps { kept = kept.without_role(role) }
+  @swaps.retain((_, kept) => not kept.picks.is_empty())
 }
 
-pub fn Project.choose(edit self, palette: Str) {
-  if @chosen != palette { @wishes = [] }
-  @chosen = palette
-}
+pub fn Project.choose(edit self, palette: Str) { @chosen = palette }
 
 pub fn Project.set_own_colors(edit self, colors: OwnColors) {
   @own_colors = colors
@@ -55,33 +80,17 @@ pub fn Project.set_own_colors(edit self, colors: OwnColors) {
 
 pub fn Project.remove_own_colors(edit self) {
   @own_colors = none
-  if @chosen == own_name {
-    @chosen = none
-    @wishes = []
-  }
+  @swaps.retain((owner, _) => owner.palette != own_name)
+  if @chosen == own_name { @chosen = none }
 }
 
-pub fn Project.prefer(edit self, mood: Mood) {
-  if @mood != mood { @wishes = [] }
-  @mood = mood
+pub fn Project.prefer(edit self, mood: Mood) { @mood = mood }
+
+pub fn Project.swap(edit self, owner: Owner, pick: Wish, colors: [Color]) {
+  // Another tab may have just removed her palette, and the next that she pastes starts afresh.
+  if owner.palette == own_name and @own_colors is none { return }
+  @choose(owner.palette)
+  @swaps.get_or_insert(owner, Swaps {}).add(pick, colors)
 }
 
-// Puts a wish first, and then wishes that the other roles keep the colors that they have now.
-// Those that she picked most recently are the last to give way.
-pub fn Project.swap(edit self, wish: Wish, colors: [Color]) {
-  claim @wishes.first() == wish
-  claim every role in 0..colors.size {
-    role == wish.role or @wishes.has(Wish { role, color: colors[role] })
-  }
-
-  claim every other in @wishes[1..] {
-    other.role != wish.role and colors.get(other.role) == other.color
-  }
-
-  var others = List.filled_by(colors.size, role => Wish { role, color: colors[role] })
-  others.retain(other => other.role != wish.role)
-  others.sort_by(
-    other => @wishes.find_where(earlier => earlier.role == other.role) else @wishes.size
-  )
-  @wishes = [wish] + others
-}
+pub fn Project.reset(edit self, owner: Owner) { @swaps.swap_remove(owner) }

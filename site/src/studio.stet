@@ -7,6 +7,7 @@ import ./library
 import ./project { Project }
 import ./scheme { Wish }
 import ./shelves { Entry, Shelf }
+import ./swaps { Owner }
 
 // Undo mustn't erase what another tab has done, so a change from there ends the history.
 live saved = storage.slot("project", Project(), on.outside_change: forget_history())
@@ -31,9 +32,15 @@ pub fn on_shelf(shelf: Shelf) -> List<Entry> { shelves.on_shelf(@entries, shelf,
 
 // The palette in the preview. Until one is chosen, that's the best there is.
 live chosen: Entry = @entries.first_where(entry => entry.name == @current.chosen) else best()
-pub live shown = @chosen.arranged(@mood, @current.wishes)
+pub live shown = @chosen.arranged(@mood, wishes(@chosen.name))
 
 fn best() -> Entry { Shelf.all.flat_map(shelf => on_shelf(shelf))[0] }
+
+fn owner(palette: Str) -> Owner { Owner { palette, mood: @mood } }
+
+pub fn has_swaps(palette: Str) -> Bool { @current.swaps.has(owner(palette)) }
+
+fn wishes(palette: Str) -> List<Wish> { @current.swaps.get(owner(palette))?.wishes else [] }
 
 // Makes a change as one step, and saves it. Returns false if she's been asked to try it again.
 pub fn change(make_change: fn(edit Project)) -> ignorable Bool {
@@ -119,12 +126,14 @@ pub fn drag_brand(color: Color) {
   @saved.change(it => it.brief.set_brand(color))
 }
 
-// Gives a role another color, in the palette that's shown.
-pub fn swap(wish: Wish) {
-  entry = copy @shown
+// These two change the set that she's looking at, even if catching up then shows her another.
+pub fn swap(pick: Wish) {
+  (seen, entry) = (owner(@shown.name), copy @shown)
   found = entry.scheme() else return
-  change(it => {
-    it.choose(entry.name)
-    it.swap(wish, found.colors)
-  })
+  change(it => it.swap(seen, pick, found.colors))
+}
+
+pub fn reset_swaps() {
+  seen = owner(@shown.name)
+  change(it => it.reset(seen))
 }

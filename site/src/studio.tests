@@ -16,6 +16,30 @@ test "the project is still there after a reload" {
   expect assigned(tab) == ["#fbfbfd", "#123456"]
 }
 
+test "a project that was saved with one set of swaps has them in its palette and its mood" {
+  tab = open_blank_tab()
+  tab.store(
+    :local,
+    "project",
+    `{"brief":{"brand":{"red":194,"green":65,"blue":12},"roles":[`
+      + `{"name":"Page","kind":"background","is_brand":false},`
+      + `{"name":"Body text","kind":"text","is_brand":false}],`
+      + `"pairs":[{"front":1,"back":0,"target":45}]},"mood":"dark","chosen":"Inkwell","wishes":[`
+      + `{"role":0,"color":{"red":60,"green":74,"blue":166}},`
+      + `{"role":1,"color":{"red":227,"green":231,"blue":243}}]}`,
+  )
+
+  tab.visit("/")
+  expect assigned(tab) == ["#3c4aa6", "#e3e7f3"]
+  tab.click("Prefer light")
+  expect assigned(tab) == ["#fbfbfd", "#14162b"] and tab.is_disabled("Reset")
+  tab.reload()
+  tab.click("Prefer dark")
+  expect assigned(tab) == ["#3c4aa6", "#e3e7f3"]
+  choose(tab, "Honey Jar")
+  expect tab.is_disabled("Reset")
+}
+
 test "undo brings back a removed role with its pairs, and redo removes it again" {
   tab = open_tab("/")
   expect tab.is_disabled("Undo")
@@ -154,6 +178,39 @@ test "a new brand color keeps what another tab did while this one slept" {
   expect tab.value("Brand color") == "#123456" and not tab.is_visible("Remove Card")
   tab.click("Undo")
   expect tab.value("Brand color") == "#c2410c" and not tab.is_visible("Remove Card")
+}
+
+test "a tab that slept swaps and resets in the set that it shows, and in no other" {
+  set_time_limit(120s)
+  tab = open_tab("/")
+  choose(tab, "Honey Jar")
+  tab.click("#8f5b12 for Heading")
+  theirs =
+    each(Owner { palette: "Honey Jar", mood: :dark }, Owner { palette: "Inkwell", mood: :light })
+
+  pick = Wish { role: 5, color: color.rgb(0xc2410c) }
+  save_unheard(tab, it => {
+    it.prefer(theirs.mood)
+    it.swap(theirs, pick, [])
+  })
+
+  step = each("#38260f for Icon", "Reset")
+  tab.click(step)
+  kept = json.decode<Project>(tab.stored(:local, "project") else "").swaps
+  expect kept.get(theirs)?.picks == [pick]
+  expect kept.get(Owner { palette: "Honey Jar", mood: :light })?.picks.size
+    == if step == "Reset" { none } else { some(2) }
+}
+
+test "a swap in a pasted palette that another tab has removed doesn't reach the next one" {
+  tab = open_tab("/")
+  tab.click("Try your own")
+  enter(tab, "Hex codes", "#fff #eee #123")
+  save_unheard(tab, it => it.remove_own_colors())
+  tab.click("#112233 for Link")
+  tab.click("Try your own")
+  enter(tab, "Hex codes", "#fff #ddd #123")
+  expect tab.is_disabled("Reset")
 }
 
 test "a pasted palette isn't lost when its tab slept while the roles changed" {
