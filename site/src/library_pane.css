@@ -46,7 +46,8 @@
   font-size: 0.82rem;
 }
 
-.caption small { color: var(--muted-foreground); font-size: 0.72rem; }
+.caption small, .swapped { color: var(--muted-foreground); font-size: 0.72rem; }
+.swapped { display: flex; align-items: center; gap: 0.25rem; width: 100%; }
 
 @media (width < 26rem) {
   header :global(svg) { display: none; }

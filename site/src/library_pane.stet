@@ -57,9 +57,7 @@ pub view LibraryPane(on.choose) {
       <p class="about muted">{about(@shelf)} <MoodNote entries={@entries}/></p>
       <ul class="tiles">
         for entry in @entries {
-          // The chosen palette's tile shows the colors that were swapped in it.
-          drawn = if entry.name == studio.shown.name { studio.shown } else { entry }
-          <li><Tile entry={drawn} on.choose={choose(entry.name)}/></li>
+          <li><Tile entry={entry} on.choose={choose(entry.name)}/></li>
         }
       </ul>
     }
@@ -95,17 +93,24 @@ table when_empty(shelf: Shelf) -> Str {
 }
 
 view Tile(entry: Entry, on.choose) {
+  // An entry is already arranged by taste, so only one with swaps needs another search.
+  live wishes = studio.wishes(entry.name)
+  live drawn = if @wishes.is_empty() { entry } else { entry.arranged(studio.mood, @wishes) }
+
   <button class="tile plain" aria-pressed={studio.shown.name == entry.name} on.click={on.choose()}>
     <span class="picture">
-      if entry.scheme() is some(found) { <Thumbnail scheme={found}/> }
+      if @drawn.scheme() is some(found) { <Thumbnail scheme={found}/> }
       <Strip colors={entry.colors}/>
     </span>
     <span class="caption">
       <strong>{entry.name}</strong>
-      match entry.verdict {
+      match @drawn.verdict {
         :readable(found) => <small>"Uses {shelves.used_colors(found)}/{entry.colors.size}"</small>
         :near_miss(nudge, _) => <small>{nudge.summary()}</small>
         :rejected => {}
+      }
+      if studio.has_swaps(entry.name) {
+        <span class="swapped"><Icon name={icons.arrow_left_right}/>"Has swaps"</span>
       }
     </span>
   </button>

@@ -40,7 +40,7 @@ fn owner(palette: Str) -> Owner { Owner { palette, mood: @mood } }
 
 pub fn has_swaps(palette: Str) -> Bool { @current.swaps.has(owner(palette)) }
 
-fn wishes(palette: Str) -> List<Wish> { @current.swaps.get(owner(palette))?.wishes else [] }
+pub fn wishes(palette: Str) -> List<Wish> { @current.swaps.get(owner(palette))?.wishes else [] }
 
 // Makes a change as one step, and saves it. Returns false if she's been asked to try it again.
 pub fn change(make_change: fn(edit Project)) -> ignorable Bool {

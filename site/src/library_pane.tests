@@ -1,0 +1,110 @@
+import test_tabs { BrowserTab, css, open_tab }
+import ./helpers { assigned, choose, enter, listed, open_shelf, paint, pick }
+
+with test_tabs
+
+// Where these are among the starting page's roles.
+const heading = 2
+const icon = 5
+
+fn marked(tab: BrowserTab) -> List<Text> { tab.texts(css(".tile:has(.swapped) strong")).sorted() }
+
+fn on_tile(tab: BrowserTab, palette: Str, role: Int) -> Text {
+  at = listed(tab).find(palette) else panic("it isn't on this shelf")
+  paint(tab, ".tiles > li:nth-child({at + 1}) [data-role='{role}']")
+}
+
+fn swap_honey_jars_heading(tab: BrowserTab) {
+  choose(tab, "Honey Jar")
+  tab.click("#8f5b12 for Heading")
+}
+
+test "each tile shows its own swaps, is marked, and keeps its place" {
+  set_time_limit(120s)
+  tab = open_tab("/")
+  order = listed(tab)
+  expect marked(tab).is_empty()
+  swap_honey_jars_heading(tab)
+  choose(tab, "Harbor Morning")
+  tab.click("#21657f for Icon")
+  expect on_tile(tab, "Honey Jar", heading) == "#8f5b12" and listed(tab) == order
+  expect marked(tab) == ["Harbor Morning", "Honey Jar"]
+  expect tab.texts(css(".swapped")) == ["Has swaps", "Has swaps"]
+
+  tab.reload()
+  choose(tab, "Honey Jar")
+  expect assigned(tab)[heading] == "#8f5b12"
+  choose(tab, "Harbor Morning")
+  expect assigned(tab)[icon] == "#21657f"
+
+  tab.click("Reset")
+  expect assigned(tab)[icon] == "#c2410c" and marked(tab) == ["Honey Jar"]
+  expect on_tile(tab, "Honey Jar", heading) == "#8f5b12"
+  tab.click("Undo")
+  expect assigned(tab)[icon] == "#21657f" and marked(tab) == ["Harbor Morning", "Honey Jar"]
+  tab.click("Redo")
+  expect marked(tab) == ["Honey Jar"]
+}
+
+test "a swap that leaves a color unused doesn't move its tile, or count against the preference" {
+  tab = open_tab("/")
+  pick(tab, "Start from", "Just text on a page")
+  order = listed(tab)
+  choose(tab, "Inkwell")
+  tab.click("#c2410c for Page")
+  choose(tab, "Honey Jar")
+  expect tab.texts(css(".tile:has(.swapped) small")) == ["Uses 1/5"] and listed(tab) == order
+  expect tab.count(css(".about strong")) == 0
+}
+
+test "a tile only shows the swaps for the current preference" {
+  tab = open_tab("/")
+  swap_honey_jars_heading(tab)
+  tab.click("Prefer dark")
+  expect on_tile(tab, "Honey Jar", heading) == "#38260f" and marked(tab).is_empty()
+}
+
+test "a swap gives way on a tile that isn't chosen, and then comes back" {
+  tab = open_tab("/")
+  swap_honey_jars_heading(tab)
+  choose(tab, "Harbor Morning")
+  tab.click("Heading on Page, 4.5")
+  enter(tab, "Another ratio", "7")
+  expect on_tile(tab, "Honey Jar", heading) == "#38260f" and marked(tab) == ["Honey Jar"]
+  tab.click("Heading on Page, 7")
+  enter(tab, "Another ratio", "4.5")
+  expect on_tile(tab, "Honey Jar", heading) == "#8f5b12"
+}
+
+test "a near miss's tile shows its swaps, and is still marked once it's rejected" {
+  tab = open_tab("/")
+  open_shelf(tab, "Near misses")
+  choose(tab, "Old Atlas")
+  expect on_tile(tab, "Old Atlas", icon) == "#9a4a35"
+  tab.click("#2c3a47 for Icon")
+  choose(tab, "Campfire")
+  expect on_tile(tab, "Old Atlas", icon) == "#2c3a47"
+  expect tab.texts(css(".tile:has(.swapped) small")) == ["1.7 points lighter"]
+  tab.click("Heading on Page, 4.5")
+  enter(tab, "Another ratio", "21")
+  open_shelf(tab, "Rejected")
+  expect marked(tab) == ["Old Atlas"]
+}
+
+test "a template clears every mark, in light and in dark" {
+  set_time_limit(120s)
+  tab = open_tab("/")
+  for mood in ["dark", "light"] {
+    tab.click("Prefer {mood}")
+    choose(tab, "Honey Jar")
+    tab.click("#38260f for Icon")
+    choose(tab, "Harbor Morning")
+  }
+
+  tab.click("Remove Heading")
+  expect marked(tab) == ["Honey Jar"]
+  pick(tab, "Start from", "Landing page")
+  expect marked(tab).is_empty()
+  tab.click("Prefer dark")
+  expect marked(tab).is_empty()
+}
