@@ -104,6 +104,18 @@ test "swaps are kept while their palette is rejected" {
   expect assigned(tab)[2] == "#8f5b12"
 }
 
+test "a swap that's giving way outlasts a swap of another role" {
+  tab = open_honey_jar()
+  tab.click("#8f5b12 for Heading")
+  tab.click("Heading on Page, 4.5")
+  enter(tab, "Another ratio", "7")
+  tab.click("#38260f for Icon")
+  expect assigned(tab)[2] == "#38260f"
+  tab.click("Heading on Page, 7")
+  enter(tab, "Another ratio", "4.5")
+  expect assigned(tab)[2] == "#8f5b12" and assigned(tab)[5] == "#38260f"
+}
+
 test "removing a role removes its swaps everywhere, and the others stay with their roles" {
   tab = open_honey_jar()
   tab.click("#38260f for Icon")
