@@ -20,6 +20,10 @@ pub Swaps is Json
 // Puts a pick first, and then wishes that the other roles keep the colors that they have now.
 // Those that she picked most recently are the last to give way.
 pub fn Swaps.add(edit self, pick: Wish, colors: [Color]) {
+  claim every earlier in old @picks {
+    earlier.role == pick.role or (@picks.has(earlier) and @wishes.has(earlier))
+  }
+
   claim @wishes.first() == pick
   claim every role in 0..colors.size {
     role == pick.role or @wishes.has(Wish { role, color: colors[role] })
