@@ -3,7 +3,7 @@ import json { Json }
 import ./brief { Brief, Kind, Pair }
 import ./color { Color, rgb }
 import ./library { OwnColors, own_name }
-import ./scheme { Wish }
+import ./scheme { Scheme, Wish }
 import ./swaps { Owner, Swaps }
 import ./taste { Mood }
 import ./templates { Template }
@@ -86,11 +86,13 @@ pub fn Project.remove_own_colors(edit self) {
 
 pub fn Project.prefer(edit self, mood: Mood) { @mood = mood }
 
-pub fn Project.swap(edit self, owner: Owner, pick: Wish, colors: [Color]) {
+// `start` is the palette's scheme without swaps.
+pub fn Project.swap(edit self, owner: Owner, pick: Wish, start: Scheme) {
   // Another tab may have just removed her palette, and the next that she pastes starts afresh.
   if owner.palette == own_name and @own_colors is none { return }
   @choose(owner.palette)
-  @swaps.get_or_insert(owner, Swaps {}).add(pick, colors)
+  edit kept = @swaps.get_or_insert(owner, Swaps {})
+  kept.add(pick, taste.arrange(start, owner.mood, kept.wishes), owner.mood)
 }
 
 pub fn Project.reset(edit self, owner: Owner) { @swaps.swap_remove(owner) }

@@ -128,12 +128,12 @@ pub fn drag_brand(color: Color) {
 
 // These two change the set that she's looking at, even if catching up then shows her another.
 pub fn swap(pick: Wish) {
-  (seen, entry) = (owner(@shown.name), copy @shown)
-  found = entry.scheme() else return
-  change(it => it.swap(seen, pick, found.colors))
+  seen = owner(@chosen.name)
+  start = copy (@chosen.scheme() else return)
+  change(it => it.swap(seen, pick, start))
 }
 
 pub fn reset_swaps() {
-  seen = owner(@shown.name)
+  seen = owner(@chosen.name)
   change(it => it.reset(seen))
 }

@@ -191,7 +191,8 @@ test "a tab that slept swaps and resets in the set that it shows, and in no othe
   pick = Wish { role: 5, color: color.rgb(0xc2410c) }
   save_unheard(tab, it => {
     it.prefer(theirs.mood)
-    it.swap(theirs, pick, [])
+    it.choose(theirs.palette)
+    it.swaps[theirs] = swaps.Swaps { picks: [pick], wishes: [pick] }
   })
 
   step = each("#38260f for Icon", "Reset")

@@ -1,8 +1,8 @@
 // The colors that a designer has swapped in one palette.
 import json { Json }
 import ./color { Color }
-import ./scheme { Wish }
-import ./taste { Mood }
+import ./scheme { Scheme, Wish, grants }
+import ./taste { Mood, are_alike, arrange, follows }
 
 // Each palette has one set of swaps for a light page, and another for a dark one.
 pub data Owner { palette: Text, mood: Mood }
@@ -17,27 +17,85 @@ pub data Swaps {
 
 pub Swaps is Json
 
-// Puts a pick first, and then wishes that the other roles keep the colors that they have now.
-// Those that she picked most recently are the last to give way.
-pub fn Swaps.add(edit self, pick: Wish, colors: [Color]) {
+// Gives a role the color that she picked, and moves the others from what's shown only if it must.
+pub fn Swaps.add(edit self, pick: Wish, shown: Scheme, mood: Mood) {
+  claim @picks.first() == pick
   claim every earlier in old @picks {
     earlier.role == pick.role or (@picks.has(earlier) and @wishes.has(earlier))
   }
 
-  claim @wishes.first() == pick
-  claim every role in 0..colors.size {
-    role == pick.role or @wishes.has(Wish { role, color: colors[role] })
+  claim every next: Scheme {
+    if are_alike(next, shown) and follows(next, @wishes) {
+      follows(next, (old self).holding(pick, shown.colors))
+    }
   }
 
-  claim every other in @wishes[1..] {
+  held = @holding(pick, shown.colors)
+  wanted = arrange(shown, mood, held)
+  granted = held.filter(wish => wanted.colors.get(wish.role) == wish.color)
+  @picks = [pick] + @picks.filter(earlier => earlier.role != pick.role)
+  proof taste.grant_the_same(wanted, held)
+
+  var wishes = copy held
+  for at, waiting in @picks {
+    invariant every wish in held { wishes.has(wish) }
+    invariant every done in @picks[..at] { wishes.has(done) }
+    invariant secures(wishes, granted, shown)
+
+    if not wishes.has(waiting) { wishes = with_waiting(wishes, waiting, granted, shown, mood) }
+  }
+
+  @wishes = wishes
+}
+
+// Whichever of a palette's schemes follows these wishes, it has the ones in `granted`.
+spec fn secures(wishes: [Wish], granted: [Wish], shown: Scheme) -> Bool {
+  every next: Scheme {
+    if are_alike(next, shown) and follows(next, wishes) { grants(next.colors, granted) }
+  }
+}
+
+// A pick that's giving way goes ahead of the color that its role has meanwhile, so that it comes
+// back when the targets allow. It goes last if that would cost one of the wishes that are granted.
+fn with_waiting(
+  wishes: [Wish],
+  waiting: Wish,
+  granted: [Wish],
+  shown: Scheme,
+  mood: Mood,
+) -> List<Wish> {
+  proved require every wish in granted { wishes.has(wish) }
+  proved require secures(wishes, granted, shown)
+  claim result.has(waiting) and every wish in wishes { result.has(wish) }
+  claim secures(result, granted, shown)
+
+  var ahead: List<Wish> = wishes
+  ahead.insert(wishes.find_where(wish => wish.role == waiting.role) else wishes.size, waiting)
+  tried = arrange(shown, mood, ahead)
+  proof taste.grant_the_same(tried, ahead)
+  if granted.all(wish => tried.colors[wish.role] == wish.color) {
+    ahead
+  } else {
+    wishes + [waiting]
+  }
+}
+
+// Puts a pick first, and then wishes that the other roles keep the colors that they have now.
+// Those that she picked most recently are the last to give way.
+fn Swaps.holding(self, pick: Wish, colors: [Color]) -> List<Wish> {
+  claim result.first() == pick
+  claim every role in 0..colors.size {
+    role == pick.role or result.has(Wish { role, color: colors[role] })
+  }
+
+  claim every other in result[1..] {
     other.role != pick.role and colors.get(other.role) == other.color
   }
 
-  @picks = [pick] + @picks.filter(earlier => earlier.role != pick.role)
   var others = List.filled_by(colors.size, role => Wish { role, color: colors[role] })
   others.retain(other => other.role != pick.role)
   others.sort_by(other => @picks.find_where(earlier => earlier.role == other.role) else @picks.size)
-  @wishes = [pick] + others
+  [pick] + others
 }
 
 pub fn Swaps.without_role(self, role: Size) -> Swaps {

@@ -1,24 +1,48 @@
 import random
 import ./color { rgb }
 import ./library
-import ./scheme { Scheme }
 import ./templates { Template }
+import ./brief
+
+fn swap(edit swaps: Swaps, pick: Wish, start: Scheme) {
+  swaps.add(pick, arrange(start, :light, swaps.wishes), :light)
+}
 
 test "the latest swap comes first among the wishes, and then the one before it" {
-  var swaps = Swaps {}
-  colors = List.filled(4, rgb(0))
-  swaps.add(Wish { role: 3, color: rgb(1) }, colors)
-  swaps.add(Wish { role: 1, color: rgb(2) }, colors)
+  var page = brief.Brief(rgb(0)), swaps = Swaps {}
+  for _ in 0..3 { _ = page.add_role(:text) }
+  start = scheme.find(page, [rgb(1), rgb(2)]) else panic("anything works")
+  swap(edit swaps, Wish { role: 3, color: rgb(1) }, start)
+  swap(edit swaps, Wish { role: 1, color: rgb(2) }, start)
   expect swaps.wishes.map(wish => wish.role) == [1, 3, 0, 2]
+}
+
+test "a pick that a later one pushed out comes back only when its role has to move" {
+  (white, gray, blue, black) = (rgb(0xffffff), rgb(0x767676), rgb(0x2040a0), rgb(0x000000))
+  start =
+    scheme.find(Template.minimal.brief(black), [white, gray, blue]) else panic("it's readable")
+  var swaps = Swaps {}
+  swap(edit swaps, Wish { role: 1, color: blue }, start)
+  swap(edit swaps, Wish { role: 0, color: black }, start)
+  expect arrange(start, :light, swaps.wishes).colors == [black, white]
+
+  // White text has to move on a white page, and black would be taste's choice.
+  swap(edit swaps, Wish { role: 0, color: white }, start)
+  expect arrange(start, :light, swaps.wishes).colors == [white, blue]
+
+  // Black text can be read on both gray and white, so it stays.
+  swap(edit swaps, Wish { role: 0, color: gray }, start)
+  swap(edit swaps, Wish { role: 0, color: white }, start)
+  expect arrange(start, :light, swaps.wishes).colors == [white, black]
 }
 
 // Gives some role another color that it can have, as the page would.
 fn swap_any(edit swaps: Swaps, start: Scheme, edit rng: random.Rng) {
-  colors = taste.arrange(start, :light, swaps.wishes).colors
+  colors = arrange(start, :light, swaps.wishes).colors
   role = rng.below(colors.size)
   options = scheme.options(start.brief, start.palette, role)
   pick = Wish { role, color: options[rng.below(options.size)] }
-  if pick.color != colors[role] and is_possible(start, pick) { swaps.add(pick, colors) }
+  if pick.color != colors[role] and is_possible(start, pick) { swap(edit swaps, pick, start) }
 }
 
 fn is_possible(start: Scheme, wish: Wish) -> Bool {
@@ -37,7 +61,7 @@ test "picks that the targets rule out come back when the targets go, whatever is
     var swaps = Swaps {}
     for _ in 0..8 { swap_any(edit swaps, without, edit rng) }
     for _ in 0..8 { swap_any(edit swaps, with_targets, edit rng) }
-    colors = taste.arrange(without, :light, swaps.wishes).colors
+    colors = arrange(without, :light, swaps.wishes).colors
     for pick in swaps.picks.filter(one => not is_possible(with_targets, one)) {
       expect colors[pick.role] == pick.color
       waited += 1

@@ -27,6 +27,22 @@ pub spec fn follows(shown: Scheme, wishes: [Wish]) -> Bool {
   }
 }
 
+pub spec fn are_alike(a: Scheme, b: Scheme) -> Bool {
+  identical(a.brief, b.brief) and a.palette == b.palette
+}
+
+// The wishes alone decide which of them are granted.
+pub proof fn grant_the_same(shown: Scheme, wishes: [Wish]) {
+  require follows(shown, wishes)
+  claim every other: Scheme {
+    if are_alike(other, shown) and follows(other, wishes) {
+      every wish in wishes { grants(other.colors, [wish]) == grants(shown.colors, [wish]) }
+    }
+  }
+
+  if wishes.size > 0 { grant_the_same(shown, wishes[..wishes.size - 1]) }
+}
+
 // Grants each wish that fits with those before it, and settles the other roles by taste.
 pub fn arrange(start: Scheme, mood: Mood, wishes: [Wish]) -> Scheme {
   claim identical(result.brief, start.brief) and result.palette == start.palette
