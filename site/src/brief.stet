@@ -192,7 +192,7 @@ spec fn is_same_pair(before: Pair, after: Pair, removed: Int) -> Bool {
     and before.back == former_position(after.back, removed)
 }
 
-spec fn former_position(role: Int, removed: Int) -> Int {
+pub spec fn former_position(role: Int, removed: Int) -> Int {
   if role < removed { role } else { role + 1 }
 }
 

@@ -8,14 +8,18 @@ import ./swaps { Owner, Swaps }
 import ./taste { Mood }
 import ./templates { Template }
 
-pub data Project {
-  brief: Brief,
-  mood: Mood = :light,
-  own_colors: OwnColors? = none,
+pub type Project {
+  pub brief: Brief,
+  pub mood: Mood = :light,
+  pub own_colors: OwnColors? = none,
   // The name of the palette in the preview.
-  chosen: Text? = none,
-  swaps: Map<Owner, Swaps> = Map(),
+  pub chosen: Text? = none,
+  pub readonly swaps: Map<Owner, Swaps> = Map(),
 }
+  // Looking around loses nothing. Each of these methods claims which swaps it changes.
+  claim every method except [swap, reset, start_from, remove_role, remove_own_colors] {
+    @swaps == old @swaps
+  }
 
 pub Project is Json {
   is_saved = true
@@ -53,6 +57,8 @@ pub fn Project.new() -> Project { Project { brief: Template.landing.brief(rgb(0x
 
 // Replaces the roles and their pairs, and keeps the brand color.
 pub fn Project.start_from(edit self, template: Template) {
+  claim @swaps.is_empty()
+
   @brief = template.brief(@brief.brand)
   @swaps.clear()
 }
@@ -66,6 +72,13 @@ pub fn Project.add_role(edit self, kind: Kind) {
 }
 
 pub fn Project.remove_role(edit self, role: Size) {
+  claim every owner, before in old @swaps {
+    @swaps.get(owner) == before.without_role(role)
+      or (not @swaps.has(owner) and every pick in before.picks { pick.role == role })
+  }
+
+  claim every owner, after in @swaps { (old @swaps).has(owner) and not after.picks.is_empty() }
+
   @brief.remove_role(role)
   for _, edit kept in @swaps { kept = kept.without_role(role) }
   @swaps.retain((_, kept) => not kept.picks.is_empty())
@@ -79,6 +92,14 @@ pub fn Project.set_own_colors(edit self, colors: OwnColors) {
 }
 
 pub fn Project.remove_own_colors(edit self) {
+  claim every owner: Owner {
+    if owner.palette == own_name {
+      not @swaps.has(owner)
+    } else {
+      @swaps.get(owner) == (old @swaps).get(owner)
+    }
+  }
+
   @own_colors = none
   @swaps.retain((owner, _) => owner.palette != own_name)
   if @chosen == own_name { @chosen = none }
@@ -88,6 +109,10 @@ pub fn Project.prefer(edit self, mood: Mood) { @mood = mood }
 
 // `start` is the palette's scheme without swaps.
 pub fn Project.swap(edit self, owner: Owner, pick: Wish, start: Scheme) {
+  claim every other: Owner {
+    other == owner or @swaps.get(other) == (old @swaps).get(other)
+  }
+
   // Another tab may have just removed her palette, and the next that she pastes starts afresh.
   if owner.palette == own_name and @own_colors is none { return }
   @choose(owner.palette)
@@ -95,4 +120,11 @@ pub fn Project.swap(edit self, owner: Owner, pick: Wish, start: Scheme) {
   kept.add(pick, taste.arrange(start, owner.mood, kept.wishes), owner.mood)
 }
 
-pub fn Project.reset(edit self, owner: Owner) { @swaps.swap_remove(owner) }
+pub fn Project.reset(edit self, owner: Owner) {
+  claim not @swaps.has(owner)
+  claim every other: Owner {
+    other == owner or @swaps.get(other) == (old @swaps).get(other)
+  }
+
+  @swaps.swap_remove(owner)
+}

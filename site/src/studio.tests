@@ -191,8 +191,8 @@ test "a tab that slept swaps and resets in the set that it shows, and in no othe
   pick = Wish { role: 5, color: color.rgb(0xc2410c) }
   save_unheard(tab, it => {
     it.prefer(theirs.mood)
-    it.choose(theirs.palette)
-    it.swaps[theirs] = swaps.Swaps { picks: [pick], wishes: [pick] }
+    start = scheme.find(it.brief, [0xffffff, 0xeeeeee, 0].map(code => color.rgb(u32(code))))
+    it.swap(theirs, pick, start else panic("it's readable"))
   })
 
   step = each("#38260f for Icon", "Reset")

@@ -1,5 +1,6 @@
 // The colors that a designer has swapped in one palette.
 import json { Json }
+import ./brief { former_position }
 import ./color { Color }
 import ./scheme { Scheme, Wish, grants }
 import ./taste { Mood, are_alike, arrange, follows }
@@ -99,7 +100,18 @@ fn Swaps.holding(self, pick: Wish, colors: [Color]) -> List<Wish> {
 }
 
 pub fn Swaps.without_role(self, role: Size) -> Swaps {
+  claim are_the_rest(@picks, result.picks, role) and are_the_rest(@wishes, result.wishes, role)
+
   Swaps { picks: closing_gap(@picks, role), wishes: closing_gap(@wishes, role) }
+}
+
+// Every other role's wishes stay, for that same role and with the same colors.
+spec fn are_the_rest(before: [Wish], after: [Wish], removed: Size) -> Bool {
+  every wish: Wish {
+    after.has(wish) == any former in before {
+      former.color == wish.color and former.role == former_position(wish.role, removed)
+    }
+  }
 }
 
 fn closing_gap(wishes: [Wish], gap: Size) -> List<Wish> {

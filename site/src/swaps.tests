@@ -2,7 +2,6 @@ import random
 import ./color { rgb }
 import ./library
 import ./templates { Template }
-import ./brief
 
 fn swap(edit swaps: Swaps, pick: Wish, start: Scheme) {
   swaps.add(pick, arrange(start, :light, swaps.wishes), :light)
