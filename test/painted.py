@@ -125,6 +125,19 @@ class Project:
         return surface is None or any(self.can_meet(pairs, chosen | {surface: c}) for c in colors)
 
 
+class HoneyJar(Project):
+    """The starting page, in a palette whose colors were read from the Colors tab."""
+
+    colors = [0xFFFAEB, 0xFBE7B0, 0x38260F, 0x38260F, 0x8F5B12, 0xC2410C, 0xC2410C, 0xFFFAEB]
+
+    def __init__(self):
+        self.brand, self.locked, self.window_width = 0xC2410C, [6], 1400
+        self.kinds = ["background", "card", "heading", "text", "link", "icon", "button", "text"]
+        inks = {2: 45, 3: 70, 4: 45, 5: 30}
+        self.targets = {(ink, back): target for ink, target in inks.items() for back in (0, 1)}
+        self.targets |= {(1, 0): 11, (6, 0): 30, (7, 6): 45}
+
+
 def set_window(tab, project, height):
     size = {"width": project.window_width, "height": height}
     tab.call("Emulation.setDeviceMetricsOverride", **size, deviceScaleFactor=SCALE, mobile=False)
@@ -204,9 +217,31 @@ def check_sample(tab, project, colors):
     expect(not missing, f"the sample lacks {missing}")
 
 
-def check_thumbnail(tab, project, colors, shelf):
+def hover_over_everything(tab):
+    """Until the page is loaded again, every element is styled as if it were under the pointer."""
+    tab.call("DOM.enable")
+    tab.call("CSS.enable")
+    root = tab.call("DOM.getDocument")["root"]["nodeId"]
+    shown = ":is(.sample, .tile[aria-pressed=true])"
+    selector = f":has({shown}), {shown}, {shown} *"
+    for node in tab.call("DOM.querySelectorAll", nodeId=root, selector=selector)["nodeIds"]:
+        tab.call("CSS.forcePseudoState", nodeId=node, forcedPseudoClasses=["hover"])
+
+
+def check_under_pointer(tab, project, colors):
+    """Moves a real pointer over each part in turn, which a handler would also notice."""
+    expect(tab.run("matchMedia('(hover: hover)').matches"), "the browser has no mouse")
+    tab.run("probe.addStyle('[role=tooltip] { display: none !important }')")
+    for at, spot in enumerate(tab.run("probe.spots('.sample')")):
+        tab.call("Input.dispatchMouseEvent", type="mouseMoved", **spot)
+        check_sample(tab, project, colors)
+        part = f"probe.all('.sample [data-role]')[{at}]"
+        expect(tab.run(f"{part}.matches(':hover')"), f"the pointer missed part {at}")
+    tab.call("Input.dispatchMouseEvent", type="mouseMoved", x=0, y=0)
+
+
+def check_thumbnail(tab, project, colors):
     click(tab, "nav button", "Palettes")
-    click(tab, "#shelves [role=tab]", shelf)
     tile = ".tile[aria-pressed=true]"
 
     # Without the other tiles, this one is at the top.
@@ -275,24 +310,36 @@ def check_tile_names(tab):
     expect(len(set(inks)) == 1, f"the palettes' names are in {set(inks)}")
 
 
-def check(tab, project, forced_colors):
+def check_honey_jar(tab):
+    project = HoneyJar()
+    set_window(tab, project, 600)
+    tab.load()
+    tab.run(PROBE + "probe.until('.tile')")
+    click(tab, ".tile", "Honey Jar")
+    check_sample(tab, project, project.colors)
+    check_under_pointer(tab, project, project.colors)
+
+
+def check(tab, project, forced_colors, is_hovered=False):
     """Returns what became of the palette."""
     open_project(tab, project, forced_colors)
     [badge] = texts(tab, "#preview > header .badge")
     shelf = SHELVES[badge]
     expect((shelf == "Readable") == project.can_meet(project.targets), f"{badge} is wrong")
     check_given_colors(tab)
+    click(tab, "#shelves [role=tab]", shelf)
     if shelf == "Rejected":
         outcome = "One pair blamed" if check_rejection(tab, project) == 1 else "Several blamed"
     else:
         outcome = shelf
         colors = codes_in(" ".join(texts(tab, ".hex")))
         check_assignment(tab, project, colors, shelf)
+        if is_hovered:
+            hover_over_everything(tab)
         check_sample(tab, project, colors)
         check_figures(tab, project, colors)
-        check_thumbnail(tab, project, colors, shelf)
+        check_thumbnail(tab, project, colors)
 
-    click(tab, "#shelves [role=tab]", shelf)
     expect("Your palette" in texts(tab, ".tile strong"), "it isn't listed under its verdict's tab")
     check_tile_names(tab)
     return outcome
@@ -301,12 +348,14 @@ def check(tab, project, forced_colors):
 def main(first_seed=0, count=48):
     outcomes = collections.Counter()
     with open_site(os.environ["SITE"]) as tab:
-        tab.load()
+        check_honey_jar(tab)
         for seed in range(first_seed, first_seed + count):
             try:
                 outcomes[check(tab, Project(seed), forced_colors="none")] += 1
                 if seed % 2 == 0:
                     check(tab, Project(seed), forced_colors="active")
+                elif seed % 4 == 1:
+                    check(tab, Project(seed), forced_colors="none", is_hovered=True)
             except Exception:
                 print(f"It failed with seed {seed}: {Project(seed).saved()}", file=sys.stderr)
                 raise

@@ -86,6 +86,8 @@ def open_site(folder):
         flags += ["--disable-background-networking", "--disable-dev-shm-usage", "--no-first-run"]
         # A pixel is then a plain blend of the sRGB colors that were asked for.
         flags += ["--force-color-profile=srgb", "--disable-lcd-text", "--hide-scrollbars"]
+        # Without a mouse, a rule inside `@media (hover: hover)` would never apply.
+        flags += ["--blink-settings=primaryHoverType=2,availableHoverTypes=2"]
         # Chromium won't start its own sandbox as root. It only loads this site.
         flags += ["--no-sandbox"] if os.geteuid() == 0 else []
         # It reads requests from descriptor 3, and writes replies to 4.

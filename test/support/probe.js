@@ -13,6 +13,19 @@ window.probe = {
     await new Promise(requestAnimationFrame);
   },
 
+  addStyle(text) {
+    const sheet = new CSSStyleSheet();
+    sheet.replaceSync(text);
+    document.adoptedStyleSheets.push(sheet);
+  },
+
+  // The middle of each part's top edge, where the pointer is over nothing that's inside a surface.
+  spots: root =>
+    probe.all(`${root} [data-role]`).map(element => {
+      const { left, top, width } = element.getBoundingClientRect();
+      return { x: left + width / 2, y: top + 2 };
+    }),
+
   box(selector) {
     const { x, y, width, height } = document.querySelector(selector).getBoundingClientRect();
     const [left, top] = [Math.floor(x), Math.floor(y)];
