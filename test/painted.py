@@ -19,6 +19,7 @@ import sys
 
 sys.dont_write_bytecode = True
 from support.chromium import open_site
+from support.printout import printed_colors
 
 PROBE = (pathlib.Path(__file__).parent / "support/probe.js").read_text()
 LAYERS = {"background": 0, "card": 1, "button": 2, "heading": 3, "text": 3, "link": 3, "icon": 3}
@@ -240,6 +241,22 @@ def check_under_pointer(tab, project, colors):
     tab.call("Input.dispatchMouseEvent", type="mouseMoved", x=0, y=0)
 
 
+def check_printout(tab, colors):
+    """On paper, each part of the sample is painted in its role's color, and nothing else is."""
+
+    def runs(codes):
+        return ["?" if code is None else f"#{code:06x}" for code, _ in itertools.groupby(codes)]
+
+    # The pots and the swatches have the same colors, and could pass for a part that's missing.
+    style = "body, .top > svg { visibility: hidden } .background { visibility: visible }"
+    # Whatever the layout, positioned elements are painted in the document's order.
+    style += " [data-role] { position: relative }"
+    tab.run(f"probe.addStyle('@media print {{ {style} }}')")
+    roles = tab.run("probe.all('.sample [data-role]').map(part => Number(part.dataset.role))")
+    wanted, printed = runs(colors[role] for role in roles), runs(printed_colors(tab))
+    expect(printed == wanted, f"the sample is printed in {printed}, and not {wanted}")
+
+
 def check_thumbnail(tab, project, colors):
     click(tab, "nav button", "Palettes")
     tile = ".tile[aria-pressed=true]"
@@ -318,6 +335,7 @@ def check_honey_jar(tab):
     click(tab, ".tile", "Honey Jar")
     check_sample(tab, project, project.colors)
     check_under_pointer(tab, project, project.colors)
+    check_printout(tab, project.colors)
 
 
 def check(tab, project, forced_colors, is_hovered=False):
@@ -337,6 +355,7 @@ def check(tab, project, forced_colors, is_hovered=False):
         if is_hovered:
             hover_over_everything(tab)
         check_sample(tab, project, colors)
+        check_printout(tab, colors)
         check_figures(tab, project, colors)
         check_thumbnail(tab, project, colors)
 
