@@ -59,7 +59,7 @@ def codes_in(text):
 
 
 class Project:
-    """Any roles, on any surfaces, with a pasted palette."""
+    """Any roles, on any surfaces, with a pasted palette, and swaps that may or may not work."""
 
     def __init__(self, seed):
         rng = random.Random(seed)
@@ -83,6 +83,8 @@ class Project:
         self.mood = rng.choice(["light", "dark"])
         self.window_width = rng.choice([360, 800, 1400])
         self.window_mood = rng.choice(["light", "dark"])
+        swapped = rng.sample(roles, rng.choice([0, 1, len(roles)]))
+        self.swaps = [(role, rng.choice(self.palette + [self.brand])) for role in swapped]
 
     def layer(self, role):
         return LAYERS[self.kinds[role]]
@@ -96,11 +98,15 @@ class Project:
             for role, kind in enumerate(self.kinds)
         ]
         pairs = [{"front": f, "back": b, "target": t} for (f, b), t in self.targets.items()]
+        wishes = [{"role": role, "color": color(code)} for role, code in self.swaps]
+        owner = {"palette": "Your palette", "mood": self.mood}
         return json.dumps({
+            "stet_version": 2,
             "brief": {"brand": color(self.brand), "roles": roles, "pairs": pairs},
             "mood": self.mood,
             "own_colors": [color(code) for code in self.palette],
             "chosen": "Your palette",
+            "swaps": [[owner, {"picks": wishes, "wishes": wishes}]] if wishes else [],
         })
 
     def strays(self):
@@ -276,6 +282,11 @@ def check_assignment(tab, project, colors, shelf):
         palette = [after if color == before else color for color in palette]
     for role, color in enumerate(colors):
         expect(color in project.options(role, palette), f"R{role} may not take #{color:06x}")
+    if shelf == "Readable" and project.swaps:
+        role, color = project.swaps[0]
+        is_allowed = color in project.options(role, palette)
+        can_have = is_allowed and project.can_meet(project.targets, {role: color})
+        expect((colors[role] == color) == can_have, f"R{role}'s swap is granted or refused wrongly")
 
 
 def check_figures(tab, project, colors):
