@@ -48,7 +48,7 @@ fn is_possible(start: Scheme, wish: Wish) -> Bool {
   scheme.find_granting(start.brief, start.palette, [wish]) is not none
 }
 
-test "picks that the targets rule out come back when the targets go, whatever is swapped meanwhile" {
+test "picks that the targets rule out come back when those go, whatever is swapped meanwhile" {
   strict = Template.shop.brief(rgb(0xc2410c))
   var loose = copy strict
   for pair in strict.pairs { loose.unmark(pair.front, pair.back) }

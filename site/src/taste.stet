@@ -50,6 +50,7 @@ pub fn arrange(start: Scheme, mood: Mood, wishes: [Wish]) -> Scheme {
 
   var draft = Draft { scheme: start }
   for at, wish in wishes {
+    // Only earlier wishes are settled. The proof can do without this, but its search is longer.
     invariant every settled in draft.settled { wishes[..at].has(settled) }
     invariant every done in 0..at {
       draft.settled.has(wishes[done]) or every colors: List<Color> {
