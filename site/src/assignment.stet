@@ -9,13 +9,7 @@ pub view Assignment(shown: Scheme) {
     <p class="hint">
       "Pick another color for any role. The rest only move if a target needs them to."
     </p>
-    <button
-      class="ghost small"
-      disabled={not studio.has_swaps(studio.shown.name)}
-      on.click={studio.reset_swaps()}
-    >
-      "Reset"
-    </button>
+    <ResetButton/>
   </div>
   <ul>
     for position, role in shown.brief.roles key position {
@@ -31,6 +25,16 @@ pub view Assignment(shown: Scheme) {
       </li>
     }
   </ul>
+}
+
+pub view ResetButton() {
+  <button
+    class="ghost small"
+    disabled={not studio.has_swaps(studio.shown.name)}
+    on.click={studio.reset_swaps()}
+  >
+    "Reset"
+  </button>
 }
 
 view Choice(shown: Scheme, role: Size, color: Color) {

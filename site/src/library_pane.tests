@@ -91,6 +91,19 @@ test "a near miss's tile shows its swaps, and is still marked once it's rejected
   expect marked(tab) == ["Old Atlas"]
 }
 
+test "a rejected palette's swaps can be reset, and no other's go with them" {
+  tab = open_tab("/")
+  choose(tab, "Harbor Morning")
+  tab.click("#21657f for Icon")
+  swap_honey_jars_heading(tab)
+  tab.click("Heading on Page, 4.5")
+  enter(tab, "Another ratio", "21")
+  open_shelf(tab, "Rejected")
+  expect marked(tab) == ["Harbor Morning", "Honey Jar"]
+  tab.click("Reset")
+  expect marked(tab) == ["Harbor Morning"] and not tab.is_visible("Reset")
+}
+
 test "a template clears every mark, in light and in dark" {
   set_time_limit(120s)
   tab = open_tab("/")

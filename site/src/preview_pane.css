@@ -13,3 +13,4 @@ header { display: flex; flex-wrap: wrap; align-items: center; gap: 0.75rem; min-
 .rescue .hint { margin: 0; }
 .change { display: flex; align-items: center; gap: 0.3rem; }
 .details { margin-top: -0.6rem; }
+.waiting { display: flex; align-items: center; justify-content: space-between; gap: 0.5rem; }

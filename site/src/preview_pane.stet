@@ -2,7 +2,7 @@
 import icons { Icon }
 import extra/code_view
 import widgets/tabs
-import ./assignment { Assignment }
+import ./assignment { Assignment, ResetButton }
 import ./color { Color }
 import ./contrast_table { ContrastTable }
 import ./rejection { Rejection }
@@ -42,6 +42,12 @@ pub view PreviewPane(entry: Entry) {
     <Details shown={found}/>
   } else {
     <Rejection brief={studio.brief} palette={entry.colors}/>
+    if studio.has_swaps(entry.name) {
+      <div class="waiting">
+        <p class="hint">"Your swaps are kept until this palette works again."</p>
+        <ResetButton/>
+      </div>
+    }
   }
 }
 
