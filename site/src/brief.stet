@@ -1,5 +1,5 @@
-// What a designer asks of a palette: her client's brand color, the roles on her page, and which
-// of them sit on which.
+// What a designer asks of a palette: her client's brand color and any other fixed colors, the roles
+// on her page, and which of them sit on which.
 import json { Json }
 import unicode
 import ./color { Color }
@@ -9,6 +9,8 @@ import ./contrast { Target }
 pub const max_roles = 12
 
 pub const max_name_length = 24
+
+pub const max_fixed = 4
 
 // A role can only sit on one of a lower layer, so any brief can be drawn as a page.
 pub table Kind | label: Str   | layer: Int | usual_target: Target {
@@ -34,8 +36,19 @@ pub fn can_sit_on(roles: [Role], front: Size, back: Size) -> Bool {
   front < roles.size and back < roles.size and roles[front].kind.layer > roles[back].kind.layer
 }
 
+// No color is fixed twice, though one may equal the brand color.
+pub fn can_be_fixed(colors: [Color]) -> Bool {
+  colors.size <= max_fixed and every later in 0..colors.size {
+    every earlier in 0..later { colors[earlier] != colors[later] }
+  }
+}
+
+// Why a color wasn't fixed.
+pub type Refusal = repeated | full
+
 pub type Brief {
   pub readonly brand: Color,
+  pub readonly fixed: List<Color> = [],
   pub readonly roles: List<Role>,
   pub readonly pairs: List<Pair>,
 }
@@ -49,19 +62,56 @@ pub type Brief {
       not @pairs[earlier].joins(@pairs[later].front, @pairs[later].back)
     }
   }
-  // Only the designer changes the brand color.
+  claim can_be_fixed(@fixed)
+  // Only the designer changes the brand color and the fixed colors.
   claim every method except [set_brand] { @brand == old @brand }
+  claim every method except [add_fixed, change_fixed, remove_fixed] { @fixed == old @fixed }
 
 pub Brief is Json
 
-pub fn Brief.new(brand: Color) -> Brief {
-  Brief { brand, roles: [Role { name: "Page", kind: :background }], pairs: [] }
+pub fn Brief.new(brand: Color, fixed: [Color] = []) -> Brief {
+  require can_be_fixed(fixed)
+
+  Brief { brand, fixed, roles: [Role { name: "Page", kind: :background }], pairs: [] }
 }
 
 pub fn Brief.set_brand(edit self, color: Color) {
   claim @brand == color and @roles == old @roles and @pairs == old @pairs
 
   @brand = color
+}
+
+// Whether a color is the brand's or a fixed one. Those join every palette, and are never nudged.
+pub fn Brief.brings(self, color: Color) -> Bool { color == @brand or @fixed.has(color) }
+
+pub fn Brief.add_fixed(edit self, color: Color) -> Refusal? {
+  claim (result is none) == (old @fixed.size < max_fixed and not (old @fixed).has(color))
+  claim @fixed == if result is none { old @fixed + [color] } else { old @fixed }
+  claim @roles == old @roles and @pairs == old @pairs
+
+  if @fixed.has(color) { return :repeated }
+  if @fixed.size == max_fixed { return :full }
+  @fixed.push(color)
+  none
+}
+
+pub fn Brief.change_fixed(edit self, at: Size, color: Color) -> Refusal? {
+  require at < @fixed.size
+  claim (result is none) == every other, kept in old @fixed { other == at or kept != color }
+  claim @fixed == if result is none { (old @fixed).with_item_at(at, color) } else { old @fixed }
+  claim @roles == old @roles and @pairs == old @pairs
+
+  if color != @fixed[at] and @fixed.has(color) { return :repeated }
+  @fixed[at] = color
+  none
+}
+
+pub fn Brief.remove_fixed(edit self, at: Size) {
+  require at < @fixed.size
+  claim @fixed == (old @fixed).without(at)
+  claim @roles == old @roles and @pairs == old @pairs
+
+  _ = @fixed.remove(at)
 }
 
 pub fn Brief.target(self, front: Int, back: Int) -> Target? {

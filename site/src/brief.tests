@@ -37,6 +37,18 @@ test "a full brief takes no more roles" {
   expect page.add_role(:icon) is none
 }
 
+test "up to four different colors can be fixed, and one may be the brand's" {
+  var page = Brief(rgb(1))
+  for code in 1..=4 { expect page.add_fixed(rgb(u32(code))) is none }
+  expect page.add_fixed(rgb(5)) == :full
+  expect page.change_fixed(0, rgb(2)) == :repeated
+  expect page.change_fixed(0, rgb(1)) is none
+  expect page.change_fixed(2, rgb(9)) is none
+  page.remove_fixed(1)
+  expect page.add_fixed(rgb(4)) == :repeated
+  expect page.fixed == [rgb(1), rgb(9), rgb(4)] and page.brand == rgb(1)
+}
+
 test "a brief reads back from JSON" (template: Template, brand: Color) {
   page = template.brief(brand)
   expect json.try_decode<Brief>(json.encode(page)) == page
@@ -49,7 +61,9 @@ test "JSON that breaks a brief's rules is refused" {
     (`"target":45`, `"target":5`),
     (`"background"`, `"card"`),
     (`"pairs":[`, `"pairs":[{"front":1,"back":0,"target":30},`),
+    (`"blue":2`, `"blue":1`),
+    (`"fixed":[`, `"fixed":[{"red":9,"green":9,"blue":9},`),
   )
-  text = json.encode(Template.minimal.brief(rgb(0)))
+  text = json.encode(Template.minimal.brief(rgb(0), [rgb(1), rgb(2), rgb(3), rgb(4)]))
   expect json.try_decode<Brief>(text.replace(good, bad)) is none
 }

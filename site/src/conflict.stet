@@ -31,7 +31,7 @@ spec fn is_in_reach(brief: Brief, palette: [Color], pair: Pair) -> Bool {
 // Returns the brief without the pairs that play no part in its failure.
 pub fn isolate(brief: Brief, palette: [Color]) -> Brief {
   claim terminates
-  claim result.brand == brief.brand and result.roles == brief.roles
+  claim result.brand == brief.brand and result.fixed == brief.fixed and result.roles == brief.roles
   claim every pair in result.pairs { brief.pairs.has(pair) }
   claim if nothing_works(brief, palette) { nothing_works(result, palette) }
   claim every pair in result.pairs { is_needed(result, palette, pair) }

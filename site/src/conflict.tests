@@ -26,3 +26,8 @@ test "the most that a pair can have counts the brand color, and respects its loc
   page.set_is_brand(pair.back, true)
   expect best_try(page, grays, pair).ratio == 100
 }
+
+test "the most that a pair can have counts the fixed colors" {
+  page = Template.minimal.brief(rgb(0x808080), [rgb(0xffffff)])
+  expect best_try(page, [rgb(0x777777)], page.pairs[0]).ratio == 447
+}

@@ -55,11 +55,11 @@ pub ProjectV1 is Json
 
 pub fn Project.new() -> Project { Project { brief: Template.landing.brief(rgb(0xc2410c)) } }
 
-// Replaces the roles and their pairs, and keeps the brand color.
+// Replaces the roles and their pairs, and keeps the brand color and the fixed colors.
 pub fn Project.start_from(edit self, template: Template) {
   claim @swaps.is_empty()
 
-  @brief = template.brief(@brief.brand)
+  @brief = template.brief(@brief.brand, @brief.fixed)
   @swaps.clear()
 }
 

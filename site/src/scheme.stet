@@ -6,19 +6,21 @@ import ./color { Color }
 import ./contrast { has_contrast }
 import ./search { is_readable, is_solution }
 
-// A role that's fixed to the brand takes the brand color. Any other takes that or one of the
-// palette's, and roles may share a color.
+// A role that's locked to the brand takes the brand color. Any other takes that, a fixed color or
+// one of the palette's, and roles may share a color.
 pub spec fn works(brief: Brief, palette: [Color], colors: [Color]) -> Bool {
   colors.size == brief.roles.size
     and is_readable(brief.pairs, colors)
-    and every role in 0..colors.size {
-      colors[role] == brief.brand or (not brief.roles[role].is_brand and palette.has(colors[role]))
-    }
+    and every role in 0..colors.size { may_take(brief, palette, role, colors[role]) }
 }
 
 pub spec fn may_take(brief: Brief, palette: [Color], role: Size, color: Color) -> Bool {
   role < brief.roles.size
-    and (color == brief.brand or (not brief.roles[role].is_brand and palette.has(color)))
+    and if brief.roles[role].is_brand {
+      color == brief.brand
+    } else {
+      palette.has(color) or color == brief.brand or brief.fixed.has(color)
+    }
 }
 
 pub spec fn nothing_works(brief: Brief, palette: [Color]) -> Bool {
@@ -78,12 +80,17 @@ pub fn find_granting(brief: Brief, palette: [Color], wishes: [Wish]) -> Scheme? 
   Scheme { brief, palette, colors: try search.solve(brief.pairs, choices) }
 }
 
+// The fixed colors that a palette wouldn't have had anyway.
+pub fn spare_colors(brief: Brief, palette: [Color]) -> List<Color> {
+  brief.fixed.filter(color => color != brief.brand and not palette.has(color))
+}
+
 // The colors that a role may take.
 pub fn options(brief: Brief, palette: [Color], role: Size) -> List<Color> {
   claim every color: Color { result.has(color) == may_take(brief, palette, role, color) }
 
   if brief.roles[role].is_brand { return [brief.brand] }
-  palette.filter(color => color != brief.brand) + [brief.brand]
+  palette.filter(color => color != brief.brand) + [brief.brand] + spare_colors(brief, palette)
 }
 
 fn wished_options(brief: Brief, palette: [Color], wishes: [Wish], role: Size) -> List<Color> {

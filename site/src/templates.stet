@@ -10,10 +10,10 @@ pub table Template | label: Str {
   minimal          | "Just text on a page"
 }
 
-pub fn Template.brief(self, brand: Color) -> Brief {
-  claim result.brand == brand
+pub fn Template.brief(self, brand: Color, fixed: [Color] = []) -> Brief {
+  claim result.brand == brand and result.fixed == fixed
 
-  var page = Brief(brand)
+  var page = Brief(brand, fixed)
   match self {
     :landing => add_landing(edit page)
     :article => add_article(edit page)

@@ -66,7 +66,7 @@ pub fn judge(brief: Brief, palette: [Color]) -> Verdict {
       every size in 1..=limit { cant_be_nudged(brief, palette, earlier, size) }
     }
 
-    if color == brief.brand { continue }
+    if brief.brings(color) { continue }
     for direction in [-1, 1] {
       if rescue(brief, palette, position, direction, limit) is some((nudge, found)) {
         best = :near_miss(nudge, found)
@@ -78,12 +78,13 @@ pub fn judge(brief: Brief, palette: [Color]) -> Verdict {
   best
 }
 
-// The scheme keeps the same brief, and so the same brand color. Its palette differs in one color,
-// which isn't the brand's, and isn't washed out.
+// The scheme keeps the same brief, and so the same brand color and fixed colors. Its palette
+// differs in one color, which isn't one of those, and isn't washed out.
 spec fn is_rescue(brief: Brief, palette: [Color], nudge: Nudge, found: Scheme) -> Bool {
   identical(found.brief, brief)
     and nudge.position < palette.size
     and palette[nudge.position] != brief.brand
+    and not brief.fixed.has(palette[nudge.position])
     and found.palette == nudged(palette, nudge.position, nudge.tenths)
     and not washes_out(palette[nudge.position], found.palette[nudge.position])
 }
@@ -93,7 +94,7 @@ spec fn no_nudge_works(brief: Brief, palette: [Color], size: NudgeSize) -> Bool 
 }
 
 spec fn cant_be_nudged(brief: Brief, palette: [Color], position: Size, size: NudgeSize) -> Bool {
-  if position < palette.size and palette[position] != brief.brand {
+  if position < palette.size and not brief.brings(palette[position]) {
     is_no_use(brief, palette, position, -size) and is_no_use(brief, palette, position, size)
   }
 }
@@ -117,7 +118,7 @@ fn rescue(
   direction: Int,
   limit: Int,
 ) -> (Nudge, Scheme)? {
-  proved require position < palette.size and palette[position] != brief.brand
+  proved require position < palette.size and not brief.brings(palette[position])
   proved require direction.abs() == 1 and 0 <= limit <= max_tenths
   proved require nothing_works(brief, palette)
   claim if result is some((nudge, found)) {
@@ -130,7 +131,7 @@ fn rescue(
   }
 
   // A search at every tenth would be too slow, and few of them change which colors can be paired.
-  (partners, targets) = (palette + [brief.brand], brief.targets())
+  (partners, targets) = (palette + [brief.brand] + brief.fixed, brief.targets())
   var failed = palette[position]
   for size in 1..=limit {
     // `failed` is the last color that was searched in this place.
@@ -170,7 +171,7 @@ proof fn fails_without_gain(
   rival: Color,
 ) {
   require position < palette.size and nothing_works(brief, palette.with_item_at(position, rival))
-  require every partner in palette + [brief.brand] {
+  require every partner in palette + [brief.brand] + brief.fixed {
     every pair in brief.pairs {
       if has_contrast(color, partner, pair.target) { has_contrast(rival, partner, pair.target) }
     }
@@ -182,7 +183,7 @@ proof fn fails_without_gain(
     not works(
       brief,
       palette.with_item_at(position, rival),
-      colors.map(one => if one == color and one != brief.brand { rival } else { one }),
+      colors.map(one => if one == color and not brief.brings(one) { rival } else { one }),
     )
   }
 }

@@ -42,6 +42,19 @@ test "the brand color isn't nudged, even where the palette has it too" {
   expect judge(Template.minimal.brief(rgb(0x777777)), [white, rgb(0x777777)]) is :rejected
 }
 
+test "a palette's color isn't nudged if it's also a fixed color" {
+  (brand, palette) = (rgb(0x808080), [white, rgb(0x777777)])
+  expect judge(Template.minimal.brief(brand), palette) is :near_miss(_, _)
+  expect judge(Template.minimal.brief(brand, [rgb(0x777777)]), palette) is :rejected
+}
+
+test "a nudge can rescue a palette by reaching a fixed color, which stays as it is" {
+  page = Template.minimal.brief(rgb(0x808080), [white])
+  :near_miss(_, found) = judge(page, [rgb(0x777777)]) else panic("missed")
+  expect found.colors == [rgb(0x767676), white]
+  expect judge(Template.minimal.brief(rgb(0x808080), [rgb(0x777777)]), [white]) is :rejected
+}
+
 test "a pure blue that's half a point too light is rescued by half a point" {
   var page = Template.minimal.brief(rgb(0xe6e6e6))
   page.set_is_brand(0, true)
