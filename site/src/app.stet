@@ -5,14 +5,16 @@ import widgets/tooltips
 import ./brand_field
 import ./brief
 import ./brief_pane { BriefPane }
+import ./fixed_colors
 import ./library_pane { LibraryPane }
 import ./preview_pane { PreviewPane }
 import ./studio
 
-// The project only changes in these ways. The first is proved to keep the brand color, and only the
-// brand color's own fields can set it.
+// The project only changes in these ways. The first is proved to keep the brand color and the fixed
+// colors, and the second to keep the brand color. Only their own fields can set those.
 claim never uses Storage.set except [
   studio.change_current,
+  studio.change_current_brief,
   studio.step_back,
   studio.step_forward,
   studio.set_brand,
@@ -20,6 +22,7 @@ claim never uses Storage.set except [
 ]
 
 claim never uses brief.Brief.set_brand except [brand_field.BrandField]
+claim never uses studio.change_current_brief except [fixed_colors.FixedColors]
 
 // A narrow window shows one of these at a time.
 table Pane | label: Str {

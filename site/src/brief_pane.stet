@@ -2,6 +2,7 @@
 import icons { Icon }
 import widgets/menus
 import ./brand_field { BrandField }
+import ./fixed_colors { FixedColors }
 import ./roles_editor { RolesEditor }
 import ./studio
 import ./templates { Template }
@@ -19,5 +20,6 @@ pub view BriefPane() {
     </menus.Menu>
   </header>
   <BrandField/>
+  <FixedColors/>
   <RolesEditor brief={studio.brief}/>
 }

@@ -40,3 +40,9 @@ pub fn pick(tab: BrowserTab, menu: Str, item: Str) {
   tab.click(menu)
   tab.click(role(:menuitem, item))
 }
+
+pub fn fix(tab: BrowserTab, hex: Str) { enter(tab, "New fixed color", hex) }
+
+pub fn fixed(tab: BrowserTab) -> List<Text> {
+  List.filled_by(tab.count(css(".fixed li")), at => tab.value("Fixed color {at + 1}"))
+}

@@ -52,7 +52,13 @@ pub view LibraryPane(on.choose) {
   </tabs.Tabs>
   <tabs.Panel id="shelves">
     if @entries.is_empty() {
-      <p class="empty">{when_empty(@shelf)}</p>
+      <p class="empty">
+        {when_empty(@shelf)}
+        if @shelf == :readable and studio.brief.fixed.is_empty() {
+          " "
+          <strong>"Adding white or black as a fixed color may be all it takes."</strong>
+        }
+      </p>
     } else {
       <p class="about muted">{about(@shelf)} <MoodNote entries={@entries}/></p>
       <ul class="tiles">

@@ -33,6 +33,9 @@ pub view Rejection(brief: Brief, palette: List<Color>) {
     <p class="hint">
       "Other pairs may be in the way too. Making one color up to {max_points} points lighter or "
       "darker doesn't rescue this palette, not counting changes that would wash a color out."
+      if not brief.fixed.is_empty() {
+        " Your fixed colors were tried too. A color with the same code as one is never changed."
+      }
     </p>
   </div>
 }

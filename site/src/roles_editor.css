@@ -22,7 +22,6 @@ input:not(:hover, :focus) { border-color: transparent; }
 .lock { padding-inline: 0.4rem; }
 .lock[aria-pressed="false"], .remove { color: var(--muted-foreground); }
 .remove:disabled { visibility: hidden; }
-.dot { width: 0.8rem; height: 0.8rem; border-radius: 50%; box-shadow: inset 0 0 0 1px var(--edge); }
 
 .pairs {
   display: flex;

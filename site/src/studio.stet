@@ -2,6 +2,7 @@
 import storage
 import extra/undo
 import widgets/toasts
+import ./brief { Brief }
 import ./color { Color }
 import ./library
 import ./project { Project }
@@ -44,17 +45,27 @@ pub fn wishes(palette: Str) -> List<Wish> { @current.swaps.get(owner(palette))?.
 
 // Makes a change as one step, and saves it. Returns false if she's been asked to try it again.
 pub fn change(make_change: fn(edit Project)) -> ignorable Bool {
-  drawn = copy @brief.roles
-  catch_up()
-
-  // An edit names a role by its position, which may now be another's.
-  if @brief.roles != drawn {
-    toasts.show("The roles were changed in another tab. Please try that again.")
-    return false
-  }
-
+  if not catch_up_to_edit() { return false }
   change_current(make_change)
   true
+}
+
+// The same, for the edits that may change the fixed colors.
+pub fn change_fixed(make_change: fn(edit Brief)) -> ignorable Bool {
+  if not catch_up_to_edit() { return false }
+  change_current_brief(make_change)
+  true
+}
+
+// An edit names a role or a fixed color by its position, which may now be another's.
+fn catch_up_to_edit() -> Bool {
+  drawn = copy @brief
+  catch_up()
+  if @brief.roles == drawn.roles and @brief.fixed == drawn.fixed { return true }
+
+  what = if @brief.fixed == drawn.fixed { "roles" } else { "fixed colors" }
+  toasts.show("The {what} were changed in another tab. Please try that again.")
+  false
 }
 
 // A frozen tab misses what others save, and would then write an old brand color over a newer one.
@@ -66,17 +77,26 @@ fn catch_up() {
 
 fn change_current(make_change: fn(edit Project)) {
   claim before save(next) { next.brief.brand == old @current.brief.brand }
+  claim before save(next) { next.brief.fixed == old @current.brief.fixed }
 
   take_step(changed(@current, make_change))
 }
 
 // This is proved for each edit that the page passes in, including any that's added later.
 fn changed(project: Project, make_change: fn(edit Project)) -> Project {
-  claim result.brief.brand == project.brief.brand
+  claim result.brief.brand == project.brief.brand and result.brief.fixed == project.brief.fixed
 
   var next = copy project
   make_change(edit next)
   next
+}
+
+fn change_current_brief(make_change: fn(edit Brief)) {
+  claim before save(next) { next.brief.brand == old @current.brief.brand }
+
+  var next = copy @current
+  make_change(edit next.brief)
+  take_step(next)
 }
 
 pub fn set_brand(color: Color) {

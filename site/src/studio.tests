@@ -1,6 +1,6 @@
 import json
 import test_tabs { BrowserTab, css, open_blank_tab, open_tab, role, wait }
-import ./helpers { assigned, choose, enter, pick }
+import ./helpers { assigned, choose, enter, fix, fixed, pick }
 
 with test_tabs
 
@@ -168,6 +168,17 @@ test "a tab that slept while the roles changed doesn't act on the wrong one" {
   expect tab.is_visible("The roles were changed in another tab. Please try that again.")
   expect tab.is_visible("Remove Link") and tab.is_visible("Remove Icon")
   expect not tab.is_visible("Remove Card")
+}
+
+test "a tab that slept while the fixed colors changed doesn't lose them, or act on the wrong one" {
+  set_time_limit(120s)
+  tab = open_tab("/")
+  for hex in ["#111111", "#222222", "#333333"] { fix(tab, hex) }
+  save_unheard(tab, it => it.brief.remove_fixed(0))
+  tab.click(each("Remove #222222", "Remove #333333", "Add White", "Remove Card"))
+  expect tab.is_visible("The fixed colors were changed in another tab. Please try that again.")
+  tab.reload()
+  expect fixed(tab) == ["#222222", "#333333"]
 }
 
 test "a new brand color keeps what another tab did while this one slept" {

@@ -1,0 +1,106 @@
+// The fixed colors, to add, change and remove.
+import icons { Icon }
+import ./brief { Refusal, max_fixed }
+import ./color { Color }
+import ./studio
+
+table Basic | label: Str | hex: Literal {
+  white     | "White"    | "#ffffff"
+  black     | "Black"    | "#000000"
+}
+
+pub view FixedColors() {
+  var typed = ""
+
+  // Why a color was last turned down, and those that were kept. The message goes when they change.
+  var refused: (Text, List<Color>)? = none
+  live fixed = studio.brief.fixed
+
+  fn parse(text: Str) -> Color? {
+    color = Color.parse(text)
+    @refused = if color is none {
+      ("“{text.first_bytes(20)}” isn't a hex code.", @fixed)
+    } else {
+      none
+    }
+
+    color
+  }
+
+  // Returns whether the color is now fixed.
+  fn add(text: Str) -> ignorable Bool {
+    color = parse(text) else return false
+    var refusal: Refusal? = none
+    is_done = studio.change_fixed(it => refusal = it.add_fixed(color))
+    if refusal is some(why) { @refused = (reason(why, color), @fixed) }
+    is_done and refusal is none
+  }
+
+  fn replace(at: Size, text: Str) {
+    color = parse(text) else return
+    var refusal: Refusal? = none
+    studio.change_fixed(it => refusal = it.change_fixed(at, color))
+    if refusal is some(why) { @refused = (reason(why, color), @fixed) }
+  }
+
+  // The next color moves under the pointer, where a double click would remove it too.
+  fn remove(at: Size, click: PointerEvent) {
+    if click.click_count > 1 { return }
+    @refused = none
+    studio.change_fixed(it => it.remove_fixed(at))
+  }
+
+  <header>
+    <h3>"Fixed colors"</h3>
+    for basic in Basic.all {
+      <button class="small" aria-label="Add {basic.label}" on.click={add(basic.hex)}>
+        <span class="dot" style.background-color={basic.hex}></span>{basic.label}
+      </button>
+    }
+  </header>
+  <form on.submit={if add(@typed) { @typed = "" }}>
+    <input
+      aria-label="New fixed color"
+      placeholder="Another hex code"
+      spellcheck="false"
+      autocomplete="off"
+      value={edit @typed}
+    />
+    <button aria-label="Add the fixed color" disabled={@typed.is_blank()}>"Add"</button>
+  </form>
+  if not @fixed.is_empty() {
+    <ul class="fixed">
+      for at, color in @fixed key at {
+        <li>
+          <span class="swatch" style.background-color="{color.css()}"></span>
+          <input
+            aria-label="Fixed color {at + 1}"
+            spellcheck="false"
+            autocomplete="off"
+            value={color.hex()}
+            on.change={replace(at, value)}
+          />
+          <button
+            class="ghost small icon"
+            aria-label="Remove {color.hex()}"
+            on.click={remove(at, event)}
+          >
+            <Icon name={icons.x}/>
+          </button>
+        </li>
+      }
+    </ul>
+  }
+  if @refused is some((message, kept)) and kept == @fixed {
+    <p class="hint mistake" role="alert">{message}</p>
+  } else {
+    <p class="hint">"Up to {max_fixed}. Roles borrow them only where they must."</p>
+  }
+}
+
+fn reason(refusal: Refusal, color: Color) -> Text {
+  match refusal {
+    :repeated => "{color.hex()} is already a fixed color."
+    :full => "You can have up to {max_fixed} fixed colors, so remove one first."
+  }
+}
