@@ -20,7 +20,12 @@ pub view Assignment(shown: Scheme) {
           for at, color in scheme.options(shown.brief, shown.palette, position) key at {
             <Choice shown={shown} role={position} color={color}/>
           }
-          if role.is_brand { <small><Icon name={icons.lock}/>"Brand color"</small> }
+          if role.lock != :unlocked {
+            <small>
+              <Icon name={icons.lock}/>
+              if role.lock == :brand { "Brand color" } else { "Fixed color" }
+            </small>
+          }
         </span>
       </li>
     }

@@ -25,7 +25,22 @@ pub table Kind | label: Str   | layer: Int | usual_target: Target {
 
 pub type Name = Text where not it.is_blank() and it.char_count() <= max_name_length
 
-pub data Role { name: Name, kind: Kind, is_brand: Bool = false }
+// A role that's locked to the brand color doesn't follow a fixed color with the same code.
+pub type Lock = unlocked | brand | fixed(Color)
+
+pub data Role { name: Name, kind: Kind, lock: Lock = :unlocked }
+
+pub Role is Json {
+  version = 2
+
+  fn upgrade(take old: RoleV1) -> Role {
+    Role { name: old.name, kind: old.kind, lock: if old.is_brand { :brand } else { :unlocked } }
+  }
+}
+
+// A role as it was saved when it could only be locked to the brand color.
+data RoleV1 { name: Name, kind: Kind, is_brand: Bool = false }
+pub RoleV1 is Json
 
 // The role at position `front` sits on the role at position `back`.
 pub data Pair { front: Size, back: Size, target: Target }
@@ -63,6 +78,10 @@ pub type Brief {
     }
   }
   claim can_be_fixed(@fixed)
+  // allow(slow-guard): The claims above have already limited both lists.
+  claim every role in @roles {
+    if role.lock is :fixed(color) { @fixed.has(color) }
+  }
   // Only the designer changes the brand color and the fixed colors.
   claim every method except [set_brand] { @brand == old @brand }
   claim every method except [add_fixed, change_fixed, remove_fixed] { @fixed == old @fixed }
@@ -95,13 +114,20 @@ pub fn Brief.add_fixed(edit self, color: Color) -> Refusal? {
   none
 }
 
+// The roles that are locked to the color go with it.
 pub fn Brief.change_fixed(edit self, at: Size, color: Color) -> Refusal? {
   require at < @fixed.size
   claim (result is none) == every other, kept in old @fixed { other == at or kept != color }
   claim @fixed == if result is none { (old @fixed).with_item_at(at, color) } else { old @fixed }
-  claim @roles == old @roles and @pairs == old @pairs
+  claim @pairs == old @pairs
+  claim if result is none {
+    are_relocked(old @roles, @roles, old @fixed[at], :fixed(color))
+  } else {
+    @roles == old @roles
+  }
 
   if color != @fixed[at] and @fixed.has(color) { return :repeated }
+  @roles = relocked(@roles, @fixed[at], :fixed(color))
   @fixed[at] = color
   none
 }
@@ -109,9 +135,32 @@ pub fn Brief.change_fixed(edit self, at: Size, color: Color) -> Refusal? {
 pub fn Brief.remove_fixed(edit self, at: Size) {
   require at < @fixed.size
   claim @fixed == (old @fixed).without(at)
-  claim @roles == old @roles and @pairs == old @pairs
+  claim are_relocked(old @roles, @roles, old @fixed[at], :unlocked) and @pairs == old @pairs
 
+  @roles = relocked(@roles, @fixed[at], :unlocked)
   _ = @fixed.remove(at)
+}
+
+// The roles that were locked to this fixed color have the new lock, and nothing else has changed.
+spec fn are_relocked(before: [Role], after: [Role], color: Color, lock: Lock) -> Bool {
+  after.size == before.size and every at, role in before {
+    after[at].name == role.name
+      and after[at].kind == role.kind
+      and after[at].lock == if role.lock == :fixed(color) { lock } else { role.lock }
+  }
+}
+
+fn relocked(roles: [Role], color: Color, lock: Lock) -> List<Role> {
+  roles.map(role => if role.lock == :fixed(color) { Role { ..role, lock } } else { role })
+}
+
+// The color that a role has to have, if it's locked.
+pub fn Brief.locked_color(self, role: Size) -> Color? {
+  match @roles[role].lock {
+    :unlocked => none
+    :brand => @brand
+    :fixed(color) => color
+  }
 }
 
 pub fn Brief.target(self, front: Int, back: Int) -> Target? {
@@ -166,11 +215,12 @@ pub fn Brief.unmark(edit self, front: Int, back: Int) {
   @pairs.retain(pair => not pair.joins(front, back))
 }
 
-pub fn Brief.set_is_brand(edit self, role: Size, is_brand: Bool) {
+pub fn Brief.set_lock(edit self, role: Size, lock: Lock) {
+  require if lock is :fixed(color) { @fixed.has(color) }
   claim @pairs == old @pairs
-  claim @roles == (old @roles).with_item_at(role, Role { ..old @roles[role], is_brand })
+  claim @roles == (old @roles).with_item_at(role, Role { ..old @roles[role], lock })
 
-  @roles[role].is_brand = is_brand
+  @roles[role].lock = lock
 }
 
 // Adds a role that sits on nothing, and returns its position, or none if the brief is full.
@@ -178,7 +228,7 @@ pub fn Brief.add_role(edit self, kind: Kind) -> Size? {
   claim @pairs == old @pairs and (old @roles).is_prefix_of(@roles)
   claim (result is none) == (old @roles.size == max_roles)
   claim if result is some(at) {
-    at == old @roles.size and @roles[at].kind == kind and not @roles[at].is_brand
+    at == old @roles.size and @roles[at].kind == kind and @roles[at].lock == :unlocked
   }
 
   if @roles.size == max_roles { return none }

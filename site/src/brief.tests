@@ -61,9 +61,13 @@ test "JSON that breaks a brief's rules is refused" {
     (`"target":45`, `"target":5`),
     (`"background"`, `"card"`),
     (`"pairs":[`, `"pairs":[{"front":1,"back":0,"target":30},`),
+    (`"blue":4}]`, `"blue":5}]`),
     (`"blue":2`, `"blue":1`),
     (`"fixed":[`, `"fixed":[{"red":9,"green":9,"blue":9},`),
   )
-  text = json.encode(Template.minimal.brief(rgb(0), [rgb(1), rgb(2), rgb(3), rgb(4)]))
+  var page = Template.minimal.brief(rgb(0), [rgb(1), rgb(2), rgb(3), rgb(4)])
+  page.set_lock(1, :fixed(rgb(4)))
+  text = json.encode(page)
+  expect json.try_decode<Brief>(text) == page
   expect json.try_decode<Brief>(text.replace(good, bad)) is none
 }

@@ -73,7 +73,7 @@ pub fn isolate(brief: Brief, palette: [Color]) -> Brief {
   core
 }
 
-// A lone pair that's in reach could be met with the brand color everywhere else. Of several, each
+// A lone pair that's in reach could be met whatever the other roles have. Of several, each
 // is met by the assignment that shows another to be needed.
 proof fn reach_of_conflict(core: Brief, palette: [Color]) {
   require nothing_works(core, palette)
@@ -81,7 +81,7 @@ proof fn reach_of_conflict(core: Brief, palette: [Color]) {
   claim core.pairs.size >= 1
   claim every pair in core.pairs { is_in_reach(core, palette, pair) == (core.pairs.size > 1) }
 
-  plain = List.filled(core.roles.size, core.brand)
+  plain = List.filled_by(core.roles.size, role => core.locked_color(role) else core.brand)
   prove not works(core, palette, plain)
   if core.pairs is [pair] {
     prove every front: Color {
@@ -119,7 +119,7 @@ pub fn best_try(brief: Brief, palette: [Color], pair: Pair) -> Attempt {
   (fronts, backs) =
     (scheme.options(brief, palette, pair.front), scheme.options(brief, palette, pair.back))
   attempts = backs.map(back => best_on(fronts, back))
-  best = attempts.max_by(attempt => attempt.ratio) else panic("every role can take the brand color")
+  best = attempts.max_by(attempt => attempt.ratio) else panic("every role can take some color")
 
   // If the best misses the target, so does every other.
   prove every back in backs {
@@ -138,6 +138,6 @@ fn best_on(fronts: [Color], back: Color) -> Attempt {
   claim every front in fronts { hundredths(front, back) <= result.ratio }
 
   front = fronts.max_by(color => hundredths(color, back))
-    else panic("every role can take the brand color")
+    else panic("every role can take some color")
   Attempt { front, back, ratio: hundredths(front, back) }
 }

@@ -20,10 +20,10 @@ test "the most that a pair can have counts the brand color, and respects its loc
   (pair, grays) = (page.pairs[0], [rgb(0xcccccc), rgb(0x999999)])
   expect best_try(page, grays, pair).ratio == 245
   expect best_try(page, [rgb(0x000000), rgb(0xffffff)], pair).ratio == 2100
-  page.set_is_brand(pair.front, true)
+  page.set_lock(pair.front, :brand)
   expect best_try(page, [rgb(0xffffff), rgb(0x000000)], pair)
     == Attempt { front: rgb(0x808080), back: rgb(0x000000), ratio: 531 }
-  page.set_is_brand(pair.back, true)
+  page.set_lock(pair.back, :brand)
   expect best_try(page, grays, pair).ratio == 100
 }
 

@@ -43,6 +43,12 @@ pub fn pick(tab: BrowserTab, menu: Str, item: Str) {
 
 pub fn fix(tab: BrowserTab, hex: Str) { enter(tab, "New fixed color", hex) }
 
+// This needs a fixed color, since without one the lock has no menu.
+pub fn lock(tab: BrowserTab, name: Str, choice: Str) {
+  tab.click(css("[aria-label^='Lock of {name},']"))
+  tab.click(role(:menuitemradio, choice))
+}
+
 pub fn fixed(tab: BrowserTab) -> List<Text> {
   List.filled_by(tab.count(css(".fixed li")), at => tab.value("Fixed color {at + 1}"))
 }

@@ -77,9 +77,11 @@ view MoodNote(entries: List<Entry>) {
   if suited == entries.size { return }
 
   how_many = if suited == 0 { "none of them" } else { "only {suited}" }
+  has_fixed_role = studio.brief.roles.any(role => role.lock is :fixed(_))
+  cause = if has_fixed_role { "locks" } else { "brand color" }
 
   " "
-  <strong>"Your brand color and targets leave a {studio.mood.name} page in {how_many}."</strong>
+  <strong>"Your {cause} and targets leave a {studio.mood.name} page in {how_many}."</strong>
 }
 
 fn about(shelf: Shelf) -> Text {

@@ -19,8 +19,7 @@ input {
 
 input:not(:hover, :focus) { border-color: transparent; }
 
-.lock { padding-inline: 0.4rem; }
-.lock[aria-pressed="false"], .remove { color: var(--muted-foreground); }
+.remove { color: var(--muted-foreground); }
 .remove:disabled { visibility: hidden; }
 
 .pairs {

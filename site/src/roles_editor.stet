@@ -5,6 +5,7 @@ import widgets/menus
 import widgets/toasts
 import ./brief { Brief, Kind, Name, can_sit_on, max_name_length, max_roles }
 import ./layout
+import ./lock_button { LockButton }
 import ./pair_chip { PairChip }
 import ./studio
 
@@ -38,7 +39,7 @@ pub view RolesEditor(brief: Brief) {
   if is_full {
     <p class="hint">"A page can have up to {max_roles} roles."</p>
   }
-  if not brief.roles.any(role => role.is_brand) {
+  if not brief.roles.any(role => role.lock == :brand) {
     <p class="hint">"No role is locked to the brand color, so it may go unused."</p>
   }
   <ul tabindex="-1">
@@ -76,18 +77,8 @@ view RoleRow(brief: Brief, position: Size) {
         value="{role.name}"
         on.change={rename(value)}
       />
-      <button
-        class="lock ghost small"
-        aria-label="Lock {role.name} to the brand color"
-        aria-pressed={role.is_brand}
-        data-tip={if role.is_brand { "Unlock" } else { "Lock to the brand color" }}
-        on.click={studio.change(it => it.brief.set_is_brand(position, not role.is_brand))}
-      >
-        if role.is_brand {
-          <span class="dot" style.background-color="{brief.brand.css()}"></span>"Brand"
-        }
-        <Icon name={if role.is_brand { icons.lock } else { icons.lock_open }}/>
-      </button>
+      // An open menu closes if undo or another tab moves another role into this place.
+      <LockButton key={role.name} brief={brief} position={position}/>
       <button
         class="remove ghost small icon"
         aria-label="Remove {role.name}"

@@ -6,8 +6,8 @@ import ./color { Color }
 import ./contrast { has_contrast }
 import ./search { is_readable, is_solution }
 
-// A role that's locked to the brand takes the brand color. Any other takes that, a fixed color or
-// one of the palette's, and roles may share a color.
+// A locked role takes the color that it's locked to. Any other takes the brand color, a fixed color
+// or one of the palette's, and roles may share a color.
 pub spec fn works(brief: Brief, palette: [Color], colors: [Color]) -> Bool {
   colors.size == brief.roles.size
     and is_readable(brief.pairs, colors)
@@ -15,12 +15,11 @@ pub spec fn works(brief: Brief, palette: [Color], colors: [Color]) -> Bool {
 }
 
 pub spec fn may_take(brief: Brief, palette: [Color], role: Size, color: Color) -> Bool {
-  role < brief.roles.size
-    and if brief.roles[role].is_brand {
-      color == brief.brand
-    } else {
-      palette.has(color) or color == brief.brand or brief.fixed.has(color)
-    }
+  role < brief.roles.size and match brief.roles[role].lock {
+    :unlocked => palette.has(color) or color == brief.brand or brief.fixed.has(color)
+    :brand => color == brief.brand
+    :fixed(locked) => color == locked
+  }
 }
 
 pub spec fn nothing_works(brief: Brief, palette: [Color]) -> Bool {
@@ -35,14 +34,18 @@ pub type Scheme {
   claim works(@brief, @palette, @colors)
 
 // These are the two harms, from the reader's side and the client's: something that's too faint,
-// and a brand color that's off.
+// and a color of hers that's off.
 pub proof fn does_no_harm(scheme: Scheme) {
   claim every pair in scheme.brief.pairs {
     contrast.hundredths(scheme.colors[pair.front], scheme.colors[pair.back]) >= pair.target * 10
   }
 
   claim every role in 0..scheme.brief.roles.size {
-    if scheme.brief.roles[role].is_brand { scheme.colors[role] == scheme.brief.brand }
+    match scheme.brief.roles[role].lock {
+      :unlocked => true
+      :brand => scheme.colors[role] == scheme.brief.brand
+      :fixed(color) => scheme.colors[role] == color and scheme.brief.fixed.has(color)
+    }
   }
 }
 
@@ -89,7 +92,7 @@ pub fn spare_colors(brief: Brief, palette: [Color]) -> List<Color> {
 pub fn options(brief: Brief, palette: [Color], role: Size) -> List<Color> {
   claim every color: Color { result.has(color) == may_take(brief, palette, role, color) }
 
-  if brief.roles[role].is_brand { return [brief.brand] }
+  if brief.locked_color(role) is some(color) { return [color] }
   palette.filter(color => color != brief.brand) + [brief.brand] + spare_colors(brief, palette)
 }
 

@@ -14,7 +14,7 @@ test "the brand color can serve a role that isn't locked to it" {
 test "a locked role keeps the brand color, even where another would work" {
   var page = Template.minimal.brief(rgb(0x808080))
   expect find(page, [cream, navy]) is not none
-  page.set_is_brand(1, true)
+  page.set_lock(1, :brand)
   expect find(page, [cream, navy]) is none
   page.mark(Pair { front: 1, back: 0, target: 40 })
   expect find(page, [cream, navy])?.colors == [navy, rgb(0x808080)]

@@ -3,7 +3,7 @@ import ./templates { Template }
 
 test "each palette goes on one shelf, with the most useful first" {
   var page = Template.minimal.brief(rgb(0xffffff))
-  page.set_is_brand(0, true)
+  page.set_lock(0, :brand)
   palettes = [
     Palette { name: "far", colors: [rgb(0xcccccc)] },
     Palette { name: "near", colors: [rgb(0x888888)] },

@@ -40,6 +40,30 @@ test "a project that was saved with one set of swaps has them in its palette and
   expect tab.is_disabled("Reset")
 }
 
+test "a project that was saved before there were fixed colors has none, and keeps its locks" {
+  tab = open_blank_tab()
+  swaps = `[{"role":0,"color":{"red":227,"green":231,"blue":243}}]`
+  tab.store(
+    :local,
+    "project",
+    `{"stet_version":2,"brief":{"brand":{"red":18,"green":52,"blue":86},"roles":[`
+      + `{"name":"Page","kind":"background","is_brand":false},`
+      + `{"name":"Body text","kind":"text","is_brand":true}],`
+      + `"pairs":[{"front":1,"back":0,"target":45}]},"mood":"light","chosen":"Inkwell","swaps":[`
+      + `[{"palette":"Inkwell","mood":"light"},{"picks":`
+      + swaps
+      + `,"wishes":`
+      + swaps
+      + `}]]}`,
+  )
+
+  tab.visit("/")
+  expect assigned(tab) == ["#e3e7f3", "#123456"] and fixed(tab).is_empty()
+  tab.click("Reset")
+  tab.reload()
+  expect assigned(tab) == ["#fbfbfd", "#123456"] and tab.texts(css(".lock")) == ["", "Brand"]
+}
+
 test "undo brings back a removed role with its pairs, and redo removes it again" {
   tab = open_tab("/")
   expect tab.is_disabled("Undo")

@@ -10,7 +10,7 @@ const white = rgb(0xffffff)
 // A white page in the brand color, with text on it at 4.5.
 fn white_page() -> Brief {
   var page = Template.minimal.brief(white)
-  page.set_is_brand(0, true)
+  page.set_lock(0, :brand)
   page
 }
 
@@ -57,7 +57,7 @@ test "a nudge can rescue a palette by reaching a fixed color, which stays as it 
 
 test "a pure blue that's half a point too light is rescued by half a point" {
   var page = Template.minimal.brief(rgb(0xe6e6e6))
-  page.set_is_brand(0, true)
+  page.set_lock(0, :brand)
   page.mark(brief.Pair { front: 1, back: 0, target: 70 })
   :near_miss(nudge, found) = judge(page, [rgb(0x0000ff), white]) else panic("missed")
   expect nudge == Nudge { position: 0, tenths: -5 } and found.colors[1] == rgb(0x0000fb)
