@@ -79,12 +79,31 @@ pub fn find_granting(brief: Brief, palette: [Color], wishes: [Wish]) -> Scheme? 
     }
   }
 
-  choices = List.filled_by(brief.roles.size, role => wished_options(brief, palette, wishes, role))
+  find_among(brief, palette, wished_options(brief, palette, wishes))
+}
+
+// `choices` has a list for each role, of some of the colors that it may take.
+pub spec fn are_allowed(brief: Brief, palette: [Color], choices: [List<Color>]) -> Bool {
+  choices.size == brief.roles.size and every role in 0..choices.size {
+    every color in choices[role] { may_take(brief, palette, role, color) }
+  }
+}
+
+pub fn find_among(brief: Brief, palette: [Color], choices: List<List<Color>>) -> Scheme? {
+  proved require are_allowed(brief, palette, choices)
+  claim if result is some(scheme) {
+    identical(scheme.brief, brief)
+      and scheme.palette == palette
+      and is_solution(brief.pairs, choices, scheme.colors)
+  } else {
+    every colors: List<Color> { not is_solution(brief.pairs, choices, colors) }
+  }
+
   Scheme { brief, palette, colors: try search.solve(brief.pairs, choices) }
 }
 
 // The fixed colors that a palette wouldn't have had anyway.
-pub fn spare_colors(brief: Brief, palette: [Color]) -> List<Color> {
+fn spare_colors(brief: Brief, palette: [Color]) -> List<Color> {
   brief.fixed.filter(color => color != brief.brand and not palette.has(color))
 }
 
@@ -96,7 +115,16 @@ pub fn options(brief: Brief, palette: [Color], role: Size) -> List<Color> {
   palette.filter(color => color != brief.brand) + [brief.brand] + spare_colors(brief, palette)
 }
 
-fn wished_options(brief: Brief, palette: [Color], wishes: [Wish], role: Size) -> List<Color> {
-  options(brief, palette, role)
-    .filter(color => wishes.all(wish => wish.role != role or wish.color == color))
+// For each role, the colors that it may take without going against a wish.
+pub fn wished_options(brief: Brief, palette: [Color], wishes: [Wish]) -> List<List<Color>> {
+  claim are_allowed(brief, palette, result)
+  claim every colors: List<Color> {
+    is_solution(brief.pairs, result, colors)
+      == (works(brief, palette, colors) and grants(colors, wishes))
+  }
+
+  List.filled_by(brief.roles.size, role => {
+    options(brief, palette, role)
+      .filter(color => wishes.all(wish => wish.role != role or wish.color == color))
+  })
 }

@@ -39,7 +39,7 @@ spec fn is_answer(pairs: [Pair], options: [List<Color>], answer: List<Color>?) -
 }
 
 // Each strike and each guess makes this smaller, which is why the search ends.
-spec fn option_count(options: [List<Color>]) -> Int { options.sum(colors => colors.size) }
+pub spec fn option_count(options: [List<Color>]) -> Int { options.sum(colors => colors.size) }
 
 pub fn solve(pairs: [Pair], options: List<List<Color>>) -> List<Color>? {
   proved require are_in_range(pairs, options.size)
@@ -93,7 +93,7 @@ fn most_troublesome(options: [List<Color>], trouble: [Int]) -> Size? {
 }
 
 // Strikes out options until each that's left has a partner in all of its pairs, or a role has none.
-fn narrow(pairs: [Pair], edit options: List<List<Color>>) {
+pub fn narrow(pairs: [Pair], edit options: List<List<Color>>) {
   proved require are_in_range(pairs, options.size)
   claim has_same_solutions(pairs, options, old options)
   claim option_count(options) <= option_count(old options)
