@@ -1,4 +1,5 @@
 // Sorts a library onto three shelves, by each palette's verdict.
+import ./borrowing
 import ./brief { Brief }
 import ./color { Color }
 import ./library { Palette }
@@ -55,6 +56,7 @@ pub fn judge_all(brief: Brief, palettes: [Palette], mood: Mood) -> List<Entry> {
       and result[at].colors == palettes[at].colors
       and is_right(brief, palettes[at].colors, result[at].verdict)
       and is_fair(brief, result[at])
+      and if result[at].scheme() is some(shown) { taste.is_best(shown, mood, []) }
   }
 
   palettes.map(palette => judge(brief, palette, mood))
@@ -63,6 +65,7 @@ pub fn judge_all(brief: Brief, palettes: [Palette], mood: Mood) -> List<Entry> {
 fn judge(brief: Brief, palette: Palette, mood: Mood) -> Entry {
   claim result.name == palette.name and result.colors == palette.colors and is_fair(brief, result)
   claim is_right(brief, palette.colors, result.verdict)
+  claim if result.scheme() is some(shown) { taste.is_best(shown, mood, []) }
 
   Palette { name, colors } = palette
   Entry { name, colors, verdict: verdict.judge(brief, colors) }.arranged(mood, [])
@@ -75,7 +78,10 @@ pub fn Entry.arranged(self, mood: Mood, wishes: [Wish]) -> Entry {
     result.verdict is :near_miss(same, _) and same == nudge
   }
 
-  claim if result.scheme() is some(shown) { taste.follows(shown, wishes) }
+  claim if result.scheme() is some(shown) {
+    taste.follows(shown, wishes) and taste.is_best(shown, mood, wishes)
+  }
+
   claim every brief: Brief {
     if is_right(brief, @colors, @verdict) { is_right(brief, @colors, result.verdict) }
   }
@@ -93,8 +99,8 @@ pub fn Entry.arranged(self, mood: Mood, wishes: [Wish]) -> Entry {
   Entry { ..self, verdict: arranged }
 }
 
-// The smallest nudges come first, then the pages that suit the mood, and then the schemes that use
-// the most of their palettes.
+// The smallest nudges come first, then the pages that suit the mood, then the schemes that borrow
+// the least, and then those that use the most of their palettes.
 pub fn on_shelf(entries: [Entry], shelf: Shelf, mood: Mood) -> List<Entry> {
   claim is_permutation(result, entries.filter(entry => entry.shelf() == shelf))
   claim every at in 1..result.size { result[at - 1].nudge_size() <= result[at].nudge_size() }
@@ -102,8 +108,13 @@ pub fn on_shelf(entries: [Entry], shelf: Shelf, mood: Mood) -> List<Entry> {
   entries.filter(entry => entry.shelf() == shelf).sorted_by(entry => entry.rank(mood))
 }
 
-fn Entry.rank(self, mood: Mood) -> (Int, Bool, Int) {
-  (@nudge_size(), @goes_against(mood), @scheme().map(found => unused_colors(found)) else 0)
+fn Entry.rank(self, mood: Mood) -> (Int, Bool, Int, Int) {
+  unused = @scheme().map(found => unused_colors(found)) else 0
+  (@nudge_size(), @goes_against(mood), @borrow_count(), unused)
+}
+
+pub fn Entry.borrow_count(self) -> Int {
+  @scheme().map(found => borrowing.borrowers(found).size) else 0
 }
 
 fn Entry.nudge_size(self) -> Int {

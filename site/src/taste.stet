@@ -1,6 +1,7 @@
 // Chooses a good-looking scheme among those that work. Taste only puts colors in order, and the
 // search says which of them can be had, so nothing here can make a scheme unreadable.
 import json { Json }
+import ./borrowing { borrow_count }
 import ./brief { Kind }
 import ./color { Color }
 import ./oklch { Oklch }
@@ -43,10 +44,33 @@ pub proof fn grant_the_same(shown: Scheme, wishes: [Wish]) {
   if wishes.size > 0 { grant_the_same(shown, wishes[..wishes.size - 1]) }
 }
 
-// Grants each wish that fits with those before it, and settles the other roles by taste.
+// A page of the preferred mood comes first, and then the fewest roles that borrow.
+spec fn is_no_worse(shown: Scheme, rival: [Color], mood: Mood) -> Bool {
+  require rival.size > 0
+
+  if (mood_of(shown.colors[0]) == mood) != (mood_of(rival[0]) == mood) {
+    return mood_of(shown.colors[0]) == mood
+  }
+
+  borrow_count(shown.brief, shown.palette, shown.colors)
+    <= borrow_count(shown.brief, shown.palette, rival)
+}
+
+// No assignment that works is better, of those that have the wishes that were granted.
+pub spec fn is_best(shown: Scheme, mood: Mood, wishes: [Wish]) -> Bool {
+  every rival: List<Color> {
+    if works(shown.brief, shown.palette, rival) and every wish in wishes {
+      if grants(shown.colors, [wish]) { grants(rival, [wish]) }
+    } {
+      is_no_worse(shown, rival, mood)
+    }
+  }
+}
+
+// Grants each wish that fits with those before it, and then settles the other roles.
 pub fn arrange(start: Scheme, mood: Mood, wishes: [Wish]) -> Scheme {
   claim identical(result.brief, start.brief) and result.palette == start.palette
-  claim follows(result, wishes)
+  claim follows(result, wishes) and is_best(result, mood, wishes)
 
   var draft = Draft { scheme: start }
   for at, wish in wishes {
@@ -72,16 +96,47 @@ pub fn arrange(start: Scheme, mood: Mood, wishes: [Wish]) -> Scheme {
     _ = draft.grant(wish)
   }
 
-  roles = start.brief.roles
-  for role in List.filled_by(roles.size, at => at).sorted_by(at => turn(roles[at].kind)) {
-    options = scheme.options(start.brief, start.palette, role)
-    favorites = options.sorted_by(color => -draft.appeal(role, color, mood))
-    for color in favorites {
-      if draft.grant(Wish { role, color }) { break }
+  draft.finish(mood)
+}
+
+// Settles the page's mood, then how many roles borrow, and then each role's color.
+fn Draft.finish(take self, mood: Mood) -> Scheme {
+  claim are_alike(result, old @scheme) and grants(result.colors, old @settled)
+  claim every colors: List<Color> {
+    if works(result.brief, result.palette, colors) and grants(colors, old @settled) {
+      is_no_worse(result, colors, mood)
     }
   }
 
-  draft.scheme
+  Draft { scheme: start, settled } = take self
+  (brief, palette) = (start.brief, start.palette)
+  var options = scheme.wished_options(brief, palette, settled)
+  var suited = copy options
+  suited[0].retain(page => mood_of(page) == mood)
+  var best = start
+  if borrowing.find_fewest(brief, palette, suited) is some(found) {
+    (options, best) = (suited, found)
+  } else {
+    best = borrowing.find_fewest(brief, palette, options) else panic("the draft is a solution")
+  }
+
+  fewest = borrowing.borrowers(best).size
+  var taken = settled.map(wish => wish.color)
+  for role in List.filled_by(options.size, at => at).sorted_by(at => turn(brief.roles[at].kind)) {
+    for color in options[role].sorted_by(color => -appeal(best, role, color, taken, mood)) {
+      var trial = copy options
+      trial[role] = [color]
+      if best.colors[role] != color {
+        best = borrowing.find_within(brief, palette, trial, fewest) else continue
+      }
+
+      options = trial
+      taken.push(color)
+      break
+    }
+  }
+
+  best
 }
 
 // Surfaces choose first, and then text, so that the accents can take the colors that are left.
@@ -114,13 +169,13 @@ fn Draft.grant(edit self, wish: Wish) -> Bool {
   true
 }
 
-// How well a color suits a role. The weights were chosen by eye.
-fn Draft.appeal(self, role: Size, color: Color, mood: Mood) -> F64 {
+// How well a color suits a role, where others have `taken` theirs. The weights were chosen by eye.
+fn appeal(draft: Scheme, role: Size, color: Color, taken: [Color], mood: Mood) -> F64 {
   Oklch { lightness, chroma, .. } = Oklch(color)
-  ground = @ground(role)
+  ground = ground_of(draft, role)
   distance = (lightness - Oklch(ground).lightness).abs()
-  novelty = if @settled.any(wish => wish.color == color) { 0.0 } else { 0.2 }
-  fit = match @scheme.brief.roles[role].kind {
+  novelty = if taken.has(color) { 0.0 } else { 0.2 }
+  fit = match draft.brief.roles[role].kind {
     :background if role == 0 => page_appeal(color, mood)
     :background | :text => distance - chroma
     :card => novelty - distance - chroma
@@ -129,19 +184,17 @@ fn Draft.appeal(self, role: Size, color: Color, mood: Mood) -> F64 {
   }
 
   // The palette should show its own colors, and nothing should vanish into what's behind it.
-  borrowing = if color == @scheme.brief.brand { 0.1 } else { 0.0 }
+  branding = if color == draft.brief.brand { 0.1 } else { 0.0 }
   vanishing = if role != 0 and color == ground { 2.0 } else { 0.0 }
-  fit - borrowing - vanishing
+  fit - branding - vanishing
 }
 
-// Any color of the right mood beats all those of the other.
 fn page_appeal(color: Color, mood: Mood) -> F64 {
   Oklch { lightness, chroma, .. } = Oklch(color)
-  bonus = if mood_of(color) == mood { 2.0 } else { 0.0 }
-  bonus + (if mood == :light { lightness } else { -lightness }) - chroma
+  (if mood == :light { lightness } else { -lightness }) - chroma
 }
 
 // The color of the first thing that a role sits on, or else of the page.
-fn Draft.ground(self, role: Size) -> Color {
-  @scheme.colors[@scheme.brief.pairs.first_where(pair => pair.front == role)?.back else 0]
+fn ground_of(draft: Scheme, role: Size) -> Color {
+  draft.colors[draft.brief.pairs.first_where(pair => pair.front == role)?.back else 0]
 }
