@@ -23,7 +23,13 @@ h3 { margin: 0; font-size: 0.92rem; }
   box-shadow: inset 0 0 0 1px var(--edge);
 }
 
-.dot { width: 0.8rem; height: 0.8rem; border-radius: 50%; box-shadow: inset 0 0 0 1px var(--edge); }
+.dot {
+  flex: none;
+  width: 0.8rem;
+  height: 0.8rem;
+  border-radius: 50%;
+  box-shadow: inset 0 0 0 1px var(--edge);
+}
 
 .mistake { color: var(--destructive); }
 

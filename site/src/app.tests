@@ -1,5 +1,5 @@
 import test_tabs { css, open_tab, role }
-import ./helpers { choose, enter, listed, open_shelf, shelf_counts }
+import ./helpers { choose, enter, fix, listed, lock, open_shelf, shelf_counts }
 
 with test_tabs
 
@@ -65,6 +65,24 @@ test "the longest names fit on a small phone, wherever they're shown" {
   expect not tab.overflows_horizontally(css(".preview-pane"))
 }
 
+test "four fixed colors and the largest palette fit on a small phone" {
+  set_time_limit(120s)
+  tab = open_tab("/")
+  for hex in ["#ffffff", "#000000", "#0f766e", "#f5f0e6"] { fix(tab, hex) }
+  lock(tab, "Icon", "#0f766e")
+  enter(tab, "Name of Body text", "W".repeat(brief.max_name_length))
+  tab.click("Try your own")
+  enter(tab, "Hex codes", "555 666 777 888 999 aaa bbb ccc")
+  tab.resize(320, 640)
+  expect tab.has_text(css(".borrowers"), "WWW")
+  for (label, pane) in [("Preview", "preview"), ("Palettes", "library"), ("Your page", "brief")] {
+    tab.click("Show {label}")
+    expect not tab.overflows_horizontally(css(".{pane}-pane"))
+  }
+
+  for at in 1..=4 { expect not tab.overflows_horizontally("Fixed color {at}") }
+}
+
 test "every tooltip can be had by keyboard" {
   tab = open_tab("/")
   tab.click(role(:tab, each("Colors", "Contrast", "CSS")))
@@ -77,4 +95,12 @@ test "every tooltip can be had by keyboard" {
 test "random use doesn't break the page" {
   set_time_limit(120s)
   open_tab("/").run_random_steps(80)
+}
+
+test "random use doesn't break a page that has fixed colors" {
+  set_time_limit(120s)
+  tab = open_tab("/")
+  for hex in ["#ffffff", "#000000", "#0f766e"] { fix(tab, hex) }
+  lock(tab, "Icon", "#0f766e")
+  tab.run_random_steps(80)
 }

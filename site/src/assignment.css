@@ -25,6 +25,7 @@ li {
 .choices { display: flex; flex-wrap: wrap; align-items: center; gap: 0.45rem; max-width: 52vw; }
 .choices small { display: flex; align-items: center; gap: 0.25rem; color: var(--muted-foreground); }
 .swatch { width: 1.55rem; height: 1.55rem; min-width: 0; min-height: 0; padding: 0; opacity: 1; }
+.swatch.round { border-radius: 50%; }
 
 .swatch[aria-pressed="true"] {
   box-shadow: inset 0 0 0 1px var(--edge), 0 0 0 1.5px var(--background), 0 0 0 3.5px var(--foreground);

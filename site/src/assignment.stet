@@ -5,9 +5,12 @@ import ./scheme { Scheme, Wish }
 import ./studio
 
 pub view Assignment(shown: Scheme) {
+  spares = scheme.spare_colors(shown.brief, shown.palette)
+
   <div class="about">
     <p class="hint">
       "Pick another color for any role. The rest only move if a target needs them to."
+      if not spares.is_empty() { " Fixed colors are round." }
     </p>
     <ResetButton/>
   </div>
@@ -18,7 +21,7 @@ pub view Assignment(shown: Scheme) {
         <span class="hex">{shown.colors[position].hex()}</span>
         <span class="choices">
           for at, color in scheme.options(shown.brief, shown.palette, position) key at {
-            <Choice shown={shown} role={position} color={color}/>
+            <Choice shown={shown} role={position} color={color} is_fixed={spares.has(color)}/>
           }
           if role.lock != :unlocked {
             <small>
@@ -42,17 +45,20 @@ pub view ResetButton() {
   </button>
 }
 
-view Choice(shown: Scheme, role: Size, color: Color) {
+view Choice(shown: Scheme, role: Size, color: Color, is_fixed: Bool) {
   live wish = Wish { role, color }
   live is_possible = scheme.find_granting(shown.brief, shown.palette, [@wish]) is not none
   live is_current = shown.colors[role] == color
 
+  name = if is_fixed { "Fixed color {color.hex()}" } else { color.hex() }
+
   <button
     class="swatch plain"
-    aria-label="{color.hex()} for {shown.brief.roles[role].name}"
+    class.round={is_fixed}
+    aria-label="{name} for {shown.brief.roles[role].name}"
     aria-pressed={@is_current}
     aria-disabled={not @is_possible}
-    data-tip="{color.hex()}{if @is_possible { "" } else { " can't meet your targets here" }}"
+    data-tip="{name}{if @is_possible { "" } else { " can't meet your targets here" }}"
     style.background-color="{color.css()}"
     on.click={if @is_possible and not @is_current { studio.swap(@wish) }}
   ></button>

@@ -1,5 +1,8 @@
 import test_tabs { BrowserTab, css, open_tab }
-import ./helpers { choose, enter, fix, fixed, listed, open_shelf, pick, shelf_counts }
+import ./helpers {
+  assigned, borrowers, choose, enter, fix, fixed, listed, open_shelf, pick, readings, shelf_counts,
+  tile_borrows,
+}
 
 with test_tabs
 
@@ -15,12 +18,15 @@ test "black rescues a brand color that no palette could label, until it's undone
   expect shelf_counts(tab) == ["0", "16", "44"]
   tab.click("Add Black")
   expect shelf_counts(tab) == ["59", "1", "0"] and fixed(tab) == ["#000000"]
+  choose(tab, "Honey Jar")
+  expect borrowers(tab) == ["Button label"] and tile_borrows(tab) == ["1 role borrows"]
+  expect readings(tab).last() == "Button label on Button 4.95 ≥ 4.5"
   open_shelf(tab, "Near misses")
   choose(tab, "Carnival Tent")
   expect change_shown(tab) == ["Change #f9c80e to #ffd554, 3.4 points lighter."]
 
-  // The first step back is the choice of a palette.
-  for _ in 0..2 { tab.click("Undo") }
+  // Each choice of a palette is a step too.
+  for _ in 0..3 { tab.click("Undo") }
   expect shelf_counts(tab) == ["0", "16", "44"] and fixed(tab).is_empty()
   tab.click("Redo")
   expect shelf_counts(tab) == ["59", "1", "0"]
@@ -90,4 +96,50 @@ test "a fixed color and a nudge can rescue a palette together" {
   tab.click("Add Black")
   expect shelf_counts(tab) == ["7", "49", "4"] and not listed(tab).has("Sherbet")
   expect change_shown(tab) == ["Change #fff5f0 to #fff9f6, 0.9 points lighter."]
+  expect borrowers(tab) == ["Heading", "Body text", "Link"]
+  open_shelf(tab, "Near misses")
+  expect tile_borrows(tab) == ["3 roles borrow"]
+}
+
+test "with white and black, every palette is readable, and tiles say how many roles borrow" {
+  set_time_limit(120s)
+  tab = open_tab("/")
+  before = listed(tab)
+  tab.click("Add White")
+  tab.click("Add Black")
+  expect shelf_counts(tab) == ["60", "0", "0"] and listed(tab)[..34] == before
+  expect tab.count(css(".tiles > li:nth-child(-n+34) .borrows")) == 0
+  expect tab.texts(css(".borrows"))
+    == List<Text>.filled(14, "1 role borrows")
+      + List<Text>.filled(4, "2 roles borrow")
+      + List<Text>.filled(7, "3 roles borrow")
+      + ["4 roles borrow"]
+
+  choose(tab, "Autumn Walk")
+  expect borrowers(tab) is ["Page" | "Card", "Body text", "Button label"]
+
+  // Seven colors are shown, but the brand's and the two fixed ones aren't the palette's.
+  expect Set.of(assigned(tab)).size == 7
+  expect tab.texts(css(".tile[aria-pressed=true] small")) == ["Uses 4/5"]
+}
+
+test "a page borrows black to be dark, and only then" {
+  set_time_limit(120s)
+  tab = open_tab("/")
+  tab.click("Add Black")
+  choose(tab, "Honey Jar")
+  expect tab.is_visible("No role borrows a fixed color.") and tile_borrows(tab).is_empty()
+  tab.click("Prefer dark")
+  expect assigned(tab)[..2] == ["#000000", "#38260f"] and borrowers(tab) == ["Page"]
+  expect shelf_counts(tab)[0] == "46" and tab.has_text(css(".about strong"), "only 38.")
+}
+
+test "a fixed color's swatch is told apart, unless the palette or the brand has that color" {
+  set_time_limit(120s)
+  tab = open_tab("/")
+  choose(tab, "Honey Jar")
+  for hex in ["#fffaeb", "#c2410c", "#000000"] { fix(tab, hex) }
+  expect tab.count(css("li:first-child .choices .swatch")) == 7
+  expect tab.attribute(css("li:first-child .choices .round"), "aria-label")
+    == "Fixed color #000000 for Page"
 }

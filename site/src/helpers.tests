@@ -52,3 +52,11 @@ pub fn lock(tab: BrowserTab, name: Str, choice: Str) {
 pub fn fixed(tab: BrowserTab) -> List<Text> {
   List.filled_by(tab.count(css(".fixed li")), at => tab.value("Fixed color {at + 1}"))
 }
+
+// The roles that the preview names as borrowing.
+pub fn borrowers(tab: BrowserTab) -> List<Text> { tab.texts(css(".borrowers strong")) }
+
+// What the chosen palette's tile says about borrowing, if anything.
+pub fn tile_borrows(tab: BrowserTab) -> List<Text> {
+  tab.texts(css(".tile[aria-pressed=true] .borrows"))
+}

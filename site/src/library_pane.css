@@ -46,8 +46,8 @@
   font-size: 0.82rem;
 }
 
-.caption small, .swapped { color: var(--muted-foreground); font-size: 0.72rem; }
-.swapped { display: flex; align-items: center; gap: 0.25rem; width: 100%; }
+.caption small, .borrows, .swapped { color: var(--muted-foreground); font-size: 0.72rem; }
+.borrows, .swapped { display: flex; align-items: center; gap: 0.25rem; width: 100%; }
 
 @media (width < 26rem) {
   header :global(svg) { display: none; }

@@ -104,6 +104,7 @@ view Tile(entry: Entry, on.choose) {
   // An entry is already arranged by taste, so only one with swaps needs another search.
   live wishes = studio.wishes(entry.name)
   live drawn = if @wishes.is_empty() { entry } else { entry.arranged(studio.mood, @wishes) }
+  live borrow_count = @drawn.borrow_count()
 
   <button class="tile plain" aria-pressed={studio.shown.name == entry.name} on.click={on.choose()}>
     <span class="picture">
@@ -116,6 +117,11 @@ view Tile(entry: Entry, on.choose) {
         :readable(found) => <small>"Uses {shelves.used_colors(found)}/{entry.colors.size}"</small>
         :near_miss(nudge, _) => <small>{nudge.summary()}</small>
         :rejected => {}
+      }
+      if @borrow_count > 0 {
+        <span class="borrows">
+          <Icon name={icons.paint_bucket}/>{@borrow_count.with_noun("role borrows", "roles borrow")}
+        </span>
       }
       if studio.has_swaps(entry.name) {
         <span class="swapped"><Icon name={icons.arrow_left_right}/>"Has swaps"</span>

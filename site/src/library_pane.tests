@@ -1,5 +1,7 @@
 import test_tabs { BrowserTab, css, open_tab }
-import ./helpers { assigned, choose, enter, listed, open_shelf, paint, pick }
+import ./helpers {
+  assigned, borrowers, choose, enter, listed, open_shelf, paint, pick, tile_borrows,
+}
 
 with test_tabs
 
@@ -102,6 +104,29 @@ test "a rejected palette's swaps can be reset, and no other's go with them" {
   expect marked(tab) == ["Harbor Morning", "Honey Jar"]
   tab.click("Reset")
   expect marked(tab) == ["Harbor Morning"] and not tab.is_visible("Reset")
+}
+
+test "a role can be swapped to a fixed color that it doesn't need, and waits while that's gone" {
+  set_time_limit(120s)
+  tab = open_tab("/")
+  tab.click("Add White")
+  choose(tab, "Honey Jar")
+  (order, before) = (listed(tab), assigned(tab))
+  tab.click("Fixed color #ffffff for Button label")
+  expect assigned(tab) == before[..7] + ["#ffffff"] and borrowers(tab) == ["Button label"]
+  expect listed(tab) == order and marked(tab) == ["Honey Jar"]
+  expect tile_borrows(tab) == ["1 role borrows"]
+
+  tab.click("Remove #ffffff")
+  expect assigned(tab)[7] == "#fffaeb" and tile_borrows(tab).is_empty()
+  tab.click("Add White")
+  expect assigned(tab)[7] == "#ffffff"
+
+  enter(tab, "Brand color", "#1877f2")
+  open_shelf(tab, "Rejected")
+  expect marked(tab) == ["Honey Jar"]
+  tab.click("Reset")
+  expect marked(tab).is_empty()
 }
 
 test "a template clears every mark, in light and in dark" {

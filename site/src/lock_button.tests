@@ -15,6 +15,8 @@ test "a locked role follows its fixed color, and is unlocked when that's removed
   lock(tab, "Page", "#ffffff")
   expect shelf_counts(tab) == ["48", "5", "7"] and assigned(tab)[0] == "#ffffff"
   expect tab.texts(css(".choices small")) == ["Fixed color", "Brand color"]
+  choose(tab, "Honey Jar")
+  expect tab.is_visible("No role borrows a fixed color.")
 
   enter(tab, "Fixed color 1", "#f5f0e6")
   expect shelf_counts(tab) == ["39", "13", "8"] and locks(tab)[0] == "#f5f0e6"

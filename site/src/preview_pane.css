@@ -14,3 +14,6 @@ header { display: flex; flex-wrap: wrap; align-items: center; gap: 0.75rem; min-
 .change { display: flex; align-items: center; gap: 0.3rem; }
 .details { margin-top: -0.6rem; }
 .waiting { display: flex; align-items: center; justify-content: space-between; gap: 0.5rem; }
+
+.borrowers { display: flex; flex-wrap: wrap; gap: 0.2rem 0.75rem; margin: 0; font-size: 0.85rem; }
+.borrowers strong { display: flex; align-items: center; gap: 0.3rem; overflow-wrap: anywhere; }

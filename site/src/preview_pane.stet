@@ -3,6 +3,7 @@ import icons { Icon }
 import extra/code_view
 import widgets/tabs
 import ./assignment { Assignment, ResetButton }
+import ./borrowing
 import ./color { Color }
 import ./contrast_table { ContrastTable }
 import ./rejection { Rejection }
@@ -39,6 +40,7 @@ pub view PreviewPane(entry: Entry) {
   }
   if entry.scheme() is some(found) {
     <Sample scheme={found}/>
+    if not found.brief.fixed.is_empty() { <Borrowers shown={found}/> }
     <Details shown={found}/>
   } else {
     <Rejection brief={studio.brief} palette={entry.colors}/>
@@ -65,6 +67,23 @@ view Rescue(nudge: Nudge, before: Color, after: Color) {
       </span>
     </p>
   </div>
+}
+
+// This stays when no role borrows, so that a swap doesn't move the swatches under the pointer.
+view Borrowers(shown: Scheme) {
+  roles = borrowing.borrowers(shown)
+
+  <p class="borrowers">
+    <span class="muted">
+      if roles.is_empty() { "No role borrows a fixed color." } else { "Borrowing a fixed color:" }
+    </span>
+    for role in roles {
+      <strong>
+        <span class="dot" style.background-color="{shown.colors[role].css()}"></span>
+        {shown.brief.roles[role].name}
+      </strong>
+    }
+  </p>
 }
 
 view Details(shown: Scheme) {

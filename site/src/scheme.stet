@@ -103,7 +103,7 @@ pub fn find_among(brief: Brief, palette: [Color], choices: List<List<Color>>) ->
 }
 
 // The fixed colors that a palette wouldn't have had anyway.
-fn spare_colors(brief: Brief, palette: [Color]) -> List<Color> {
+pub fn spare_colors(brief: Brief, palette: [Color]) -> List<Color> {
   brief.fixed.filter(color => color != brief.brand and not palette.has(color))
 }
 
