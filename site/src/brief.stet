@@ -31,6 +31,7 @@ pub type Lock = unlocked | brand | fixed(Color)
 pub data Role { name: Name, kind: Kind, lock: Lock = :unlocked }
 
 pub Role is Json {
+  is_saved = true
   version = 2
 
   fn upgrade(take old: RoleV1) -> Role {

@@ -137,7 +137,7 @@ fn best_on(fronts: [Color], back: Color) -> Attempt {
     and result.ratio == hundredths(result.front, back)
   claim every front in fronts { hundredths(front, back) <= result.ratio }
 
-  front = fronts.max_by(color => hundredths(color, back))
-    else panic("every role can take some color")
+  front =
+    fronts.max_by(color => hundredths(color, back)) else panic("every role can take some color")
   Attempt { front, back, ratio: hundredths(front, back) }
 }

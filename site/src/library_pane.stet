@@ -102,7 +102,7 @@ table when_empty(shelf: Shelf) -> Str {
 
 view Tile(entry: Entry, on.choose) {
   // An entry is already arranged by taste, so only one with swaps needs another search.
-  live wishes = studio.wishes(entry.name)
+  live wishes = studio.wishes(entry)
   live drawn = if @wishes.is_empty() { entry } else { entry.arranged(studio.mood, @wishes) }
   live borrow_count = @drawn.borrow_count()
 

@@ -129,6 +129,22 @@ test "a role can be swapped to a fixed color that it doesn't need, and waits whi
   expect marked(tab).is_empty()
 }
 
+test "a new fixed color isn't borrowed to put back a role that a swap moved" {
+  set_time_limit(120s)
+  tab = open_tab("/")
+  pick(tab, "Start from", "Shop with a footer")
+  choose(tab, "Harbor Morning")
+
+  // This label needs a dark button, so the footer turns light. Under a black one, it needn't.
+  tab.click("#f7f4ec for Sign-up label")
+  before = assigned(tab)
+  tab.click("Add Black")
+  tab.click("Add White")
+  expect assigned(tab) == before and tile_borrows(tab).is_empty()
+  tab.click("#21657f for Heading")
+  expect assigned(tab)[heading] == "#21657f" and assigned(tab)[3..] == before[3..]
+}
+
 test "a template clears every mark, in light and in dark" {
   set_time_limit(120s)
   tab = open_tab("/")

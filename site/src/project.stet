@@ -117,7 +117,7 @@ pub fn Project.swap(edit self, owner: Owner, pick: Wish, start: Scheme) {
   if owner.palette == own_name and @own_colors is none { return }
   @choose(owner.palette)
   edit kept = @swaps.get_or_insert(owner, Swaps {})
-  kept.add(pick, taste.arrange(start, owner.mood, kept.wishes), owner.mood)
+  kept.add(pick, taste.arrange(start, owner.mood, kept.in_force(start, owner.mood)), owner.mood)
 }
 
 pub fn Project.reset(edit self, owner: Owner) {

@@ -33,7 +33,7 @@ pub fn on_shelf(shelf: Shelf) -> List<Entry> { shelves.on_shelf(@entries, shelf,
 
 // The palette in the preview. Until one is chosen, that's the best there is.
 live chosen: Entry = @entries.first_where(entry => entry.name == @current.chosen) else best()
-pub live shown = @chosen.arranged(@mood, wishes(@chosen.name))
+pub live shown = @chosen.arranged(@mood, wishes(@chosen))
 
 fn best() -> Entry { Shelf.all.flat_map(shelf => on_shelf(shelf))[0] }
 
@@ -41,7 +41,10 @@ fn owner(palette: Str) -> Owner { Owner { palette, mood: @mood } }
 
 pub fn has_swaps(palette: Str) -> Bool { @current.swaps.has(owner(palette)) }
 
-pub fn wishes(palette: Str) -> List<Wish> { @current.swaps.get(owner(palette))?.wishes else [] }
+pub fn wishes(entry: Entry) -> List<Wish> {
+  kept = @current.swaps.get(owner(entry.name)) else return []
+  kept.in_force(entry.scheme() else return [], @mood)
+}
 
 // Makes a change as one step, and saves it. Returns false if she's been asked to try it again.
 pub fn change(make_change: fn(edit Project)) -> ignorable Bool {

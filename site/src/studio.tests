@@ -40,6 +40,12 @@ test "a project that was saved with one set of swaps has them in its palette and
   expect tab.is_disabled("Reset")
 }
 
+test "a role that was locked in the first kind of save is still locked" {
+  text = `{"brief":{"brand":{"red":0,"green":0,"blue":0},"pairs":[],`
+    + `"roles":[{"name":"Page","kind":"background","is_brand":true}]}}`
+  expect json.decode<Project>(text).brief.roles[0].lock == :brand
+}
+
 test "a project that was saved before there were fixed colors has none, and keeps its locks" {
   tab = open_blank_tab()
   swaps = `[{"role":0,"color":{"red":227,"green":231,"blue":243}}]`

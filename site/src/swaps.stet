@@ -14,13 +14,33 @@ pub data Swaps {
   picks: List<Wish> = [],
   // What to arrange the palette by. This also holds the other roles where her last swap found them.
   wishes: List<Wish> = [],
+  // The colors that were fixed when she made that swap.
+  fixed: List<Color> = [],
 }
 
 pub Swaps is Json
 
+// The wishes to arrange a palette by. A color that's been fixed since her last swap may bring back
+// a pick, but mustn't be borrowed just to put some other role back where it once was.
+pub fn Swaps.in_force(self, start: Scheme, mood: Mood) -> List<Wish> {
+  claim every wish in result { @wishes.has(wish) }
+  claim every pick in @picks { result.has(pick) == @wishes.has(pick) }
+  claim if every color in start.brief.fixed { @fixed.has(color) } { result == @wishes }
+
+  if start.brief.fixed.all(color => @fixed.has(color)) { return @wishes }
+  var earlier = copy start.brief
+  for at, color in reverse start.brief.fixed {
+    is_locked = earlier.roles.any(role => role.lock == :fixed(color))
+    if not @fixed.has(color) and not is_locked { earlier.remove_fixed(at) }
+  }
+
+  before = arrange(scheme.find(earlier, start.palette) else return @wishes, mood, @wishes)
+  @wishes.filter(wish => @picks.has(wish) or before.colors.get(wish.role) == wish.color)
+}
+
 // Gives a role the color that she picked, and moves the others from what's shown only if it must.
 pub fn Swaps.add(edit self, pick: Wish, shown: Scheme, mood: Mood) {
-  claim @picks.first() == pick
+  claim @picks.first() == pick and @fixed == shown.brief.fixed
   claim every earlier in old @picks {
     earlier.role == pick.role or (@picks.has(earlier) and @wishes.has(earlier))
   }
@@ -47,6 +67,7 @@ pub fn Swaps.add(edit self, pick: Wish, shown: Scheme, mood: Mood) {
   }
 
   @wishes = wishes
+  @fixed = shown.brief.fixed
 }
 
 // Whichever of a palette's schemes follows these wishes, it has the ones in `granted`.
@@ -101,8 +122,9 @@ fn Swaps.holding(self, pick: Wish, colors: [Color]) -> List<Wish> {
 
 pub fn Swaps.without_role(self, role: Size) -> Swaps {
   claim are_the_rest(@picks, result.picks, role) and are_the_rest(@wishes, result.wishes, role)
+  claim result.fixed == @fixed
 
-  Swaps { picks: closing_gap(@picks, role), wishes: closing_gap(@wishes, role) }
+  Swaps { ..self, picks: closing_gap(@picks, role), wishes: closing_gap(@wishes, role) }
 }
 
 // Every other role's wishes stay, for that same role and with the same colors.

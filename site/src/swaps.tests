@@ -1,10 +1,11 @@
 import random
+import ./borrowing { all_that_work, any_brief, any_palette }
 import ./color { rgb }
 import ./library
 import ./templates { Template }
 
 fn swap(edit swaps: Swaps, pick: Wish, start: Scheme) {
-  swaps.add(pick, arrange(start, :light, swaps.wishes), :light)
+  swaps.add(pick, arrange(start, :light, swaps.in_force(start, :light)), :light)
 }
 
 test "the latest swap comes first among the wishes, and then the one before it" {
@@ -68,4 +69,64 @@ test "picks that the targets rule out come back when those go, whatever is swapp
   }
 
   expect waited >= 50
+}
+
+const white_and_black: List<Color> = [rgb(0xffffff), rgb(0x000000)]
+
+fn shown(swaps: Swaps, start: Scheme) -> List<Color> {
+  arrange(start, :light, swaps.in_force(start, :light)).colors
+}
+
+test "fixed colors don't change the look of a palette whose swaps need no borrowing" {
+  set_time_limit(120s)
+  (plain, wider) =
+    (Template.shop.brief(rgb(0xc2410c)), Template.shop.brief(rgb(0xc2410c), white_and_black))
+  var rng = random.new(1), compared = 0
+  for palette in library.palettes {
+    start = scheme.find(plain, palette.colors) else continue
+    restart = scheme.find(wider, palette.colors) else panic("it still works")
+    var swaps = Swaps {}
+    for _ in 0..12 {
+      swap_any(edit swaps, start, edit rng)
+      before = shown(swaps, start)
+
+      // Borrowing is called for if it could give her a light page, or a swap that's giving way.
+      if taste.mood_of(before[0]) == :dark { continue }
+      if swaps.picks.any(pick => before[pick.role] != pick.color) { continue }
+      expect shown(swaps, restart) == before
+      compared += 1
+    }
+  }
+
+  expect compared >= 200
+}
+
+// The slow, plain model lets each role stay in turn, if some assignment with the swap allows it.
+test "a swap moves the other roles only if it must, and those that move borrow the least" {
+  set_time_limit(120s)
+  var rng = random.new(3), had_choice = 0
+  for _ in 0..300 {
+    (page, palette) = (any_brief(edit rng), any_palette(edit rng))
+    start = scheme.find(page, palette) else continue
+    var swaps = Swaps {}, left = all_that_work(page, palette)
+    before = shown(swaps, start)
+    role = rng.below(5)
+    pick = Wish { role, color: left[rng.below(left.size)].0[role] }
+    left.retain(((colors, _)) => colors[role] == pick.color)
+    for other, color in before {
+      if left.any(((colors, _)) => colors[other] == color) {
+        left.retain(((colors, _)) => colors[other] == color)
+      }
+    }
+
+    light = left.filter(((colors, _)) => taste.mood_of(colors[0]) == :light)
+    if not light.is_empty() { left = light }
+    least = left.map(((_, count)) => count).min() else panic("something works")
+    swap(edit swaps, pick, start)
+    expect left.has((shown(swaps, start), least))
+    if left.any(((_, count)) => count > least) { had_choice += 1 }
+  }
+
+  // The roles that move have to have a choice for the comparison to mean much.
+  expect had_choice >= 10
 }
