@@ -47,17 +47,47 @@ fn rough_brightness(color: Color) -> i32 {
     + 500 * i32(full_light / rough_unit)
 }
 
+// The rough figures decide only where their error couldn't change the answer.
+fn surely_meets(lighter: Int, darker: Int, target: Target) -> Bool {
+  10 * lighter >= target * (darker + rough_error)
+}
+
+fn surely_misses(lighter: Int, darker: Int, target: Target) -> Bool {
+  10 * (lighter + rough_error) < target * darker
+}
+
 pub fn meets(a: Color, b: Color, target: Target) -> Bool {
   claim result == has_contrast(a, b, target)
 
-  // The rough figures decide only where their error couldn't change the answer.
   (rough_a, rough_b) = (rough_brightness(a), rough_brightness(b))
   (lighter, darker) = (Int(max(rough_a, rough_b)), Int(min(rough_a, rough_b)))
-  if 10 * lighter >= target * (darker + rough_error) { return true }
-  if 10 * (lighter + rough_error) < target * darker { return false }
+  if surely_meets(lighter, darker, target) { return true }
+  if surely_misses(lighter, darker, target) { return false }
 
   (first, second) = (brightness(a), brightness(b))
   10 * max(first, second) >= target * min(first, second)
+}
+
+// The colors that meet a target with at least one of the partners. It's where the search spends its
+// time, so it first tries just the darkest partner and the lightest.
+pub fn with_partner(colors: [Color], partners: [Color], target: Target) -> List<Color> {
+  claim result == colors.filter(color => partners.any(other => has_contrast(color, other, target)))
+
+  var darkest = Int(rough_brightness(partners.first() else return [])), lightest = darkest
+  for partner in partners[1..] {
+    rough = rough_brightness(partner)
+    (darkest, lightest) = (min(darkest, rough), max(lightest, rough))
+  }
+
+  colors.filter(color => {
+    rough = Int(rough_brightness(color))
+    if surely_meets(rough, darkest, target) or surely_meets(lightest, rough, target) { return true }
+    if surely_misses(rough, darkest, target) and surely_misses(lightest, rough, target) {
+      return false
+    }
+
+    partners.any(partner => meets(color, partner, target))
+  })
 }
 
 // The ratio in hundredths, for showing. It's cut short and never rounded up, so a figure reaches

@@ -131,7 +131,7 @@ fn narrow_role(
   claim has_same_solutions([Pair { front: role, back: other, target }], options, old options)
   claim option_count(options) + (if result { 1 } else { 0 }) <= option_count(old options)
 
-  kept = options[role].filter(color => options[other].any(partner => meets(color, partner, target)))
+  kept = contrast.with_partner(options[role], options[other], target)
   has_struck = kept.size < options[role].size
   options[role] = kept
   has_struck

@@ -124,7 +124,7 @@ pub fn Swaps.without_role(self, role: Size) -> Swaps {
   claim are_the_rest(@picks, result.picks, role) and are_the_rest(@wishes, result.wishes, role)
   claim result.fixed == @fixed
 
-  Swaps { ..self, picks: closing_gap(@picks, role), wishes: closing_gap(@wishes, role) }
+  Swaps { ..copy self, picks: closing_gap(@picks, role), wishes: closing_gap(@wishes, role) }
 }
 
 // Every other role's wishes stay, for that same role and with the same colors.

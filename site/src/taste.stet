@@ -6,6 +6,7 @@ import ./brief { Kind }
 import ./color { Color }
 import ./oklch { Oklch }
 import ./scheme { Scheme, Wish, can_grant, grants, works }
+import ./search
 
 // The kind of page to prefer, where a palette allows both.
 pub type Mood = light | dark
@@ -123,7 +124,9 @@ fn Draft.finish(take self, mood: Mood) -> Scheme {
   fewest = borrowing.borrowers(best).size
   var taken = settled.map(wish => wish.color)
   for role in List.filled_by(options.size, at => at).sorted_by(at => turn(brief.roles[at].kind)) {
-    for color in options[role].sorted_by(color => -appeal(best, role, color, taken, mood)) {
+    // Options that can't work are struck out first, to save weighing them.
+    search.narrow(brief.pairs, edit options)
+    for color in favorites(best, role, options[role], taken, mood) {
       var trial = copy options
       trial[role] = [color]
       if best.colors[role] != color {
@@ -169,11 +172,32 @@ fn Draft.grant(edit self, wish: Wish) -> Bool {
   true
 }
 
-// How well a color suits a role, where others have `taken` theirs. The weights were chosen by eye.
-fn appeal(draft: Scheme, role: Size, color: Color, taken: [Color], mood: Mood) -> F64 {
+// Puts a role's options in order of how well they suit it, where others have `taken` their colors.
+fn favorites(
+  draft: Scheme,
+  role: Size,
+  options: [Color],
+  taken: [Color],
+  mood: Mood,
+) -> List<Color> {
+  claim every color in result { options.has(color) }
+
+  if options.size == 1 { return options }
+  ground_lightness = Oklch(ground_of(draft, role)).lightness
+  options.sorted_by(color => -appeal(draft, role, color, ground_lightness, taken, mood))
+}
+
+// The weights were chosen by eye.
+fn appeal(
+  draft: Scheme,
+  role: Size,
+  color: Color,
+  ground_lightness: F64,
+  taken: [Color],
+  mood: Mood,
+) -> F64 {
   Oklch { lightness, chroma, .. } = Oklch(color)
-  ground = ground_of(draft, role)
-  distance = (lightness - Oklch(ground).lightness).abs()
+  distance = (lightness - ground_lightness).abs()
   novelty = if taken.has(color) { 0.0 } else { 0.2 }
   fit = match draft.brief.roles[role].kind {
     :background if role == 0 => page_appeal(color, mood)
@@ -185,7 +209,7 @@ fn appeal(draft: Scheme, role: Size, color: Color, taken: [Color], mood: Mood) -
 
   // The palette should show its own colors, and nothing should vanish into what's behind it.
   branding = if color == draft.brief.brand { 0.1 } else { 0.0 }
-  vanishing = if role != 0 and color == ground { 2.0 } else { 0.0 }
+  vanishing = if role != 0 and color == ground_of(draft, role) { 2.0 } else { 0.0 }
   fit - branding - vanishing
 }
 

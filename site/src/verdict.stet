@@ -133,13 +133,15 @@ fn rescue(
   // A search at every tenth would be too slow, and few of them change which colors can be paired.
   (partners, targets) = (palette + [brief.brand] + brief.fixed, brief.targets())
   var failed = palette[position]
+  var hurdles = next_hurdles(failed, partners, targets)
   for size in 1..=limit {
     // `failed` is the last color that was searched in this place.
     invariant nothing_works(brief, palette.with_item_at(position, failed))
+    invariant hurdles == next_hurdles(failed, partners, targets)
 
     tenths = direction * size
     color = oklch.shift(palette[position], tenths)
-    if not gains_on(color, failed, partners, targets) {
+    if not hurdles.any(((partner, target)) => meets(color, partner, target)) {
       proof fails_without_gain(brief, palette, position, color, failed)
       continue
     }
@@ -150,16 +152,29 @@ fn rescue(
     }
 
     failed = color
+    hurdles = next_hurdles(failed, partners, targets)
   }
 
   none
 }
 
-// Whether a color meets some target, with some partner, that its rival misses.
-fn gains_on(color: Color, rival: Color, partners: [Color], targets: [Target]) -> Bool {
-  partners.any(partner => {
-    targets.any(target => meets(color, partner, target) and not meets(rival, partner, target))
-  })
+// For each partner, the lowest target that a color misses with it. Another color has gained nothing
+// unless it meets one of these.
+fn next_hurdles(color: Color, partners: [Color], targets: [Target]) -> List<(Color, Target)> {
+  claim every partner in partners {
+    every target in targets {
+      has_contrast(color, partner, target)
+        or any hurdle in result { hurdle.0 == partner and hurdle.1 <= target }
+    }
+  }
+
+  var hurdles = List<(Color, Target)>()
+  for partner in partners {
+    missed = targets.filter(target => not meets(color, partner, target))
+    if missed.min() is some(lowest) { hurdles.push((partner, lowest)) }
+  }
+
+  hurdles
 }
 
 // If a color worked and had nothing that its rival lacks, the rival would work in the same roles.
