@@ -48,10 +48,13 @@ pub fn find_fewest(brief: Brief, palette: [Color], options: List<List<Color>>) -
   }
 
   var best = try scheme.find_among(brief, palette, options)
-  while find_within(brief, palette, options, borrowers(best).size - 1) is some(better) {
-    decreases borrow_count(brief, palette, best.colors)
+  var count = borrowers(best).size
+  while count > 0 {
+    invariant count == borrow_count(brief, palette, best.colors)
+    decreases count
 
-    best = better
+    best = find_within(brief, palette, options, count - 1) else break
+    count = borrowers(best).size
   }
 
   best
@@ -90,13 +93,16 @@ pub fn find_within(
   role = roles.first_where(one => left[one].any(color => not borrows(brief, palette, one, color)))
     else panic("no more than `most` are bound to borrow")
 
-  for is_borrowing in [false, true] {
-    var trial = copy left
-    trial[role] = left[role].filter(color => borrows(brief, palette, role, color) == is_borrowing)
-    if find_within(brief, palette, trial, most) is some(within) { return within }
+  var without = copy left, borrowing = copy left
+  without[role].retain(color => not borrows(brief, palette, role, color))
+  borrowing[role].retain(color => borrows(brief, palette, role, color))
+  prove every colors: List<Color> {
+    is_solution(brief.pairs, left, colors)
+      == (is_solution(brief.pairs, without, colors) or is_solution(brief.pairs, borrowing, colors))
   }
 
-  none
+  if find_within(brief, palette, without, most) is some(within) { return within }
+  find_within(brief, palette, borrowing, most)
 }
 
 // How many roles have no option but to borrow.
@@ -106,8 +112,14 @@ fn bound_to_borrow(brief: Brief, palette: [Color], options: [List<Color>]) -> In
   }
 
   var count = 0
-  for role, colors in options {
-    if colors.all(color => borrows(brief, palette, role, color)) { count += 1 }
+  for role, choices in options {
+    invariant every colors: List<Color> {
+      if is_solution(brief.pairs, options, colors) {
+        range_list(0, role).count(done => borrows(brief, palette, done, colors[done])) >= count
+      }
+    }
+
+    if choices.all(color => borrows(brief, palette, role, color)) { count += 1 }
   }
 
   count

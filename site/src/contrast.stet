@@ -19,6 +19,16 @@ pub spec fn has_contrast(a: Color, b: Color, target: Int) -> Bool {
   10 * wcag_term(a) >= target * wcag_term(b) or 10 * wcag_term(b) >= target * wcag_term(a)
 }
 
+pub proof fn meets_lower_targets(color: Color) {
+  claim every other: Color {
+    every high: Target {
+      every low: Target {
+        if low <= high and has_contrast(color, other, high) { has_contrast(color, other, low) }
+      }
+    }
+  }
+}
+
 // The contrast ratio of two colors is the ratio of their brightnesses.
 fn brightness(color: Color) -> i128 {
   2126 * lights[color.red]
@@ -73,21 +83,47 @@ pub fn meets(a: Color, b: Color, target: Target) -> Bool {
 pub fn with_partner(colors: [Color], partners: [Color], target: Target) -> List<Color> {
   claim result == colors.filter(color => partners.any(other => has_contrast(color, other, target)))
 
-  var darkest = Int(rough_brightness(partners.first() else return [])), lightest = darkest
-  for partner in partners[1..] {
-    rough = rough_brightness(partner)
+  if partners.is_empty() { return [] }
+  (darkest, lightest) = rough_extremes(partners)
+  colors.filter(color => has_partner(color, partners, darkest, lightest, target))
+}
+
+fn has_partner(
+  color: Color,
+  partners: [Color],
+  darkest: Int,
+  lightest: Int,
+  target: Target,
+) -> Bool {
+  proved require are_extremes(partners, darkest, lightest)
+  claim result == partners.any(other => has_contrast(color, other, target))
+
+  rough = Int(rough_brightness(color))
+  if surely_meets(rough, darkest, target) or surely_meets(lightest, rough, target) { return true }
+  if surely_misses(rough, darkest, target) and surely_misses(lightest, rough, target) {
+    return false
+  }
+
+  partners.any(other => meets(color, other, target))
+}
+
+spec fn are_extremes(colors: [Color], darkest: Int, lightest: Int) -> Bool {
+  colors.all(color => darkest <= rough_brightness(color) <= lightest)
+    and colors.any(color => darkest == rough_brightness(color))
+    and colors.any(color => lightest == rough_brightness(color))
+}
+
+fn rough_extremes(colors: [Color]) -> (Int, Int) {
+  require colors.size > 0
+  claim are_extremes(colors, result.0, result.1)
+
+  var darkest = Int(rough_brightness(colors[0])), lightest = darkest
+  for color in colors {
+    rough = rough_brightness(color)
     (darkest, lightest) = (min(darkest, rough), max(lightest, rough))
   }
 
-  colors.filter(color => {
-    rough = Int(rough_brightness(color))
-    if surely_meets(rough, darkest, target) or surely_meets(lightest, rough, target) { return true }
-    if surely_misses(rough, darkest, target) and surely_misses(lightest, rough, target) {
-      return false
-    }
-
-    partners.any(partner => meets(color, partner, target))
-  })
+  (darkest, lightest)
 }
 
 // The ratio in hundredths, for showing. It's cut short and never rounded up, so a figure reaches

@@ -32,6 +32,12 @@ spec fn has_same_solutions(pairs: [Pair], a: [List<Color>], b: [List<Color>]) ->
   }
 }
 
+pub spec fn are_among(some_options: [List<Color>], options: [List<Color>]) -> Bool {
+  some_options.size == options.size and every role in 0..options.size {
+    every color in some_options[role] { options[role].has(color) }
+  }
+}
+
 // An answer is a solution, or it's none and there are no solutions.
 spec fn is_answer(pairs: [Pair], options: [List<Color>], answer: List<Color>?) -> Bool {
   if answer is some(found) { return is_solution(pairs, options, found) }
@@ -95,13 +101,13 @@ fn most_troublesome(options: [List<Color>], trouble: [Int]) -> Size? {
 // Strikes out options until each that's left has a partner in all of its pairs, or a role has none.
 pub fn narrow(pairs: [Pair], edit options: List<List<Color>>) {
   proved require are_in_range(pairs, options.size)
-  claim has_same_solutions(pairs, options, old options)
+  claim has_same_solutions(pairs, options, old options) and are_among(options, old options)
   claim option_count(options) <= option_count(old options)
 
   var is_settled = false
   while not is_settled {
     // An option with no partner is in no solution, so striking it out loses none.
-    invariant has_same_solutions(pairs, options, old options)
+    invariant has_same_solutions(pairs, options, old options) and are_among(options, old options)
     decreases option_count(options) + if is_settled { 0 } else { 1 }
 
     is_settled = true
@@ -114,7 +120,7 @@ pub fn narrow(pairs: [Pair], edit options: List<List<Color>>) {
 
 // Returns whether it struck anything out.
 fn narrow_pair(pair: Pair, edit options: List<List<Color>>) -> Bool {
-  claim has_same_solutions([pair], options, old options)
+  claim has_same_solutions([pair], options, old options) and are_among(options, old options)
   claim option_count(options) + (if result { 1 } else { 0 }) <= option_count(old options)
 
   has_struck = narrow_role(pair.front, pair.back, pair.target, edit options)
@@ -129,6 +135,7 @@ fn narrow_role(
   edit options: List<List<Color>>,
 ) -> Bool {
   claim has_same_solutions([Pair { front: role, back: other, target }], options, old options)
+  claim are_among(options, old options)
   claim option_count(options) + (if result { 1 } else { 0 }) <= option_count(old options)
 
   kept = contrast.with_partner(options[role], options[other], target)

@@ -5,8 +5,8 @@ import ./borrowing { borrow_count }
 import ./brief { Kind }
 import ./color { Color }
 import ./oklch { Oklch }
-import ./scheme { Scheme, Wish, can_grant, grants, works }
-import ./search
+import ./scheme { Scheme, Wish, are_allowed, can_grant, grants, works }
+import ./search { are_among, is_solution }
 
 // The kind of page to prefer, where a palette allows both.
 pub type Mood = light | dark
@@ -101,45 +101,73 @@ pub fn arrange(start: Scheme, mood: Mood, wishes: [Wish]) -> Scheme {
 }
 
 // Settles the page's mood, then how many roles borrow, and then each role's color.
-fn Draft.finish(take self, mood: Mood) -> Scheme {
-  claim are_alike(result, old @scheme) and grants(result.colors, old @settled)
+fn Draft.finish(self, mood: Mood) -> Scheme {
+  claim are_alike(result, @scheme) and grants(result.colors, @settled)
   claim every colors: List<Color> {
-    if works(result.brief, result.palette, colors) and grants(colors, old @settled) {
+    if works(result.brief, result.palette, colors) and grants(colors, @settled) {
       is_no_worse(result, colors, mood)
     }
   }
 
-  Draft { scheme: start, settled } = take self
-  (brief, palette) = (start.brief, start.palette)
-  var options = scheme.wished_options(brief, palette, settled)
-  var suited = copy options
-  suited[0].retain(page => mood_of(page) == mood)
-  var best = start
+  (brief, palette) = (@scheme.brief, @scheme.palette)
+  options = scheme.wished_options(brief, palette, @settled)
+  suited = with_page(options, mood)
   if borrowing.find_fewest(brief, palette, suited) is some(found) {
-    (options, best) = (suited, found)
-  } else {
-    best = borrowing.find_fewest(brief, palette, options) else panic("the draft is a solution")
+    return choose_colors(found, suited, @settled, mood)
   }
 
-  fewest = borrowing.borrowers(best).size
-  var taken = settled.map(wish => wish.color)
-  for role in List.filled_by(options.size, at => at).sorted_by(at => turn(brief.roles[at].kind)) {
+  found = borrowing.find_fewest(brief, palette, options) else panic("the draft is a solution")
+  choose_colors(found, options, @settled, mood)
+}
+
+// Leaves the page just those of its options that suit the mood.
+fn with_page(options: List<List<Color>>, mood: Mood) -> List<List<Color>> {
+  claim result.size == options.size and every role in 0..options.size {
+    every color: Color {
+      result[role].has(color) == (options[role].has(color) and (role > 0 or mood_of(color) == mood))
+    }
+  }
+
+  var suited = copy options
+  suited[0].retain(page => mood_of(page) == mood)
+  suited
+}
+
+// Gives each role in turn the best-looking of its options, without borrowing more than `start`.
+fn choose_colors(start: Scheme, options: List<List<Color>>, settled: [Wish], mood: Mood) -> Scheme {
+  proved require are_allowed(start.brief, start.palette, options)
+  proved require is_solution(start.brief.pairs, options, start.colors)
+  claim may_replace(result, start, options)
+
+  (brief, palette) = (start.brief, start.palette)
+  most = borrowing.borrowers(start).size
+  var best = copy start, left = copy options, taken = settled.map(wish => wish.color)
+  for role in List.filled_by(left.size, at => at).sorted_by(at => turn(brief.roles[at].kind)) {
+    invariant are_among(left, options) and may_replace(best, start, options)
+
     // Options that can't work are struck out first, to save weighing them.
-    search.narrow(brief.pairs, edit options)
-    for color in favorites(best, role, options[role], taken, mood) {
-      var trial = copy options
+    search.narrow(brief.pairs, edit left)
+    for color in favorites(best, role, left[role], taken, mood) {
+      var trial = copy left
       trial[role] = [color]
       if best.colors[role] != color {
-        best = borrowing.find_within(brief, palette, trial, fewest) else continue
+        best = borrowing.find_within(brief, palette, trial, most) else continue
       }
 
-      options = trial
+      left = trial
       taken.push(color)
       break
     }
   }
 
   best
+}
+
+spec fn may_replace(next: Scheme, start: Scheme, options: [List<Color>]) -> Bool {
+  are_alike(next, start)
+    and is_solution(start.brief.pairs, options, next.colors)
+    and borrow_count(start.brief, start.palette, next.colors)
+      <= borrow_count(start.brief, start.palette, start.colors)
 }
 
 // Surfaces choose first, and then text, so that the accents can take the colors that are left.

@@ -94,7 +94,9 @@ spec fn no_nudge_works(brief: Brief, palette: [Color], size: NudgeSize) -> Bool 
 }
 
 spec fn cant_be_nudged(brief: Brief, palette: [Color], position: Size, size: NudgeSize) -> Bool {
-  if position < palette.size and not brief.brings(palette[position]) {
+  if position < palette.size
+      and palette[position] != brief.brand
+      and not brief.fixed.has(palette[position]) {
     is_no_use(brief, palette, position, -size) and is_no_use(brief, palette, position, size)
   }
 }
@@ -137,11 +139,13 @@ fn rescue(
   for size in 1..=limit {
     // `failed` is the last color that was searched in this place.
     invariant nothing_works(brief, palette.with_item_at(position, failed))
-    invariant hurdles == next_hurdles(failed, partners, targets)
+    invariant covers(hurdles, failed, partners, targets)
+    invariant every tried in 1..size { is_no_use(brief, palette, position, direction * tried) }
 
     tenths = direction * size
     color = oklch.shift(palette[position], tenths)
     if not hurdles.any(((partner, target)) => meets(color, partner, target)) {
+      proof contrast.meets_lower_targets(color)
       proof fails_without_gain(brief, palette, position, color, failed)
       continue
     }
@@ -158,15 +162,25 @@ fn rescue(
   none
 }
 
+// Whatever target the color misses with a partner, that partner has a hurdle that's no higher.
+spec fn covers(
+  hurdles: [(Color, Target)],
+  color: Color,
+  partners: [Color],
+  targets: [Target],
+) -> Bool {
+  every partner in partners {
+    every target in targets {
+      has_contrast(color, partner, target)
+        or any hurdle in hurdles { hurdle.0 == partner and hurdle.1 <= target }
+    }
+  }
+}
+
 // For each partner, the lowest target that a color misses with it. Another color has gained nothing
 // unless it meets one of these.
 fn next_hurdles(color: Color, partners: [Color], targets: [Target]) -> List<(Color, Target)> {
-  claim every partner in partners {
-    every target in targets {
-      has_contrast(color, partner, target)
-        or any hurdle in result { hurdle.0 == partner and hurdle.1 <= target }
-    }
-  }
+  claim covers(result, color, partners, targets)
 
   var hurdles = List<(Color, Target)>()
   for partner in partners {
