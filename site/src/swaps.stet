@@ -58,9 +58,7 @@ pub fn Swaps.add(edit self, pick: Wish, shown: Scheme, mood: Mood) {
   proof taste.grant_the_same(wanted, held)
 
   var wishes = copy held
-  for at, waiting in @picks {
-    invariant every wish in held { wishes.has(wish) }
-    invariant every done in @picks[..at] { wishes.has(done) }
+  for waiting in @picks {
     invariant secures(wishes, granted, shown)
 
     if not wishes.has(waiting) { wishes = with_waiting(wishes, waiting, granted, shown, mood) }
