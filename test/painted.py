@@ -8,6 +8,7 @@ plain ones, which share nothing with the page's.
     stet build && SITE=site/tmp/site test/painted.py [FIRST_SEED COUNT]
 """
 import collections
+import copy
 import functools
 import itertools
 import json
@@ -26,6 +27,7 @@ LAYERS = {"background": 0, "card": 1, "button": 2, "heading": 3, "text": 3, "lin
 SHELVES = {"Meets every target": "Readable", "Near miss": "Near misses", "Rejected": "Rejected"}
 FILL_TARGETS = [10, 11, 15]
 INK_TARGETS = [15, 20, 30, 45, 70]  # Above 1, so that the pixels differ from their surface's.
+FIRST_WITH_FIXED = 48  # Projects from this seed on have fixed colors.
 SCALE = 3  # At this many pixels to one, the thinnest letter covers some of them fully.
 
 
@@ -38,11 +40,25 @@ def channels(code):
     return (code >> 16, code >> 8 & 255, code & 255)
 
 
+def lights(code):
+    values = [value / 255 for value in channels(code)]
+    return [c / 12.92 if c <= 0.04045 else ((c + 0.055) / 1.055) ** 2.4 for c in values]
+
+
+def mood_of(code):
+    """A page is dark below 60 points of Oklab's lightness."""
+    r, g, b = lights(code)
+    long = (0.4122214708 * r + 0.5363325363 * g + 0.0514459929 * b) ** (1 / 3)
+    medium = (0.2119034982 * r + 0.6806995451 * g + 0.1073969566 * b) ** (1 / 3)
+    short = (0.0883024619 * r + 0.2817188376 * g + 0.6299787005 * b) ** (1 / 3)
+    lightness = 0.2104542553 * long + 0.7936177850 * medium - 0.0040720468 * short
+    return "dark" if lightness < 0.6 else "light"
+
+
 @functools.cache
 def ratio(first, second):
     def brightness(code):
-        values = [value / 255 for value in channels(code)]
-        r, g, b = [c / 12.92 if c <= 0.04045 else ((c + 0.055) / 1.055) ** 2.4 for c in values]
+        r, g, b = lights(code)
         return 0.2126 * r + 0.7152 * g + 0.0722 * b + 0.05
 
     darker, lighter = sorted([brightness(first), brightness(second)])
@@ -60,6 +76,10 @@ def codes_in(text):
 
 class Project:
     """Any roles, on any surfaces, with a pasted palette, and swaps that may or may not work."""
+
+    fixed = []
+    fixed_locks = {}  # The roles that are locked to a fixed color, and their colors.
+    barred = ()  # The roles that the search mustn't let borrow.
 
     def __init__(self, seed):
         rng = random.Random(seed)
@@ -85,6 +105,12 @@ class Project:
         self.window_mood = rng.choice(["light", "dark"])
         swapped = rng.sample(roles, rng.choice([0, 1, len(roles)]))
         self.swaps = [(role, rng.choice(self.palette + [self.brand])) for role in swapped]
+        if seed >= FIRST_WITH_FIXED:
+            others = [rng.randrange(1 << 24), rng.choice(self.palette + [self.brand])]
+            self.fixed = rng.sample([0xFFFFFF, 0x000000] + others, rng.choice([2, 3, 4, 4]))
+            chosen = [role for role in roles if role not in self.locked and rng.random() < 0.08]
+            self.fixed_locks = {role: rng.choice(self.fixed) for role in chosen}
+            self.swaps = [(rng.choice(roles), rng.choice(self.fixed))] if seed % 4 == 2 else []
 
     def layer(self, role):
         return LAYERS[self.kinds[role]]
@@ -97,12 +123,19 @@ class Project:
             {"name": f"R{role}", "kind": kind, "is_brand": role in self.locked}
             for role, kind in enumerate(self.kinds)
         ]
+        # A project without fixed colors is saved as it was before there were any.
+        if self.fixed:
+            for at, role in enumerate(roles):
+                role |= {"stet_version": 2, "lock": "brand" if role.pop("is_brand") else "unlocked"}
+                if at in self.fixed_locks:
+                    role["lock"] = {"fixed": color(self.fixed_locks[at])}
+        fixed = {"fixed": [color(code) for code in self.fixed]} if self.fixed else {}
         pairs = [{"front": f, "back": b, "target": t} for (f, b), t in self.targets.items()]
         wishes = [{"role": role, "color": color(code)} for role, code in self.swaps]
         owner = {"palette": "Your palette", "mood": self.mood}
         return json.dumps({
             "stet_version": 2,
-            "brief": {"brand": color(self.brand), "roles": roles, "pairs": pairs},
+            "brief": {"brand": color(self.brand), "roles": roles, "pairs": pairs, **fixed},
             "mood": self.mood,
             "own_colors": [color(code) for code in self.palette],
             "chosen": "Your palette",
@@ -115,8 +148,23 @@ class Project:
         roles = range(len(self.kinds))
         return {(role, 0) for role in roles if self.layer(role) in (1, 2) and role not in placed}
 
+    def locked_color(self, role):
+        return self.brand if role in self.locked else self.fixed_locks.get(role)
+
     def options(self, role, palette):
-        return [self.brand] if role in self.locked else palette + [self.brand]
+        if self.locked_color(role) is not None:
+            return [self.locked_color(role)]
+        return palette + [self.brand] + ([] if role in self.barred else self.fixed)
+
+    def can_meet_with(self, palette, mood, most):
+        """Whether a page of this mood works, if no more than `most` roles borrow."""
+        trial, roles = copy.copy(self), range(len(self.kinds))
+        trial.palette = palette
+        for trial.barred in itertools.combinations(roles, len(roles) - most):
+            pages = [page for page in trial.options(0, palette) if mood_of(page) == mood]
+            if any(trial.can_meet(self.targets, {0: page}) for page in pages):
+                return True
+        return False
 
     def can_meet(self, pairs, chosen=None):
         """Tries each color for each surface in turn, while every role still has one that fits."""
@@ -211,7 +259,8 @@ def check_parts(project, colors, parts):
     places = set(project.targets) | project.strays() | backgrounds
     for part in parts:
         expect((part.role, part.surface) in places, f"R{part.role} isn't marked on R{part.surface}")
-        wanted = project.brand if part.role in project.locked else colors[part.role]
+        locked = project.locked_color(part.role)
+        wanted = colors[part.role] if locked is None else locked
         expect(part.color == wanted, f"R{part.role} is #{part.color:06x}, and not #{wanted:06x}")
         if target := project.targets.get((part.role, part.surface)):
             expect(ratio(part.color, part.ground) >= target / 10, f"{part} is too faint")
@@ -279,6 +328,7 @@ def check_assignment(tab, project, colors, shelf):
     if shelf == "Near misses":
         before, after = codes_in(texts(tab, ".rescue strong")[0])
         expect(before in palette, "the rescue changes a color that isn't the palette's")
+        expect(before not in project.fixed + [project.brand], "the rescue changes a color of hers")
         palette = [after if color == before else color for color in palette]
     for role, color in enumerate(colors):
         expect(color in project.options(role, palette), f"R{role} may not take #{color:06x}")
@@ -287,6 +337,23 @@ def check_assignment(tab, project, colors, shelf):
         is_allowed = color in project.options(role, palette)
         can_have = is_allowed and project.can_meet(project.targets, {role: color})
         expect((colors[role] == color) == can_have, f"R{role}'s swap is granted or refused wrongly")
+    check_borrowing(tab, project, colors, palette)
+
+
+def check_borrowing(tab, project, colors, palette):
+    unlocked = [role for role in range(len(colors)) if project.locked_color(role) is None]
+    names = [f"R{role}" for role in unlocked if colors[role] not in palette + [project.brand]]
+    expect(texts(tab, ".borrowers strong") == names, f"the preview doesn't name just {names}")
+    counts = [int(text.split()[0]) for text in texts(tab, ".tile[aria-pressed=true] .borrows")]
+    expect(counts == ([len(names)] if names else []), "the tile miscounts the roles that borrow")
+    if project.swaps:
+        return
+
+    mood = mood_of(colors[0])
+    could_suit = project.can_meet_with(palette, project.mood, len(colors))
+    expect((mood == project.mood) == could_suit, "the page could have suited the preference")
+    if names:
+        expect(not project.can_meet_with(palette, mood, len(names) - 1), "fewer could borrow")
 
 
 def check_figures(tab, project, colors):
@@ -363,6 +430,8 @@ def check(tab, project, forced_colors, is_hovered=False):
         outcome = shelf
         colors = codes_in(" ".join(texts(tab, ".hex")))
         check_assignment(tab, project, colors, shelf)
+        if texts(tab, ".borrowers strong"):
+            outcome = "Borrows"
         if is_hovered:
             hover_over_everything(tab)
         check_sample(tab, project, colors)
@@ -375,7 +444,7 @@ def check(tab, project, forced_colors, is_hovered=False):
     return outcome
 
 
-def main(first_seed=0, count=48):
+def main(first_seed=0, count=64):
     outcomes = collections.Counter()
     with open_site(os.environ["SITE"]) as tab:
         check_honey_jar(tab)
@@ -390,7 +459,7 @@ def main(first_seed=0, count=48):
                 print(f"It failed with seed {seed}: {Project(seed).saved()}", file=sys.stderr)
                 raise
     print(dict(outcomes))
-    expect(count < 48 or sum(n >= 3 for n in outcomes.values()) == 4, "an outcome is too rare")
+    expect(count < 64 or sum(n >= 3 for n in outcomes.values()) == 5, "an outcome is too rare")
 
 
 main(*map(int, sys.argv[1:]))

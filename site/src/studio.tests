@@ -1,6 +1,6 @@
 import json
 import test_tabs { BrowserTab, css, open_blank_tab, open_tab, role, wait }
-import ./helpers { assigned, choose, enter, fix, fixed, pick }
+import ./helpers { assigned, choose, enter, fix, fixed, lock, pick }
 
 with test_tabs
 
@@ -174,6 +174,31 @@ fn save_unheard(tab: BrowserTab, make_change: fn(edit Project)) {
   tab.hide()
   tab.store(:local, "project", json.encode(newer), is_heard: false)
   tab.show()
+}
+
+test "no other edit changes a fixed color, on the page or in what's saved" {
+  set_time_limit(120s)
+  tab = open_tab("/")
+  for hex in ["#123456", "#ffffff"] { fix(tab, hex) }
+  always(
+    () => tab.value("Fixed color 1") == "#123456" and tab.value("Fixed color 2") == "#ffffff",
+    () => {
+      pick(tab, "Start from", "Article, at AAA")
+      lock(tab, "Link", "#123456")
+      enter(tab, "Brand color", "#123456")
+      tab.type("Pick the brand color", "#703070")
+      tab.click("Remove Aside")
+      choose(tab, "Inkwell")
+      tab.click("Fixed color #ffffff for Page")
+      tab.click("Try your own")
+      enter(tab, "Hex codes", "#123456 #fff #eee")
+      tab.click("Undo")
+      tab.click("Redo")
+    },
+  )
+
+  tab.reload()
+  expect fixed(tab) == ["#123456", "#ffffff"] and assigned(tab)[3] == "#123456"
 }
 
 test "a tab that slept through a change of the brand color doesn't put the old one back" {
