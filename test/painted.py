@@ -430,8 +430,8 @@ def check(tab, project, forced_colors, is_hovered=False):
         outcome = shelf
         colors = codes_in(" ".join(texts(tab, ".hex")))
         check_assignment(tab, project, colors, shelf)
-        if texts(tab, ".borrowers strong"):
-            outcome = "Borrows"
+        if shelf == "Readable" and texts(tab, ".borrowers strong"):
+            outcome = "Readable by borrowing"
         if is_hovered:
             hover_over_everything(tab)
         check_sample(tab, project, colors)
