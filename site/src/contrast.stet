@@ -19,6 +19,7 @@ pub spec fn has_contrast(a: Color, b: Color, target: Int) -> Bool {
   10 * wcag_term(a) >= target * wcag_term(b) or 10 * wcag_term(b) >= target * wcag_term(a)
 }
 
+// A color that misses one target with a partner needn't be tried against the higher ones.
 pub proof fn meets_lower_targets(color: Color) {
   claim every other: Color {
     every high: Target {
