@@ -5,6 +5,7 @@ import ./color { Color }
 import ./contrast { Target, has_contrast, meets }
 import ./oklch { Oklch }
 import ./scheme { Scheme, nothing_works, works }
+import ./search
 
 // The most points of lightness, out of 100, that count as a small change.
 pub const max_points = 8
@@ -208,12 +209,19 @@ proof fn fails_without_gain(
 
   claim nothing_works(brief, palette.with_item_at(position, color))
 
-  prove every colors: List<Color> {
-    not works(
-      brief,
-      palette.with_item_at(position, rival),
-      colors.map(one => if one == color and not brief.brings(one) { rival } else { one }),
-    )
+  (with_color, with_rival) =
+    (palette.with_item_at(position, color), palette.with_item_at(position, rival))
+  prove every colors: List<Color> { not works(brief, with_color, colors) } by {
+    traded = colors.map(one => if one == color and not brief.brings(one) { rival } else { one })
+    if works(brief, with_color, colors) {
+      prove every role in 0..traded.size { scheme.may_take(brief, with_rival, role, traded[role]) }
+      prove every one in colors {
+        one == color or (palette + [brief.brand] + brief.fixed).has(one)
+      }
+
+      prove search.is_readable(brief.pairs, traded)
+      prove works(brief, with_rival, traded)
+    }
   }
 }
 
