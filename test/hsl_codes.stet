@@ -10,7 +10,9 @@ fn plainly_rounded(color: Color) -> hsl.Hsl {
   (red, green, blue) = (Int(color.red), Int(color.green), Int(color.blue))
   (low, high) = (min(red, min(green, blue)), max(red, max(green, blue)))
   lightness = rounded(100 * (low + high), 510)
-  if low == high { return hsl.Hsl { hue: 0, saturation: 0, lightness: 10 * lightness } }
+  if low == high {
+    return hsl.Hsl { hue: 0, saturation: 0, lightness: 10 * lightness }
+  }
 
   chroma = high - low
   sixths = if high == red {

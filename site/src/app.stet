@@ -19,6 +19,7 @@ claim never uses Storage.set except [
   studio.step_forward,
   studio.set_brand,
   studio.drag_brand,
+  studio.set_css_format,
 ]
 
 claim never uses brief.Brief.set_brand except [brand_field.BrandField]

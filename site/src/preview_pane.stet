@@ -11,7 +11,7 @@ import ./sample { Sample }
 import ./scheme { Scheme }
 import ./shelves { Entry }
 import ./studio
-import ./stylesheet
+import ./stylesheet { Format }
 import ./verdict { Nudge }
 
 table Detail | label: Str {
@@ -100,11 +100,29 @@ view Details(shown: Scheme) {
     match @detail {
       :colors => <Assignment shown={shown}/>
       :contrast => <ContrastTable scheme={shown}/>
-      :css => <code_view.Code
-        text={stylesheet.write(shown)}
-        title="palette.css"
-        line_numbers={false}
-      />
+      :css => <Stylesheet shown={shown}/>
     }
   </tabs.Panel>
+}
+
+view Stylesheet(shown: Scheme) {
+  <code_view.Code
+    text={stylesheet.write(shown, studio.css_format)}
+    title="palette.css"
+    line_numbers={false}
+  >
+    view buttons() {
+      <div class="segmented" role="group" aria-label="Color format">
+        for format in Format.all {
+          <button
+            class="small"
+            aria-pressed={studio.css_format == format}
+            on.click={studio.set_css_format(format)}
+          >
+            {format.label}
+          </button>
+        }
+      </div>
+    }
+  </code_view.Code>
 }

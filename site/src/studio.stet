@@ -8,12 +8,26 @@ import ./library
 import ./project { Project }
 import ./scheme { Wish }
 import ./shelves { Entry, Shelf }
+import ./stylesheet { Format }
 import ./swaps { Owner }
 
 // Undo mustn't erase what another tab has done, so a change from there ends the history.
 live saved = storage.slot("project", Project(), on.outside_change: forget_history())
 pub live current = @saved.value
 pub live is_unreadable = @saved.is_unreadable
+
+// This is kept apart from the project, so that it's out of undo's reach and ends no tab's history.
+live saved_format = storage.slot("css_format", Format.hex)
+pub live css_format = @saved_format.value
+
+pub fn set_css_format(format: Format) { @saved_format.set(format) }
+
+// A save that can't be read gives a new project, and those start in Hex.
+task start_in_hex {
+  run while @is_unreadable
+
+  set_css_format(:hex)
+}
 
 var history = undo.History<Project>.new()
 pub live can_undo = @history.can_undo()

@@ -1,12 +1,29 @@
 // Writes a scheme as CSS variables.
+import json { Json }
 import unicode
+import ./color { Color }
 import ./contrast { hundredths, ratio_text, target_text }
+import ./hsl
 import ./scheme { Scheme }
 
-pub fn write(scheme: Scheme) -> Text {
+pub table Format | label: Str {
+  hex            | "Hex"
+  hsl            | "HSL"
+}
+
+pub Format is Json
+
+fn Format.value(self, color: Color) -> Text {
+  match self {
+    :hex => color.hex()
+    :hsl => hsl.shortest(color).css()
+  }
+}
+
+pub fn write(scheme: Scheme, format: Format) -> Text {
   var css = ":root \{\n"
   for role, name in variable_names(scheme.brief.roles.map(one => "{one.name}")) {
-    css.add("  --{name}: {scheme.colors[role].hex()};\n")
+    css.add("  --{name}: {format.value(scheme.colors[role])};\n")
   }
 
   css.add("}\n")
