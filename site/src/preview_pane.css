@@ -18,6 +18,9 @@ header { display: flex; flex-wrap: wrap; align-items: center; gap: 0.75rem; min-
 .borrowers { display: flex; flex-wrap: wrap; gap: 0.2rem 0.75rem; margin: 0; font-size: 0.85rem; }
 .borrowers strong { display: flex; align-items: center; gap: 0.3rem; overflow-wrap: anywhere; }
 
+/* code_view tints whatever starts with a digit, so only some codes would stand out. */
+.details :global(.code-line span:not(.color-comment)) { color: inherit; }
+
 /* A small phone has room for the switch and Copy, but not for the file's name beside them. */
 @media (width < 23rem) {
   .details :global(.viewer-title) { display: none; }

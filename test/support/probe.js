@@ -1,4 +1,4 @@
-// Runs in the page, for test/painted.py. It only measures, and judges nothing.
+// Runs in the page, for the scripts in test/. It only measures, and judges nothing.
 window.probe = {
   all: selector => [...document.querySelectorAll(selector)],
   texts: selector => probe.all(selector).map(element => element.textContent.trim()),
@@ -59,12 +59,41 @@ window.probe = {
     return [left + width * 0.4, top + 1, left + width * 0.6, top + 3];
   },
 
-  // For each part of the sample or a thumbnail, counts the pixels of each color in a screenshot.
-  async measure(root, surfaces, png, scale) {
+  async canvasOf(png) {
     const bytes = Uint8Array.from(atob(png), letter => letter.charCodeAt(0));
     const picture = await createImageBitmap(new Blob([bytes]));
     const canvas = new OffscreenCanvas(picture.width, picture.height).getContext("2d");
     canvas.drawImage(picture, 0, 0);
+    return canvas;
+  },
+
+  // Covers the top of the window with a square of each CSS color, ten pixels wide.
+  addSquares(colors) {
+    for (const [at, color] of colors.entries()) {
+      const square = document.body.appendChild(document.createElement("div"));
+      square.style.cssText = `position: fixed; z-index: 99; top: 0; left: ${at * 10}px;
+        width: 10px; height: 10px; background: ${color}; forced-color-adjust: none`;
+    }
+  },
+
+  async readSquares(png, count) {
+    const canvas = await probe.canvasOf(png);
+    return Array.from({ length: count }, (_, at) => {
+      const [red, green, blue] = canvas.getImageData(at * 10 + 5, 5, 1, 1).data;
+      return (red << 16) | (green << 8) | blue;
+    });
+  },
+
+  // How each element's text is drawn.
+  inks: selector =>
+    probe.all(selector).map(element => {
+      const { color, backgroundColor, fontStyle, fontWeight } = getComputedStyle(element);
+      return [color, backgroundColor, fontStyle, fontWeight].join(" ");
+    }),
+
+  // For each part of the sample or a thumbnail, counts the pixels of each color in a screenshot.
+  async measure(root, surfaces, png, scale) {
+    const canvas = await probe.canvasOf(png);
     const origin = probe.box(root);
     const parts = probe.all(`${root} [data-role]`);
 
