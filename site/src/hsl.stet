@@ -22,7 +22,29 @@ const parts = 300_000_000
 // A browser works in floats, so a level that's this near to halfway could be rounded either way.
 const float_error = parts / 1000
 
-// CSS Color 4's formula. `pull` goes from -300 for the lowest channel to 300 for the highest.
+// CSS Color 4's hslToRgb, multiplied out. `n` is 0 for red, 8 for green and 4 for blue.
+spec fn css_level(hsl: Hsl, n: Int) -> Int {
+  k = (300 * n + hsl.hue) % 3600
+  a = hsl.saturation * min(hsl.lightness, 1000 - hsl.lightness)
+  255 * (300_000 * hsl.lightness - a * max(-300, min(min(k - 900, 2700 - k), 300)))
+}
+
+// Whether CSS rounds each channel to the color's, even if its level is off by `error`.
+spec fn is_read_as(hsl: Hsl, color: Color, error: Int) -> Bool {
+  is_rounded_to(css_level(hsl, 0), color.red, error)
+    and is_rounded_to(css_level(hsl, 8), color.green, error)
+    and is_rounded_to(css_level(hsl, 4), color.blue, error)
+}
+
+spec fn is_rounded_to(level: Int, code: Int, error: Int) -> Bool {
+  (2 * code - 1) * parts <= 2 * (level - error) and 2 * (level + error) < (2 * code + 1) * parts
+}
+
+spec fn decimal_count(hsl: Hsl) -> Int {
+  min(hsl.hue % 10, 1) + min(hsl.saturation % 10, 1) + min(hsl.lightness % 10, 1)
+}
+
+// `pull` goes from -300 for the lowest channel to 300 for the highest.
 fn Hsl.level(self, pull: Int) -> Int {
   255 * (300_000 * @lightness + @saturation * min(@lightness, 1000 - @lightness) * pull)
 }
@@ -43,6 +65,8 @@ fn rounds_to(level: Int, code: u8, margin: Int = 0) -> Bool {
 }
 
 pub fn Hsl.paints(self, color: Color) -> Bool {
+  claim result == is_read_as(self, color, @margin())
+
   rounds_to(@level(@pull(0)), color.red, margin: @margin())
     and rounds_to(@level(@pull(1200)), color.green, margin: @margin())
     and rounds_to(@level(@pull(2400)), color.blue, margin: @margin())
@@ -50,6 +74,12 @@ pub fn Hsl.paints(self, color: Color) -> Bool {
 
 // Which of the three numbers may have a decimal.
 data Decimals { hue: Bool = false, saturation: Bool = false, lightness: Bool = false }
+
+spec fn Decimals.allow(self, hsl: Hsl) -> Bool {
+  (@hue or hsl.hue % 10 == 0)
+    and (@saturation or hsl.saturation % 10 == 0)
+    and (@lightness or hsl.lightness % 10 == 0)
+}
 
 const fewest_first = [
   Decimals {},
@@ -63,6 +93,11 @@ const fewest_first = [
 ]
 
 pub fn shortest(color: Color) -> Hsl {
+  claim is_read_as(result, color, 0)
+  claim every other: Hsl {
+    if is_read_as(other, color, float_error) { decimal_count(result) <= decimal_count(other) }
+  }
+
   for decimals in fewest_first {
     if nearest(color, decimals) is some(found) { return found }
   }
@@ -73,20 +108,41 @@ pub fn shortest(color: Color) -> Hsl {
 // Of the numbers that paint the color, returns those nearest its true ones. The true ones rounded
 // aren't enough to try, since one number can make up for the rounding of another.
 fn nearest(color: Color, decimals: Decimals) -> Hsl? {
+  claim if result is some(found) { decimals.allow(found) and found.paints(color) }
+  claim every other: Hsl {
+    if decimals.allow(other) and other.paints(color) { result is not none }
+  }
+
   (low, high) = extremes(color)
   var best: Hsl? = none
   for lightness in 0..=1000 {
+    invariant best is not none or every other: Hsl {
+      if decimals.allow(other) and other.paints(color) { other.lightness >= lightness }
+    }
+
     if lightness % 10 != 0 and not decimals.lightness { continue }
 
     // The lightness is midway between the lowest channel and the highest.
     if (510 * lightness - 1000 * (Int(low) + high)).abs() > 1000 { continue }
     for saturation in 0..=1000 {
+      invariant best is not none or every other: Hsl {
+        if decimals.allow(other) and other.paints(color) {
+          (other.lightness, other.saturation) >= (lightness, saturation)
+        }
+      }
+
       if saturation % 10 != 0 and not decimals.saturation { continue }
 
       // Those two channels have the same levels at any hue.
       red = Hsl { hue: 0, saturation, lightness }
       if not (rounds_to(red.level(-300), low) and rounds_to(red.level(300), high)) { continue }
       for hue in 0..3600 {
+        invariant best is not none or every other: Hsl {
+          if decimals.allow(other) and other.paints(color) {
+            (other.lightness, other.saturation, other.hue) >= (lightness, saturation, hue)
+          }
+        }
+
         if hue % 10 != 0 and not decimals.hue { continue }
         tried = Hsl { hue, saturation, lightness }
         if not tried.paints(color) { continue }
