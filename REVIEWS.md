@@ -82,3 +82,66 @@ These are gaps that README.md names, or choices that look deliberate, which coul
   page still says "Roles borrow them only where they must". Start from "Just text on a page", add
   an Icon and Black, set Body text's target to 17, and choose Honey Jar. Give Icon #8f5b12, and set
   the target back to 4.5. Body text still borrows Black, though #38260f works.
+
+## 2027-01-09, at 7d7a33e
+
+A second look, at what the review above left out. Two more bugs were found, numbered on from its
+three, which are still open since no code has changed.
+
+### What was tried
+
+All of it was in the built site in Chromium, except where it says otherwise.
+
+- All 16,777,216 colors in HSL, as a native build writes them. Chromium painted each exactly on a
+  canvas, and read each back exactly through a CSS variable. Every gray has `0 0%`.
+- Swaps followed by other edits, by calling the rules directly: every single swap on two templates
+  followed by a lock to White or Black, and 180,000 short random sessions. What that turned up was
+  repeated in the browser.
+- Clicks, taps and Tab straight after typing, double clicks and taps, the real color picker, and
+  Back after another tab's edit, with and without the browser's page cache. Only bug 4 came of it.
+- Full and blocked storage, the real clipboard with odd role names, and a pasted column of codes.
+  All held, and the page says when it can't save.
+- A drag of the brand color with swaps in all 60 palettes, four fixed colors and HSL. A step took
+  about 100 ms.
+
+### Bugs, worst first
+
+**4. A role's lock ignores the first click after the role is named.**
+
+- Input: on the starting page, choose Add, then Heading. Replace its name with Logo, don't press
+  Enter, and click the lock beside it.
+- Right answer: the role is called Logo and is locked to the brand color. README.md's first step is
+  to lock that color to the roles that must have it.
+- What happened: it was renamed and stayed unlocked, with no message, so every palette was judged
+  without the lock. A second click works.
+- It happened every time, with a new role or an old one, and with a tap on a phone. Unlocking is
+  lost too, and with a fixed color the lock's menu doesn't open. Tab from the changed name leaves
+  nothing focused, so Space doesn't lock it either.
+
+**5. Locking one role to a new fixed color makes another borrow it, to undo what a swap moved.**
+
+- Input: start from "Shop with a footer", choose Harbor Morning, and give Sign-up #21657f. Footer
+  becomes #dce8ea, with Footer text #12293b. Add Black, which changes nothing. Lock Heading to it.
+- Right answer: only Heading changes, since it isn't on the footer and every target is then met.
+  README.md says that "a color that's fixed after a swap isn't borrowed to put back a role that the
+  swap moved", and the owner has settled that such a color keeps the look.
+- What happened: the pale footer turned black. Footer borrowed #000000, and Footer text went back to
+  #f7f4ec, its color before the swap. It was the same after a reload.
+- It also happens with no lock to Black, once the palette needs Black elsewhere. In place of the
+  last step, set the brand color to #1877f2. Only Button label has to borrow, but Footer does too.
+- On that template, 32 palettes have a swap and a lock that end in needless borrowing like this.
+  None does on "Landing page".
+
+### For the owner to decide
+
+- **Many hand-written HSL colors come back with decimals.** #b30000 is `hsl(0 100% 35%)`, but is
+  given as `hsl(0 100% 35.1%)`, and #ff8c1a as `hsl(30 99.9% 55%)`. That's README.md's rule about
+  halfway channels, which keeps the colors exact. It affects 84 of the 228 fully saturated colors
+  whose hue is a multiple of 30 and lightness a multiple of 5. The ticket prefers whole numbers.
+- **Leaving the tab halfway through a hex code makes it the brand color.** Type #005, look at
+  another tab for the rest, come back and type 0a0. The brand color is #000055, and the page says
+  that "#0000550a0" isn't a hex code.
+- **Lowering a target can take away a swap that's showing.** Start from "Just text on a page",
+  choose Racing Green, and set the target to 1.1. Give Body text #e3d6ae, Page #e3d6ae, and then
+  Page #1d5c43. At 4.5, Body text has her #e3d6ae again. Back at 1.1 it's #0d261d, which she never
+  picked. It follows from the rule that an earlier swap waits until its role has to move.
