@@ -1,6 +1,7 @@
 // The brand color, to pick or to type.
 import ./color { Color }
 import ./studio
+import ./text_field { EntryField }
 
 pub view BrandField() {
   // What was last turned down, and the color that was kept. The message goes when that changes.
@@ -25,12 +26,12 @@ pub view BrandField() {
       value={@brand.hex()}
       on.input={studio.drag_brand(Color.parse(value) else return)}
     />
-    <input
+    <EntryField
+      class="hex-code"
       aria-label="Brand color"
       spellcheck="false"
-      autocomplete="off"
-      value={@brand.hex()}
-      on.change={enter(value)}
+      entered={@brand.hex()}
+      on.enter={enter(value)}
     />
   </div>
   if @refused is some((text, kept)) and kept == @brand {

@@ -2,7 +2,7 @@ header { display: flex; align-items: center; gap: 0.4rem; margin-top: 1rem; }
 h3 { flex: 1; }
 
 form { display: grid; grid-template-columns: 1fr auto; gap: 0.4rem; margin-top: 0.5rem; }
-input { width: 100%; min-width: 0; font-family: var(--font-code); }
+.hex-code { width: 100%; min-width: 0; font-family: var(--font-code); }
 
 ul {
   display: grid;

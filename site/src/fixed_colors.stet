@@ -3,6 +3,7 @@ import icons { Icon }
 import ./brief { Refusal, max_fixed }
 import ./color { Color }
 import ./studio
+import ./text_field { EntryField, TextField, typing }
 
 table Basic | label: Str | hex: Literal {
   white     | "White"    | "#ffffff"
@@ -10,7 +11,7 @@ table Basic | label: Str | hex: Literal {
 }
 
 pub view FixedColors() {
-  var typed = ""
+  live typed = typing("")
 
   // Why a color was last turned down, and those that were kept. The message goes when they change.
   var refused: (Text, List<Color>)? = none
@@ -58,27 +59,27 @@ pub view FixedColors() {
       </button>
     }
   </header>
-  <form on.submit={if add(@typed) { @typed = "" }}>
-    <input
+  <form on.submit={if add(@typed.text) { @typed.clear() }}>
+    <TextField
+      class="hex-code"
       aria-label="New fixed color"
       placeholder="Another hex code"
       spellcheck="false"
-      autocomplete="off"
-      value={edit @typed}
+      typed={@typed}
     />
-    <button aria-label="Add the fixed color" disabled={@typed.is_blank()}>"Add"</button>
+    <button aria-label="Add the fixed color" disabled={@typed.text.is_blank()}>"Add"</button>
   </form>
   if not @fixed.is_empty() {
     <ul class="fixed">
       for at, color in @fixed key at {
         <li>
           <span class="swatch" style.background-color="{color.css()}"></span>
-          <input
+          <EntryField
+            class="hex-code"
             aria-label="Fixed color {at + 1}"
             spellcheck="false"
-            autocomplete="off"
-            value={color.hex()}
-            on.change={replace(at, value)}
+            entered={color.hex()}
+            on.enter={replace(at, value)}
           />
           <button
             class="ghost small icon"

@@ -3,6 +3,7 @@ import icons { Icon }
 import widgets/dialog
 import ./library { max_colors, parse_colors }
 import ./studio
+import ./text_field { TextField, typing }
 import ./thumbnail { Strip }
 
 pub view OwnPaletteButton(on.saved) {
@@ -17,9 +18,10 @@ pub view OwnPaletteButton(on.saved) {
 }
 
 view Editor(on.close, on.saved) {
-  var typed = studio.own_colors.map(colors => colors.map(color => color.hex()).join(" ")) else ""
+  var codes = studio.own_colors.map(colors => colors.map(color => color.hex()).join(" ")) else ""
+  live typed = typing(@codes)
   var is_refused = false
-  live parsed = parse_colors(@typed)
+  live parsed = parse_colors(@typed.text)
 
   fn submit() {
     @is_refused = @parsed is none
@@ -38,12 +40,12 @@ view Editor(on.close, on.saved) {
       <h2>"Your own palette"</h2>
       <label>
         "Hex codes"
-        <input
+        <TextField
           autofocus
           spellcheck="false"
-          autocomplete="off"
           placeholder="#fdf6e3 #b58900 #268bd2 #073642"
-          value={edit @typed}
+          typed={@typed}
+          is_in_popup={true}
         />
       </label>
       if @parsed is some(colors) {

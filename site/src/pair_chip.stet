@@ -4,6 +4,7 @@ import widgets/menus
 import ./brief { Brief, Pair }
 import ./contrast { Target, parse_target, target_text }
 import ./studio
+import ./text_field { TextField, typing }
 
 table Preset | target: Target | use: Str {
   distinct   | 11             | "Surfaces, just told apart"
@@ -74,19 +75,20 @@ view PanelTitle(name: Str) {
 }
 
 view OtherTarget(on.choose: Target) {
-  var typed = ""
+  live typed = typing("")
   var is_refused = false
 
   <form
     on.submit={
-      if parse_target(@typed) is some(target) { on.choose(target) } else { @is_refused = true }
+      if parse_target(@typed.text) is some(target) { on.choose(target) } else { @is_refused = true }
     }
   >
-    <input
+    <TextField
       aria-label="Another ratio"
       placeholder="Another ratio"
       inputmode="decimal"
-      value={edit @typed}
+      typed={@typed}
+      is_in_popup={true}
       on.input={@is_refused = false}
     />
     <button>"Set"</button>

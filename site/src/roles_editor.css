@@ -5,7 +5,7 @@ li { margin: 0; padding: 0.25rem 0; border-top: 1px solid var(--border); }
 .title { display: flex; align-items: center; gap: 0.15rem; }
 .kind { display: flex; color: var(--muted-foreground); }
 
-input {
+.role-name {
   flex: 1;
   width: 0;
   height: 1.9rem;
@@ -17,7 +17,7 @@ input {
   text-overflow: ellipsis;
 }
 
-input:not(:hover, :focus) { border-color: transparent; }
+.role-name:not(:hover, :focus) { border-color: transparent; }
 
 .remove { color: var(--muted-foreground); }
 .remove:disabled { visibility: hidden; }

@@ -8,6 +8,7 @@ import ./layout
 import ./lock_button { LockButton }
 import ./pair_chip { PairChip }
 import ./studio
+import ./text_field { EntryField }
 
 table icon(kind: Kind) -> icons.Drawing {
   :background => icons.app_window
@@ -69,13 +70,13 @@ view RoleRow(brief: Brief, position: Size) {
       <span class="kind" role="img" aria-label="Kind: {role.kind.label}">
         <Icon name={icon(role.kind)}/>
       </span>
-      <input
+      <EntryField
         id="role-{position}"
+        class="role-name"
         aria-label="Name of {role.name}"
         data-tip="Kind: {role.kind.label}"
-        autocomplete="off"
-        value="{role.name}"
-        on.change={rename(value)}
+        entered={role.name}
+        on.enter={rename(value)}
       />
       // An open menu closes if undo or another tab moves another role into this place.
       <LockButton key={role.name} brief={brief} position={position}/>
