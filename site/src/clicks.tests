@@ -5,8 +5,8 @@ with test_tabs
 
 type Pointer = mouse | finger
 
-fn open_for(pointer: Pointer) -> BrowserTab {
-  tab = open_blank_tab()
+fn open_for(pointer: Pointer, browser: Str = "tab") -> BrowserTab {
+  tab = open_blank_tab(browser: browser)
   if pointer == :finger { tab.add_touch_screen() }
   tab.resize(1400, 1300)
   tab.visit("/")
@@ -48,4 +48,44 @@ test "a lock's menu opens at the first click after the role is named" {
   press_on(tab, "Lock of Heading, Unlocked", pointer: pointer)
   tab.click(role(:menuitemradio, "#ffffff"))
   expect tab.is_visible("Lock of Logo, #ffffff")
+}
+
+// What's saved, what shows, and how many menus and panels are open.
+fn outcome(tab: BrowserTab) -> (Text?, Text, Int) {
+  (tab.stored(:local, "project"), tab.screen(), tab.count(css("[aria-expanded=true]")))
+}
+
+// The two tabs start alike, and both get the same text. Only the second gets Enter after it.
+fn typed_and_entered(pointer: Pointer, field: Str, text: Str) -> (BrowserTab, BrowserTab) {
+  (typed, entered) = (open_for(pointer), open_for(pointer, browser: "another"))
+  for tab in [typed, entered] {
+    tab.click("Add White")
+    tab.type(field, text)
+  }
+
+  entered.press("enter")
+  (typed, entered)
+}
+
+test "each control of a role does the same after its name is typed as after it's entered" {
+  set_time_limit(120s)
+  control = css(".brief-pane li:nth-child(3) {each(".lock", ".remove", ".pair:first-of-type")}")
+  (typed, entered) = typed_and_entered(:mouse, "Name of Heading", "Logo")
+  before = outcome(entered)
+  for tab in [typed, entered] { press_on(tab, control) }
+  expect outcome(typed) == outcome(entered) and outcome(entered) != before
+}
+
+test "Tab enters what's typed in any field, and goes on to the next control" {
+  set_time_limit(120s)
+  (field, next) = each(
+    ("Brand color", "Add White"),
+    ("Fixed color 1", "Remove #aabbcc"),
+    ("Name of Page", "Lock of abc, Unlocked"),
+    ("Name of Button", "Lock of abc, Brand color"),
+  )
+
+  (typed, entered) = typed_and_entered(:mouse, field, "abc")
+  for tab in [typed, entered] { tab.press("tab") }
+  expect typed.is_focused(next) and outcome(typed).0 == outcome(entered).0
 }
