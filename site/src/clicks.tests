@@ -89,3 +89,14 @@ test "Tab enters what's typed in any field, and goes on to the next control" {
   for tab in [typed, entered] { tab.press("tab") }
   expect typed.is_focused(next) and outcome(typed).0 == outcome(entered).0
 }
+
+test "a renamed role's open menu still closes when another role moves into its place" {
+  set_time_limit(120s)
+  tab = open_for(:mouse)
+  tab.click("Add White")
+  tab.type("Name of Heading", "Logo")
+  press_on(tab, "Lock of Heading, Unlocked")
+  expect tab.count(role(:menuitemradio)) == 3
+  open_for(:mouse).click("Remove Card")
+  expect not tab.is_visible("Remove Card") and tab.count(role(:menuitemradio)) == 0
+}

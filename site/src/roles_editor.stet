@@ -49,13 +49,21 @@ pub view RolesEditor(brief: Brief) {
 }
 
 view RoleRow(brief: Brief, position: Size) {
+  live current_name: Text = brief.roles[position].name
+
+  // A role is known by its name, but it's still the same role once she's renamed it here.
+  var renamed: (Text, Text)? = none
+  live identity: Text =
+    if @renamed is some((name, first)) and name == @current_name { first } else { @current_name }
+
   fn rename(typed: Str) {
     name = Name.of(unicode.trim(typed))
       else return toasts.show("A name needs 1 to {max_name_length} characters.", kind: :error)
 
     var is_taken = false
-    studio.change(it => is_taken = not it.brief.rename(position, name))
-    if is_taken { toasts.show("Another role is called {name}.", kind: :error) }
+    if not studio.change(it => is_taken = not it.brief.rename(position, name)) { return }
+    if is_taken { return toasts.show("Another role is called {name}.", kind: :error) }
+    @renamed = (name, @identity)
   }
 
   // The next row moves up under the pointer, where a double click would remove it too.
@@ -79,7 +87,7 @@ view RoleRow(brief: Brief, position: Size) {
         on.enter={rename(value)}
       />
       // An open menu closes if undo or another tab moves another role into this place.
-      <LockButton key={role.name} brief={brief} position={position}/>
+      <LockButton key={@identity} brief={brief} position={position}/>
       <button
         class="remove ghost small icon"
         aria-label="Remove {role.name}"
