@@ -1,5 +1,6 @@
 // A click or a tap that comes straight after typing, without Enter.
 import test_tabs { BrowserTab, css, open_blank_tab, role, wait }
+import ./helpers { assigned }
 
 with test_tabs
 
@@ -48,6 +49,42 @@ test "a lock's menu opens at the first click after the role is named" {
   press_on(tab, "Lock of Heading, Unlocked", pointer: pointer)
   tab.click(role(:menuitemradio, "#ffffff"))
   expect tab.is_visible("Lock of Logo, #ffffff")
+}
+
+fn previewed(tab: BrowserTab) -> List<Text> { tab.texts(css("#preview h2")) }
+
+fn with_swaps(tab: BrowserTab) -> List<Text> { tab.texts(css(".tile:has(.swapped) strong")) }
+
+test "a swatch that's clicked after typing a brand color is swapped in its own palette" {
+  set_time_limit(120s)
+  pointer = each(Pointer.mouse, Pointer.finger)
+  tab = open_for(pointer)
+  tab.type("Brand color", "#0050a0")
+  press_on(tab, "#566178 for Heading", pointer: pointer)
+  expect previewed(tab) == ["Poppy Seed"] and with_swaps(tab) == ["Poppy Seed"]
+  expect assigned(tab)[2] == "#566178" and assigned(tab)[6] == "#0050a0"
+
+  // The click is the later of two steps.
+  tab.click("Undo")
+  expect with_swaps(tab).is_empty() and tab.value("Brand color") == "#0050a0"
+}
+
+test "a tile that's clicked after typing a brand color is chosen, wherever it moves" {
+  set_time_limit(120s)
+  pointer = each(Pointer.mouse, Pointer.finger)
+  tab = open_for(pointer)
+  tab.type("Brand color", "#0050a0")
+  press_on(tab, css(".tile", showing: "Night Market"), pointer: pointer)
+  expect previewed(tab) == ["Night Market"]
+  expect assigned(tab)[0] == "#fff6df" and assigned(tab)[6] == "#0050a0"
+}
+
+test "a click on the old brand color's swatch swaps nothing" {
+  set_time_limit(120s)
+  tab = open_for(:mouse)
+  tab.type("Brand color", "#0050a0")
+  press_on(tab, "#c2410c for Icon")
+  expect tab.value("Brand color") == "#0050a0" and with_swaps(tab).is_empty()
 }
 
 // What's saved, what shows, and how many menus and panels are open.
