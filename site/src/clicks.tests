@@ -1,6 +1,14 @@
 // A click or a tap that comes straight after typing, without Enter.
+import json
+import random
 import test_tabs { BrowserTab, css, open_blank_tab, role, wait }
-import ./helpers { assigned }
+import ./color { rgb }
+import ./helpers { assigned, listed }
+import ./library
+import ./project { Project }
+import ./scheme { Wish }
+import ./shelves
+import ./swaps { Owner }
 
 with test_tabs
 
@@ -136,4 +144,99 @@ test "a renamed role's open menu still closes when another role moves into its p
   expect tab.count(role(:menuitemradio)) == 3
   open_for(:mouse).click("Remove Card")
   expect not tab.is_visible("Remove Card") and tab.count(role(:menuitemradio)) == 0
+}
+
+test "a button does the same after typing as after Enter, however the entry moves it" {
+  set_time_limit(120s)
+
+  // A refusal pushes the roles down, a long name moves the chips, and a near miss the details.
+  (refused, long) = ("W".repeat(20), "W".repeat(24))
+  (field, text, button, pointer): (Text, Text, Text, Pointer) = each(
+    ("Brand color", refused, "Remove Link", :mouse),
+    ("Fixed color 1", refused, "Remove Link", :finger),
+    ("Fixed color 1", refused, "Lock of Link, Unlocked", :mouse),
+    ("Name of Page", long, "Link on Card, 4.5", :mouse),
+    ("Name of Page", long, css(".brief-pane li:nth-child(5) .pair:first-of-type"), :finger),
+    ("Brand color", "#ffcc00", role(:tab, "CSS"), :mouse),
+    ("Brand color", "#0050a0", "Undo", :mouse),
+    ("Brand color", "#0050a0", "Try your own", :finger),
+  )
+
+  (typed, entered) = typed_and_entered(pointer, field, text)
+  before = outcome(entered)
+  for tab in [typed, entered] { press_on(tab, button, pointer: pointer) }
+  expect outcome(typed) == outcome(entered) and outcome(entered) != before
+}
+
+// What a click on a swatch has to do, given the project with its new brand color.
+fn swap_if_possible(edit project: Project, name: Str, pick: Wish) {
+  palettes = library.palettes.filter(palette => palette.name == name)
+  start = shelves.judge_all(project.brief, palettes, :light)[0].scheme() else return
+  if start.colors[pick.role] == pick.color { return }
+  if scheme.find_granting(start.brief, start.palette, [pick]) is none { return }
+  project.swap(Owner { palette: name, mood: :light }, pick, start)
+}
+
+test "after any brand color, a click chooses or swaps just what was pressed, if that can be had" {
+  set_time_limit(120s)
+  pointer = each(Pointer.mouse, Pointer.finger)
+  tab = open_for(pointer)
+  var rng = random.new(Int(pointer)), swapped = 0
+  for round in 0..12 {
+    var wanted = Project()
+    brand = rgb(u32(rng.below(1 << 24)) & 0xbfbfbf)
+    wanted.brief.set_brand(brand)
+    name = if round % 3 == 0 { listed(tab)[rng.below(12)] } else { previewed(tab)[0] }
+    var target = css(".tile", showing: name)
+    if round % 3 == 0 {
+      wanted.choose(name)
+    } else {
+      palette = library.palettes.first_where(one => one.name == name) else panic("it's listed")
+      pick = Wish { role: [2, 4, 5][rng.below(3)], color: palette.colors[2 + rng.below(3)] }
+      place = "{pick.color.hex()} for {wanted.brief.roles[pick.role].name}"
+      target = css("[aria-label='{place}']")
+      swap_if_possible(edit wanted, name, pick)
+    }
+
+    tab.type("Brand color", brand.hex())
+    press_on(tab, target, pointer: pointer)
+    expect json.decode<Project>(tab.stored(:local, "project") else "") == wanted
+    swapped += wanted.swaps.size
+    while tab.is_enabled("Undo") { tab.click("Undo") }
+  }
+
+  expect swapped >= 2
+}
+
+test "Reset clears the swaps that were showing when it was pressed, and no others" {
+  set_time_limit(120s)
+  var project = Project()
+  swap_if_possible(edit project, "Poppy Seed", Wish { role: 2, color: rgb(0x566178) })
+  swap_if_possible(edit project, "Harbor Morning", Wish { role: 2, color: rgb(0x21657f) })
+  project.chosen = none
+  tab = open_for(:mouse)
+  tab.store(:local, "project", json.encode(project))
+  expect previewed(tab) == ["Poppy Seed"]
+  tab.type("Brand color", "#0050a0")
+  press_on(tab, "Reset")
+  expect with_swaps(tab) == ["Harbor Morning"]
+}
+
+test "Copy gives the CSS with the brand color that was just typed" {
+  set_time_limit(120s)
+  tab = open_for(:mouse)
+  tab.click("CSS")
+  tab.type("Brand color", "#0050a0")
+  press_on(tab, "Copy code")
+  expect (tab.copied() else "").contains("--button: #0050a0;")
+}
+
+test "a press that slides off its button enters what's typed, and does nothing else" {
+  set_time_limit(120s)
+  (typed, entered) = typed_and_entered(:mouse, "Brand color", "#0050a0")
+  typed.hover(each("Remove Link", "#566178 for Heading"))
+  typed.pointer_down()
+  typed.point_at("Remove Icon", 5.0, 5.0)
+  typed.pointer_up()
+  expect outcome(typed).0 == outcome(entered).0
 }
