@@ -7,6 +7,7 @@ import ./brief
 import ./brief_pane { BriefPane }
 import ./fixed_colors
 import ./library_pane { LibraryPane }
+import ./presses
 import ./preview_pane { PreviewPane }
 import ./studio
 
@@ -57,7 +58,7 @@ view Page() {
     }
   }
 
-  <div class="app" on.keydown={press(event)}>
+  <div class="app" on.mount={presses.listen()} on.keydown={press(event)}>
     <Masthead/>
     if studio.is_unreadable {
       <p class="alert warning" role="alert">

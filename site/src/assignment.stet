@@ -1,10 +1,25 @@
 // Which color each role has, and the others that it could have.
 import icons { Icon }
 import ./color { Color }
+import ./presses
 import ./scheme { Scheme, Wish }
 import ./studio
 
-pub view Assignment(shown: Scheme) {
+action swap(palette: Text, pick: Wish) {
+  overlap if running
+
+  await presses.entry()
+  studio.swap(palette, pick)
+}
+
+action reset(palette: Text) {
+  overlap if running
+
+  await presses.entry()
+  studio.reset_swaps(palette)
+}
+
+pub view Assignment(palette: Str, shown: Scheme) {
   spares = scheme.spare_colors(shown.brief, shown.palette)
 
   <div class="about">
@@ -12,7 +27,7 @@ pub view Assignment(shown: Scheme) {
       "Pick another color for any role. The rest only move if a target needs them to."
       if not spares.is_empty() { " Fixed colors are round." }
     </p>
-    <ResetButton/>
+    <ResetButton palette={palette}/>
   </div>
   <ul>
     for position, role in shown.brief.roles key position {
@@ -20,8 +35,14 @@ pub view Assignment(shown: Scheme) {
         <span class="name">{role.name}</span>
         <span class="hex">{shown.colors[position].hex()}</span>
         <span class="choices">
-          for at, color in scheme.options(shown.brief, shown.palette, position) key at {
-            <Choice shown={shown} role={position} color={color} is_fixed={spares.has(color)}/>
+          for at, color in scheme.options(shown.brief, shown.palette, position) key (at, color) {
+            <Choice
+              shown={shown}
+              role={position}
+              color={color}
+              is_fixed={spares.has(color)}
+              on.click={swap(palette, Wish { role: position, color })}
+            />
           }
           if role.lock != :unlocked {
             <small>
@@ -35,17 +56,18 @@ pub view Assignment(shown: Scheme) {
   </ul>
 }
 
-pub view ResetButton() {
+pub view ResetButton(palette: Str) {
   <button
     class="ghost small"
-    disabled={not studio.has_swaps(studio.shown.name)}
-    on.click={studio.reset_swaps()}
+    data-as-pressed=""
+    disabled={not studio.has_swaps(palette)}
+    on.click={reset(palette)}
   >
     "Reset"
   </button>
 }
 
-view Choice(shown: Scheme, role: Size, color: Color, is_fixed: Bool) {
+view Choice(shown: Scheme, role: Size, color: Color, is_fixed: Bool, on.click) {
   live wish = Wish { role, color }
   live is_possible = scheme.find_granting(shown.brief, shown.palette, [@wish]) is not none
   live is_current = shown.colors[role] == color
@@ -59,7 +81,8 @@ view Choice(shown: Scheme, role: Size, color: Color, is_fixed: Bool) {
     aria-pressed={@is_current}
     aria-disabled={not @is_possible}
     data-tip="{name}{if @is_possible { "" } else { " can't meet your targets here" }}"
+    data-as-pressed=""
     style.background-color="{color.css()}"
-    on.click={if @is_possible and not @is_current { studio.swap(@wish) }}
+    on.click={on.click()}
   ></button>
 }

@@ -2,6 +2,7 @@
 import icons { Icon }
 import widgets/tabs
 import ./own_palette { OwnPaletteButton }
+import ./presses
 import ./shelves { Entry, Shelf }
 import ./studio
 import ./taste { Mood }
@@ -12,7 +13,10 @@ pub view LibraryPane(on.choose) {
   var shelf = Shelf.readable
   live entries = studio.on_shelf(@shelf)
 
-  fn choose(name: Str) {
+  action choose(name: Text) {
+    overlap if running
+
+    await presses.entry()
     if studio.change(it => it.choose(name)) { on.choose() }
   }
 
@@ -106,7 +110,12 @@ view Tile(entry: Entry, on.choose) {
   live drawn = if @wishes.is_empty() { entry } else { entry.arranged(studio.mood, @wishes) }
   live borrow_count = @drawn.borrow_count()
 
-  <button class="tile plain" aria-pressed={studio.shown.name == entry.name} on.click={on.choose()}>
+  <button
+    class="tile plain"
+    data-as-pressed=""
+    aria-pressed={studio.shown.name == entry.name}
+    on.click={on.choose()}
+  >
     <span class="picture">
       if @drawn.scheme() is some(found) { <Thumbnail scheme={found}/> }
       <Strip colors={entry.colors}/>

@@ -41,13 +41,13 @@ pub view PreviewPane(entry: Entry) {
   if entry.scheme() is some(found) {
     <Sample scheme={found}/>
     if not found.brief.fixed.is_empty() { <Borrowers shown={found}/> }
-    <Details shown={found}/>
+    <Details palette={entry.name} shown={found}/>
   } else {
     <Rejection brief={studio.brief} palette={entry.colors}/>
     if studio.has_swaps(entry.name) {
       <div class="waiting">
         <p class="hint">"Your swaps are kept until this palette works again."</p>
-        <ResetButton/>
+        <ResetButton key={entry.name} palette={entry.name}/>
       </div>
     }
   }
@@ -86,7 +86,7 @@ view Borrowers(shown: Scheme) {
   </p>
 }
 
-view Details(shown: Scheme) {
+view Details(palette: Str, shown: Scheme) {
   <tabs.Tabs
     id="details"
     aria-label="Details"
@@ -98,7 +98,8 @@ view Details(shown: Scheme) {
   </tabs.Tabs>
   <tabs.Panel id="details" class="details">
     match @detail {
-      :colors => <Assignment shown={shown}/>
+      // A button that's being pressed mustn't turn into another palette's.
+      :colors => <Assignment key={palette} palette={palette} shown={shown}/>
       :contrast => <ContrastTable scheme={shown}/>
       :css => <Stylesheet shown={shown}/>
     }

@@ -53,8 +53,11 @@ view RoleRow(brief: Brief, position: Size) {
 
   // A role is known by its name, but it's still the same role once she's renamed it here.
   var renamed: (Text, Text)? = none
-  live identity: Text =
-    if @renamed is some((name, first)) and name == @current_name { first } else { @current_name }
+  live identity: Text = if @renamed is some((name, first)) and name == @current_name {
+    first
+  } else {
+    @current_name
+  }
 
   fn rename(typed: Str) {
     name = Name.of(unicode.trim(typed))
@@ -62,7 +65,10 @@ view RoleRow(brief: Brief, position: Size) {
 
     var is_taken = false
     if not studio.change(it => is_taken = not it.brief.rename(position, name)) { return }
-    if is_taken { return toasts.show("Another role is called {name}.", kind: :error) }
+    if is_taken {
+      return toasts.show("Another role is called {name}.", kind: :error)
+    }
+
     @renamed = (name, @identity)
   }
 

@@ -10,6 +10,7 @@ import ./scheme { Wish }
 import ./shelves { Entry, Shelf }
 import ./stylesheet { Format }
 import ./swaps { Owner }
+import ./taste
 
 // Undo mustn't erase what another tab has done, so a change from there ends the history.
 live saved = storage.slot("project", Project(), on.outside_change: forget_history())
@@ -163,14 +164,18 @@ pub fn drag_brand(color: Color) {
   @saved.change(it => it.brief.set_brand(color))
 }
 
-// These two change the set that she's looking at, even if catching up then shows her another.
-pub fn swap(pick: Wish) {
-  seen = owner(@chosen.name)
-  start = copy (@chosen.scheme() else return)
+// These two change the set that she was looking at, even if catching up then shows her another.
+// A color that can't be had, or that the role has already, makes no swap.
+pub fn swap(palette: Str, pick: Wish) {
+  seen = owner(palette)
+  entry = @entries.first_where(one => one.name == palette) else return
+  start = copy (entry.scheme() else return)
+  if scheme.find_granting(start.brief, start.palette, [pick]) is none { return }
+  if taste.arrange(start, @mood, wishes(entry)).colors[pick.role] == pick.color { return }
   change(it => it.swap(seen, pick, start))
 }
 
-pub fn reset_swaps() {
-  seen = owner(@chosen.name)
+pub fn reset_swaps(palette: Str) {
+  seen = owner(palette)
   change(it => it.reset(seen))
 }

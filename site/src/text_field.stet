@@ -91,6 +91,7 @@ pub view EntryField(entered: Str, on.enter: Text, ...input) {
   // The browser reports no change for text that a redo has put back.
   <TextField
     typed={@typed}
+    data-pending={if @typed.is_pending { "" }}
     on.change={finish()}
     on.keydown.enter={finish()}
     on.blur={finish()}
