@@ -1,6 +1,6 @@
 import random
 import test_tabs { BrowserTab, css, open_tab }
-import ./helpers { assigned, choose, enter, paint, pick }
+import ./helpers { assigned, choose, enter, paint, pick, readings }
 
 with test_tabs
 
@@ -114,6 +114,27 @@ test "a swap that's giving way outlasts a swap of another role" {
   tab.click("Heading on Page, 7")
   enter(tab, "Another ratio", "4.5")
   expect assigned(tab)[2] == "#8f5b12" and assigned(tab)[5] == "#38260f"
+}
+
+test "a swap that gave way to a lock comes back when the lock goes" {
+  set_time_limit(120s)
+  tab = open_tab("/")
+  pick(tab, "Start from", "Just text on a page")
+  pick(tab, "Add", "Icon")
+  tab.click("Icon on Page, 3")
+  tab.click("Unmark this pair")
+  choose(tab, "Honey Jar")
+  tab.click("#fffaeb for Body text")
+  tab.click("#c2410c for Page")
+  enter(tab, "Brand color", "#123456")
+  tab.click("Lock Body text to the brand color")
+  tab.click("#38260f for Icon")
+  tab.click("Lock Body text to the brand color")
+  for _ in 0..2 {
+    expect assigned(tab) == ["#8f5b12", "#fffaeb", "#38260f"]
+    expect readings(tab) == ["Body text on Page 5.47 ≥ 4.5"]
+    tab.reload()
+  }
 }
 
 test "removing a role removes its swaps everywhere, and the others stay with their roles" {
