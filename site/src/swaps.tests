@@ -1,5 +1,6 @@
 import random
 import ./borrowing { all_that_work, any_brief, any_palette }
+import ./brief { Brief, Lock, Pair }
 import ./color { rgb }
 import ./library
 import ./templates { Template }
@@ -129,4 +130,92 @@ test "a swap moves the other roles only if it must, and those that move borrow t
 
   // The roles that move have to have a choice for the comparison to mean much.
   expect had_choice >= 10
+}
+
+// Changes a lock, a target, the brand color or the fixed colors.
+fn edit_any(edit page: Brief, edit rng: random.Rng) {
+  role = rng.below(page.roles.size)
+  gray = rgb(u32(rng.below(6)) * 0x333333)
+  match rng.below(8) {
+    0 => page.set_lock(role, :brand)
+    1 => if page.fixed.last() is some(color) { page.set_lock(role, Lock.fixed(copy color)) }
+    2 | 3 => for locked in 0..page.roles.size { page.set_lock(locked, :unlocked) }
+    4 if not page.pairs.is_empty() => {
+      pair = copy page.pairs[rng.below(page.pairs.size)]
+      page.mark(Pair { ..pair, target: 10 + rng.below(35) })
+    }
+    5 => page.set_brand(gray)
+    6 if not page.fixed.is_empty() => page.remove_fixed(rng.below(page.fixed.size))
+    else => _ = page.add_fixed(gray)
+  }
+}
+
+fn any_pick(start: Scheme, colors: [Color], edit rng: random.Rng) -> Wish? {
+  role = rng.below(colors.size)
+  options = scheme.options(start.brief, start.palette, role)
+  pick = Wish { role, color: options[rng.below(options.size)] }
+  if pick.color != colors[role] and is_possible(start, pick) { pick } else { none }
+}
+
+fn all_of(colors: [Color]) -> List<Wish> {
+  List.filled_by(colors.size, role => Wish { role, color: colors[role] })
+}
+
+// The plain model, written from the ticket. It has her picks with the latest first, and says of
+// each whether a newer swap displaced it.
+type Model { picks: List<(Wish, Bool)> = [] }
+
+fn Model.swap(edit self, pick: Wish, before: [Color], after: [Color]) {
+  @picks.retain(((earlier, _)) => earlier.role != pick.role)
+  for edit entry in @picks {
+    Wish { role, color } = entry.0
+    entry.1 = after[role] != color and (entry.1 or before[role] == color)
+  }
+
+  @picks.insert(0, (pick, false))
+}
+
+test "a pick that gave way is back as soon as it works with the later ones, and a displaced waits" {
+  set_time_limit(120s)
+  var rng = random.new(5), returned = 0, waited = 0
+  for _ in 0..400 {
+    var page = any_brief(edit rng), swaps = Swaps {}, model = Model {}, before = List<Color>()
+    palette = any_palette(edit rng) + [rgb(0xeeeeee), rgb(0x111111)]
+    for _ in 0..30 {
+      is_edit = before.is_empty() or rng.below(2) == 0
+      if is_edit { edit_any(edit page, edit rng) }
+      start = scheme.find(page, palette) else continue
+      if not is_edit {
+        pick = any_pick(start, before, edit rng) else continue
+        earlier = copy model.picks
+        swap(edit swaps, pick, start)
+        after = shown(swaps, start)
+        model.swap(pick, before, after)
+
+        // Any other role that moved had to, unless it went back to a pick that had given way.
+        for now in all_of(after) {
+          if now == pick or now.color == before[now.role] or earlier.has((now, false)) { continue }
+          var stayed = all_of(after)
+          stayed[now.role].color = before[now.role]
+          expect scheme.find_granting(page, palette, stayed) is none
+        }
+      }
+
+      colors = shown(swaps, start)
+      var applying = List<Wish>()
+      for (pick, is_displaced) in model.picks {
+        if colors[pick.role] == pick.color {
+          applying.push(pick)
+          if is_edit and before[pick.role] != pick.color { returned += 1 }
+        } else if scheme.find_granting(page, palette, applying + [pick]) is not none {
+          expect is_displaced
+          waited += 1
+        }
+      }
+
+      before = colors
+    }
+  }
+
+  expect returned >= 100 and waited >= 20
 }
