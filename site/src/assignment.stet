@@ -24,7 +24,8 @@ pub view Assignment(palette: Str, shown: Scheme) {
 
   <div class="about">
     <p class="hint">
-      "Pick another color for any role. The rest only move if a target needs them to."
+      "Pick another color for any role. The rest only move if a target needs them to, or to get a "
+      "swap back."
       if not spares.is_empty() { " Fixed colors are round." }
     </p>
     <ResetButton palette={palette}/>

@@ -37,6 +37,66 @@ test "a pick that a later one pushed out comes back only when its role has to mo
   expect arrange(start, :light, swaps.wishes).colors == [white, black]
 }
 
+test "a pick that gave way to a target comes back when a new swap makes room for it" {
+  (white, pale, blue, black) = (rgb(0xffffff), rgb(0xcccccc), rgb(0x2040a0), rgb(0x000000))
+  var page = Template.minimal.brief(black), swaps = Swaps {}
+  start = scheme.find(page, [white, pale, blue]) else panic("it's readable")
+  swap(edit swaps, Wish { role: 1, color: blue }, start)
+  swap(edit swaps, Wish { role: 0, color: pale }, start)
+  expect shown(swaps, start) == [pale, blue]
+
+  page.mark(Pair { front: 1, back: 0, target: 70 })
+  strict = scheme.find(page, [white, pale, blue]) else panic("it's still readable")
+  expect shown(swaps, strict) == [pale, black]
+  swap(edit swaps, Wish { role: 0, color: white }, strict)
+  expect shown(swaps, strict) == [white, blue]
+}
+
+test "a displaced pick goes on waiting when another role is removed" {
+  (white, blue, black) = (rgb(0xffffff), rgb(0x2040a0), rgb(0x000000))
+  var page = Brief(black), swaps = Swaps {}
+  for _ in 0..2 { _ = page.add_role(:text) }
+  page.mark(Pair { front: 2, back: 0, target: 45 })
+  start = scheme.find(page, [white, rgb(0x767676), blue]) else panic("it's readable")
+  swap(edit swaps, Wish { role: 2, color: blue }, start)
+  swap(edit swaps, Wish { role: 0, color: black }, start)
+  swap(edit swaps, Wish { role: 0, color: rgb(0x767676) }, start)
+  expect swaps.without_role(1).displaced == [Wish { role: 1, color: blue }]
+}
+
+fn from_older_save(picks: List<Wish>, wishes: List<Wish>) -> Swaps {
+  json.decode_saved<Swaps>(json.encode(SwapsV1 { picks, wishes }))
+}
+
+test "in an older save, a pick that a held color kept out is back" {
+  (cream, brown, dark, brand) = (rgb(0xfffaeb), rgb(0x8f5b12), rgb(0x38260f), rgb(0x123456))
+  var page = Template.minimal.brief(brand)
+  _ = page.add_role(:icon)
+  start = scheme.find(page, [cream, brown, dark]) else panic("it's readable")
+  (icon, lost, text) = (
+    Wish { role: 2, color: dark },
+    Wish { role: 0, color: rgb(0xc2410c) },
+    Wish { role: 1, color: cream },
+  )
+
+  wishes = [icon, lost, Wish { role: 0, color: cream }, text, Wish { role: 1, color: brand }]
+  expect shown(from_older_save([icon, lost, text], wishes), start)[1..] == [cream, dark]
+}
+
+test "in an older save, a displaced pick goes on waiting" {
+  (white, pale, blue, black) = (rgb(0xffffff), rgb(0xcccccc), rgb(0x2040a0), rgb(0x000000))
+  var page = Template.minimal.brief(black)
+  page.mark(Pair { front: 1, back: 0, target: 70 })
+  start = scheme.find(page, [white, pale, blue]) else panic("it's readable")
+  (text, held) = (Wish { role: 1, color: blue }, Wish { role: 1, color: black })
+  (narrow, roomy) = (Wish { role: 0, color: pale }, Wish { role: 0, color: white })
+  expect shown(from_older_save([roomy, text], [roomy, held, text]), start) == [white, black]
+
+  var swaps = from_older_save([narrow, text], [narrow, text])
+  swap(edit swaps, roomy, start)
+  expect shown(swaps, start) == [white, black]
+}
+
 // Gives some role another color that it can have, as the page would.
 fn swap_any(edit swaps: Swaps, start: Scheme, edit rng: random.Rng) {
   colors = arrange(start, :light, swaps.wishes).colors
