@@ -1,6 +1,6 @@
 import random
 import test_tabs { BrowserTab, css, open_tab }
-import ./helpers { assigned, choose, enter, paint, pick, readings }
+import ./helpers { assigned, borrowers, choose, enter, lock, paint, pick, readings }
 
 with test_tabs
 
@@ -135,6 +135,24 @@ test "a swap that gave way to a lock comes back when the lock goes" {
     expect readings(tab) == ["Body text on Page 5.47 ≥ 4.5"]
     tab.reload()
   }
+}
+
+test "black that's fixed after a swap isn't borrowed to put back the footer that it moved" {
+  set_time_limit(120s)
+  tab = open_tab("/")
+  pick(tab, "Start from", "Shop with a footer")
+  choose(tab, "Harbor Morning")
+  tab.click("#21657f for Sign-up")
+  tab.click("Add Black")
+  if each(true, false) {
+    lock(tab, "Heading", "#000000")
+    expect assigned(tab)[2] == "#000000" and borrowers(tab).is_empty()
+  } else {
+    enter(tab, "Brand color", "#1877f2")
+    expect borrowers(tab) == ["Button label"]
+  }
+
+  expect assigned(tab)[8..11] == ["#dce8ea", "#12293b", "#21657f"]
 }
 
 test "removing a role removes its swaps everywhere, and the others stay with their roles" {
