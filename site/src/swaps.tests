@@ -279,3 +279,54 @@ test "a pick that gave way is back as soon as it works with the later ones, and 
 
   expect returned >= 100 and waited >= 20
 }
+
+fn mood_and_count(page: Brief, palette: [Color], colors: [Color]) -> (Bool, Int) {
+  count = all_of(colors).count(now => borrowing.borrows(page, palette, now.role, now.color))
+  (taste.mood_of(colors[0]) == :dark, count)
+}
+
+test "no more roles borrow a color that's fixed after a swap than if those it moved were free" {
+  set_time_limit(120s)
+  var rng = random.new(4), tempted = 0
+  for _ in 0..2500 {
+    var page = any_brief(edit rng), swaps = Swaps {}, model = Model {}
+    while not page.fixed.is_empty() { page.remove_fixed(0) }
+    palette = any_palette(edit rng) + [rgb(0xcccccc), rgb(0x333333)]
+    start = scheme.find(page, palette) else continue
+    var before = shown(swaps, start), after = copy before
+    for _ in 0..4 {
+      pick = any_pick(start, after, edit rng) else continue
+      before = copy after
+      swap(edit swaps, pick, start)
+      after = shown(swaps, start)
+      model.swap(pick, before, after)
+    }
+
+    if model.picks.is_empty() { continue }
+    for color in white_and_black { _ = page.add_fixed(color) }
+    for _ in 0..rng.below(3) { edit_any(edit page, edit rng) }
+    colors = shown(swaps, scheme.find(page, palette) else continue)
+
+    // What's shown may keep her picks and the roles that stayed, at any cost in borrowing.
+    kept = all_of(colors).filter(now => {
+      model.picks.has((now, false)) or (now.color == before[now.role] == after[now.role])
+    })
+
+    options = scheme.wished_options(page, palette, kept)
+    least = borrowing.find_fewest(page, palette, options) else panic("what's shown works")
+    (is_dark, count) = mood_and_count(page, palette, colors)
+    (is_least_dark, least_count) = mood_and_count(page, palette, least.colors)
+    expect count == least_count or (is_least_dark and not is_dark)
+
+    // The comparison only means something where borrowing could have put a role back.
+    moved = all_of(before).filter(was => was.color != after[was.role])
+    if moved.any(was => {
+      colors[was.role] != was.color
+        and scheme.find_granting(page, palette, kept + [was]) is not none
+    }) {
+      tempted += 1
+    }
+  }
+
+  expect tempted >= 50
+}
