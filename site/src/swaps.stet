@@ -1,9 +1,10 @@
 // The colors that a designer has swapped in one palette.
 import json { Json }
-import ./brief { former_position }
+import ./borrowing { borrowers, find_fewest }
+import ./brief { Brief, former_position }
 import ./color { Color }
 import ./scheme { Scheme, Wish, grants, works }
-import ./taste { Mood, are_alike, arrange, follows }
+import ./taste { Mood, are_alike, arrange, follows, mood_of }
 
 // Each palette has one set of swaps for a light page, and another for a dark one.
 pub data Owner { palette: Text, mood: Mood }
@@ -40,21 +41,67 @@ data SwapsV1 { picks: List<Wish> = [], wishes: List<Wish> = [], fixed: List<Colo
 pub SwapsV1 is Json
 
 // The wishes to arrange a palette by. A color that's been fixed since her last swap may bring back
-// a pick, but mustn't be borrowed just to put some other role back where it once was.
+// a pick that gave way, but mustn't be borrowed just to put a role back where it once was.
 pub fn Swaps.in_force(self, start: Scheme, mood: Mood) -> List<Wish> {
   claim every wish in result { @wishes.has(wish) }
-  claim every pick in @picks { result.has(pick) == @wishes.has(pick) }
-  claim if every color in start.brief.fixed { @fixed.has(color) } { result == @wishes }
-
-  if start.brief.fixed.all(color => @fixed.has(color)) { return @wishes }
-  var earlier = copy start.brief
-  for at, color in reverse start.brief.fixed {
-    is_locked = earlier.roles.any(role => role.lock == :fixed(color))
-    if not @fixed.has(color) and not is_locked { earlier.remove_fixed(at) }
+  claim every pick in @picks {
+    not @may_borrow(pick) or result.has(pick) == @wishes.has(pick)
   }
 
-  before = arrange(scheme.find(earlier, start.palette) else return @wishes, mood, @wishes)
-  @wishes.filter(wish => @picks.has(wish) or before.colors.get(wish.role) == wish.color)
+  claim if every color in start.brief.fixed { @fixed.has(color) } { result == @wishes }
+
+  brief = start.brief
+  if brief.fixed.all(color => @fixed.has(color)) { return @wishes }
+
+  // With the older fixed colors in the palette, only the newer ones count as borrowed.
+  older = scheme.spare_colors(brief, start.palette).filter(color => @fixed.has(color))
+  palette = start.palette + older
+  (granted, best) = @affordable(brief, palette, none)
+  var kept = granted
+
+  // More may then borrow for the page that she prefers, and no wish may add to that either.
+  if mood_of(best.colors[0]) != mood and @fewest(brief, palette, kept, mood) is some(suited) {
+    (on_suited, rival) = @affordable(brief, palette, mood)
+    if borrowers(rival).size < borrowers(suited).size { kept = on_suited }
+  }
+
+  @wishes.filter(wish => @may_borrow(wish) or kept.has(wish))
+}
+
+// Grants each wish that fits with those before it, unless more roles would have to borrow for it.
+// This also returns an assignment that borrows least with those.
+fn Swaps.affordable(self, brief: Brief, palette: [Color], page: Mood?) -> (List<Wish>, Scheme) {
+  var granted = List<Wish>()
+  var best = @fewest(brief, palette, granted, page) else panic("the palette works on such a page")
+  for wish in @wishes {
+    granted.push(wish)
+    if best.colors.get(wish.role) == wish.color { continue }
+    if @fewest(brief, palette, granted, page) is some(next)
+        and (@may_borrow(wish) or borrowers(next).size <= borrowers(best).size) {
+      best = next
+    } else {
+      _ = granted.pop()
+    }
+  }
+
+  (granted, best)
+}
+
+// The assignment that borrows least with some of the wishes, on this kind of page or on any.
+fn Swaps.fewest(self, brief: Brief, palette: [Color], granted: [Wish], page: Mood?) -> Scheme? {
+  var options = scheme.wished_options(brief, palette, granted)
+  if page is some(mood) { options = taste.with_page(options, mood) }
+
+  // The other wishes are tried first, so that most of them need no search of their own.
+  for wish in reverse @wishes {
+    if options.get(wish.role)?.find(wish.color) is some(at) { options[wish.role].swap(0, at) }
+  }
+
+  find_fewest(brief, palette, options)
+}
+
+fn Swaps.may_borrow(self, wish: Wish) -> Bool {
+  @picks.has(wish) and not (@displaced else []).has(wish)
 }
 
 // Gives a role the color that she picked. The others move from what's shown only if they must, or

@@ -1,6 +1,6 @@
 import random
 import ./borrowing { all_that_work, any_brief, any_palette }
-import ./brief { Brief, Lock, Pair }
+import ./brief { Lock, Pair }
 import ./color { rgb }
 import ./library
 import ./templates { Template }
@@ -329,4 +329,41 @@ test "no more roles borrow a color that's fixed after a swap than if those it mo
   }
 
   expect tempted >= 50
+}
+
+test "a color that's fixed later is borrowed for a pick that gave way, and not for a displaced one" {
+  var page = Template.shop.brief(rgb(0xc2410c)), swaps = Swaps {}
+  palette = library.palettes[0].colors
+  start = scheme.find(page, palette) else panic("it's readable")
+  pale_text = Wish { role: 9, color: rgb(0xdce8ea) }
+  swap(edit swaps, pale_text, start)
+  is_displaced = each(true, false)
+  if is_displaced {
+    swap(edit swaps, Wish { role: 10, color: rgb(0x21657f) }, start)
+  } else {
+    page.mark(Pair { front: 9, back: 8, target: 130 })
+  }
+
+  before = shown(swaps, scheme.find(page, palette) else panic("it's still readable"))
+  _ = page.add_fixed(rgb(0))
+  after = shown(swaps, scheme.find(page, palette) else panic("it's still readable"))
+  expect before[9] != pale_text.color
+  expect if is_displaced { after == before } else { after[8..10] == [rgb(0), pale_text.color] }
+}
+
+test "a light page doesn't borrow white just because a role went back to its old color" {
+  (gray, pale, dark) = (rgb(0x666666), rgb(0xcccccc), rgb(0x333333))
+  var page = Brief(gray), swaps = Swaps {}
+  for (front, target) in [(1, 30), (2, 15)] {
+    _ = page.add_role(:text)
+    page.mark(Pair { front, back: 0, target })
+  }
+
+  start = scheme.find(page, [pale, dark]) else panic("it's readable")
+  swap(edit swaps, Wish { role: 2, color: pale }, start)
+  swap(edit swaps, Wish { role: 1, color: gray }, start)
+  page.mark(Pair { front: 1, back: 0, target: 19 })
+  _ = page.add_fixed(rgb(0xffffff))
+  expect shown(swaps, scheme.find(page, [pale, dark]) else panic("it's readable"))[..2]
+    == [pale, gray]
 }

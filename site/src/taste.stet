@@ -121,7 +121,7 @@ fn Draft.finish(self, mood: Mood) -> Scheme {
 }
 
 // Leaves the page just those of its options that suit the mood.
-fn with_page(options: List<List<Color>>, mood: Mood) -> List<List<Color>> {
+pub fn with_page(options: List<List<Color>>, mood: Mood) -> List<List<Color>> {
   claim result.size == options.size and every role in 0..options.size {
     every color: Color {
       result[role].has(color) == (options[role].has(color) and (role > 0 or mood_of(color) == mood))
