@@ -1,5 +1,7 @@
 # Reviews
 
+The five bugs that these found have since been fixed.
+
 ## 2027-01-09, at bc97557
 
 Three bugs were found. No assignment that was shown missed a target, and no copied CSS named a
