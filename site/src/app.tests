@@ -1,5 +1,5 @@
 import test_tabs { css, open_tab, role }
-import ./helpers { choose, enter, fix, listed, lock, open_shelf, shelf_counts }
+import ./helpers { choose, enter, fix, listed, lock, open_shelf, paste, shelf_counts }
 
 with test_tabs
 
@@ -71,8 +71,7 @@ test "four fixed colors and the largest palette fit on a small phone" {
   for hex in ["#ffffff", "#000000", "#0f766e", "#f5f0e6"] { fix(tab, hex) }
   lock(tab, "Icon", "#0f766e")
   enter(tab, "Name of Body text", "W".repeat(brief.max_name_length))
-  tab.click("Try your own")
-  enter(tab, "Hex codes", "555 666 777 888 999 aaa bbb ccc")
+  paste(tab, "555 666 777 888 999 aaa bbb ccc")
   tab.resize(320, 640)
   expect tab.has_text(css(".borrowers"), "WWW")
   for (label, pane) in [("Preview", "preview"), ("Palettes", "library"), ("Your page", "brief")] {

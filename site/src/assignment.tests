@@ -1,6 +1,8 @@
 import random
 import test_tabs { BrowserTab, css, open_tab }
-import ./helpers { assigned, borrowers, choose, enter, lock, paint, pick, readings }
+import ./helpers {
+  assigned, borrowers, choose, enter, lock, paint, paste, pick, readings, set_target,
+}
 
 with test_tabs
 
@@ -40,8 +42,7 @@ test "a color that can't work is struck out, and can't be picked" {
 test "a swap gives way to a higher target, and to the brand's lock" {
   tab = open_inkwell()
   tab.click("#c2410c for Body text")
-  tab.click("Body text on Page, 4.5")
-  enter(tab, "Another ratio", "7")
+  set_target(tab, "Body text on Page, 4.5", "7")
   expect assigned(tab) == ["#fbfbfd", "#14162b"]
   enter(tab, "Brand color", "#000")
   tab.click("Lock Page to the brand color")
@@ -95,24 +96,20 @@ test "light and dark each keep their own swaps" {
 test "swaps are kept while their palette is rejected" {
   tab = open_honey_jar()
   tab.click("#8f5b12 for Heading")
-  tab.click("Heading on Page, 4.5")
-  enter(tab, "Another ratio", "21")
+  set_target(tab, "Heading on Page, 4.5", "21")
   expect tab.texts(css("#preview header .badge")) == ["Rejected"]
   tab.reload()
-  tab.click("Heading on Page, 21")
-  enter(tab, "Another ratio", "4.5")
+  set_target(tab, "Heading on Page, 21", "4.5")
   expect assigned(tab)[2] == "#8f5b12"
 }
 
 test "a swap that's giving way outlasts a swap of another role" {
   tab = open_honey_jar()
   tab.click("#8f5b12 for Heading")
-  tab.click("Heading on Page, 4.5")
-  enter(tab, "Another ratio", "7")
+  set_target(tab, "Heading on Page, 4.5", "7")
   tab.click("#38260f for Icon")
   expect assigned(tab)[2] == "#38260f"
-  tab.click("Heading on Page, 7")
-  enter(tab, "Another ratio", "4.5")
+  set_target(tab, "Heading on Page, 7", "4.5")
   expect assigned(tab)[2] == "#8f5b12" and assigned(tab)[5] == "#38260f"
 }
 
@@ -172,8 +169,7 @@ test "each palette is as she left it, in light and in dark, whatever she's done 
   set_time_limit(120s)
   tab = open_tab("/")
   pick(tab, "Start from", "Just text on a page")
-  tab.click("Try your own")
-  enter(tab, "Hex codes", "#fbfbfd #e3e7f3 #3c4aa6 #14162b")
+  paste(tab, "#fbfbfd #e3e7f3 #3c4aa6 #14162b")
 
   // Her palette is cut from Inkwell, so a swap that strayed from one would fit the other.
   names = ["Your palette", "Inkwell"]

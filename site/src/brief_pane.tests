@@ -1,5 +1,5 @@
 import test_tabs { css, open_tab, role, wait }
-import ./helpers { choose, enter, paint, pick, readings, shelf_counts }
+import ./helpers { choose, enter, mistakes, paint, paste, pick, readings, set_target, shelf_counts }
 
 with test_tabs
 
@@ -18,7 +18,7 @@ test "the brand color is used as it's given, and filters the library" {
 test "a brand color that can't be read is turned down" {
   tab = open_tab("/")
   enter(tab, "Brand color", "#12345")
-  expect tab.texts(css(".mistake")) == ["“#12345” isn't a hex code, so it's still #c2410c."]
+  expect mistakes(tab) == ["“#12345” isn't a hex code, so it's still #c2410c."]
   expect tab.value("Brand color") == "#c2410c"
   enter(tab, "Brand color", "#123456")
   expect tab.count(css(".mistake")) == 0
@@ -36,14 +36,12 @@ test "a pair's target can be changed, and the pair unmarked and marked again" {
   tab.click("Unmark this pair")
   expect tab.is_visible("on nothing") and tab.count(css(".as-text")) == 0
 
-  tab.click("Body text on Page, not marked")
-  enter(tab, "Another ratio", "17.25")
+  set_target(tab, "Body text on Page, not marked", "17.25")
   expect tab.is_visible("Use 1 to 21, with at most one decimal.")
   enter(tab, "Another ratio", "17.2")
   expect tab.is_visible("Meets every target") and tab.count(css(".as-text")) == 1
 
-  tab.click("Body text on Page, 17.2")
-  enter(tab, "Another ratio", "17.3")
+  set_target(tab, "Body text on Page, 17.2", "17.3")
   expect tab.is_visible("Near miss")
 }
 
@@ -125,10 +123,8 @@ test "any kind of space is taken as a space, as in text that's pasted from a doc
   enter(tab, "Brand color", "{space}#123456{space}")
   expect tab.value("Brand color") == "#123456"
 
-  tab.click("Body text on Page, 4.5")
-  enter(tab, "Another ratio", "7{space}")
-  tab.click("Try your own")
-  enter(tab, "Hex codes", "#fff{space}#000")
+  set_target(tab, "Body text on Page, 4.5", "7{space}")
+  paste(tab, "#fff{space}#000")
   enter(tab, "Name of Page", "Paper{space}")
   expect tab.value("Name of Paper") == "Paper"
   enter(tab, "Name of Body text", "Small{space}print")

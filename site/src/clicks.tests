@@ -3,7 +3,7 @@ import json
 import random
 import test_tabs { BrowserTab, css, open_blank_tab, role, wait }
 import ./color { rgb }
-import ./helpers { assigned, listed }
+import ./helpers { assigned, listed, previewed, with_swaps }
 import ./library
 import ./project { Project }
 import ./scheme { Wish }
@@ -58,10 +58,6 @@ test "a lock's menu opens at the first click after the role is named" {
   tab.click(role(:menuitemradio, "#ffffff"))
   expect tab.is_visible("Lock of Logo, #ffffff")
 }
-
-fn previewed(tab: BrowserTab) -> List<Text> { tab.texts(css("#preview h2")) }
-
-fn with_swaps(tab: BrowserTab) -> List<Text> { tab.texts(css(".tile:has(.swapped) strong")) }
 
 test "a swatch that's clicked after typing a brand color is swapped in its own palette" {
   set_time_limit(120s)

@@ -1,12 +1,10 @@
 import test_tabs { BrowserTab, css, open_tab }
 import ./helpers {
-  assigned, borrowers, choose, enter, fix, fixed, listed, open_shelf, pick, readings, shelf_counts,
-  tile_borrows,
+  assigned, borrowers, choose, enter, fix, fixed, listed, mistakes, open_shelf, paste, pick,
+  readings, shelf_counts, tile_borrows,
 }
 
 with test_tabs
-
-fn mistakes(tab: BrowserTab) -> List<Text> { tab.texts(css(".mistake")) }
 
 fn change_shown(tab: BrowserTab) -> List<Text> { tab.texts(css(".rescue strong")) }
 
@@ -45,8 +43,7 @@ test "a pasted color that's fixed isn't nudged, and a repeat, a bad code and a f
   tab = open_tab("/")
   pick(tab, "Start from", "Just text on a page")
   enter(tab, "Brand color", "#808080")
-  tab.click("Try your own")
-  enter(tab, "Hex codes", "#777777 #ffffff")
+  paste(tab, "#777777 #ffffff")
   expect change_shown(tab)[0].starts_with("Change #777777 to #767676")
   fix(tab, "#777777")
   expect tab.texts(css("#preview header .badge")) == ["Rejected"]

@@ -11,6 +11,15 @@ pub fn choose(tab: BrowserTab, palette: Str) { tab.click(css(".tile", showing: p
 
 pub fn listed(tab: BrowserTab) -> List<Text> { tab.texts(css(".tile strong")) }
 
+// The palettes on this shelf whose tiles say "Has swaps", in alphabetical order.
+pub fn with_swaps(tab: BrowserTab) -> List<Text> {
+  tab.texts(css(".tile:has(.swapped) strong")).sorted()
+}
+
+pub fn previewed(tab: BrowserTab) -> List<Text> { tab.texts(css("#preview h2")) }
+
+pub fn mistakes(tab: BrowserTab) -> List<Text> { tab.texts(css(".mistake")) }
+
 // The hex code of the color in an element's style.
 pub fn paint(tab: BrowserTab, selector: Str) -> Text {
   style = tab.attribute(css(selector), "style") else panic("it has no style")
@@ -42,6 +51,17 @@ pub fn pick(tab: BrowserTab, menu: Str, item: Str) {
 }
 
 pub fn fix(tab: BrowserTab, hex: Str) { enter(tab, "New fixed color", hex) }
+
+// `chip` names the pair and its target so far, as in "Link on Page, 4.5".
+pub fn set_target(tab: BrowserTab, chip: Str, ratio: Str) {
+  tab.click(chip)
+  enter(tab, "Another ratio", ratio)
+}
+
+pub fn paste(tab: BrowserTab, codes: Str) {
+  tab.click("Try your own")
+  enter(tab, "Hex codes", codes)
+}
 
 // This needs a fixed color, since without one the lock has no menu.
 pub fn lock(tab: BrowserTab, name: Str, choice: Str) {

@@ -1,6 +1,7 @@
 import test_tabs { BrowserTab, css, open_tab }
 import ./helpers {
-  assigned, borrowers, choose, enter, listed, open_shelf, paint, pick, tile_borrows,
+  assigned, borrowers, choose, enter, listed, open_shelf, paint, pick, set_target, tile_borrows,
+  with_swaps,
 }
 
 with test_tabs
@@ -8,8 +9,6 @@ with test_tabs
 // Where these are among the starting page's roles.
 const heading = 2
 const icon = 5
-
-fn marked(tab: BrowserTab) -> List<Text> { tab.texts(css(".tile:has(.swapped) strong")).sorted() }
 
 fn on_tile(tab: BrowserTab, palette: Str, role: Int) -> Text {
   at = listed(tab).find(palette) else panic("it isn't on this shelf")
@@ -25,12 +24,12 @@ test "each tile shows its own swaps, is marked, and keeps its place" {
   set_time_limit(120s)
   tab = open_tab("/")
   order = listed(tab)
-  expect marked(tab).is_empty()
+  expect with_swaps(tab).is_empty()
   swap_honey_jars_heading(tab)
   choose(tab, "Harbor Morning")
   tab.click("#21657f for Icon")
   expect on_tile(tab, "Honey Jar", heading) == "#8f5b12" and listed(tab) == order
-  expect marked(tab) == ["Harbor Morning", "Honey Jar"]
+  expect with_swaps(tab) == ["Harbor Morning", "Honey Jar"]
   expect tab.texts(css(".swapped")) == ["Has swaps", "Has swaps"]
 
   tab.reload()
@@ -40,12 +39,12 @@ test "each tile shows its own swaps, is marked, and keeps its place" {
   expect assigned(tab)[icon] == "#21657f"
 
   tab.click("Reset")
-  expect assigned(tab)[icon] == "#c2410c" and marked(tab) == ["Honey Jar"]
+  expect assigned(tab)[icon] == "#c2410c" and with_swaps(tab) == ["Honey Jar"]
   expect on_tile(tab, "Honey Jar", heading) == "#8f5b12"
   tab.click("Undo")
-  expect assigned(tab)[icon] == "#21657f" and marked(tab) == ["Harbor Morning", "Honey Jar"]
+  expect assigned(tab)[icon] == "#21657f" and with_swaps(tab) == ["Harbor Morning", "Honey Jar"]
   tab.click("Redo")
-  expect marked(tab) == ["Honey Jar"]
+  expect with_swaps(tab) == ["Honey Jar"]
 }
 
 test "a swap that leaves a color unused doesn't move its tile, or count against the preference" {
@@ -63,18 +62,16 @@ test "a tile only shows the swaps for the current preference" {
   tab = open_tab("/")
   swap_honey_jars_heading(tab)
   tab.click("Prefer dark")
-  expect on_tile(tab, "Honey Jar", heading) == "#38260f" and marked(tab).is_empty()
+  expect on_tile(tab, "Honey Jar", heading) == "#38260f" and with_swaps(tab).is_empty()
 }
 
 test "a swap gives way on a tile that isn't chosen, and then comes back" {
   tab = open_tab("/")
   swap_honey_jars_heading(tab)
   choose(tab, "Harbor Morning")
-  tab.click("Heading on Page, 4.5")
-  enter(tab, "Another ratio", "7")
-  expect on_tile(tab, "Honey Jar", heading) == "#38260f" and marked(tab) == ["Honey Jar"]
-  tab.click("Heading on Page, 7")
-  enter(tab, "Another ratio", "4.5")
+  set_target(tab, "Heading on Page, 4.5", "7")
+  expect on_tile(tab, "Honey Jar", heading) == "#38260f" and with_swaps(tab) == ["Honey Jar"]
+  set_target(tab, "Heading on Page, 7", "4.5")
   expect on_tile(tab, "Honey Jar", heading) == "#8f5b12"
 }
 
@@ -87,10 +84,9 @@ test "a near miss's tile shows its swaps, and is still marked once it's rejected
   choose(tab, "Campfire")
   expect on_tile(tab, "Old Atlas", icon) == "#2c3a47"
   expect tab.texts(css(".tile:has(.swapped) small")) == ["1.7 points lighter"]
-  tab.click("Heading on Page, 4.5")
-  enter(tab, "Another ratio", "21")
+  set_target(tab, "Heading on Page, 4.5", "21")
   open_shelf(tab, "Rejected")
-  expect marked(tab) == ["Old Atlas"]
+  expect with_swaps(tab) == ["Old Atlas"]
 }
 
 test "a rejected palette's swaps can be reset, and no other's go with them" {
@@ -98,12 +94,11 @@ test "a rejected palette's swaps can be reset, and no other's go with them" {
   choose(tab, "Harbor Morning")
   tab.click("#21657f for Icon")
   swap_honey_jars_heading(tab)
-  tab.click("Heading on Page, 4.5")
-  enter(tab, "Another ratio", "21")
+  set_target(tab, "Heading on Page, 4.5", "21")
   open_shelf(tab, "Rejected")
-  expect marked(tab) == ["Harbor Morning", "Honey Jar"]
+  expect with_swaps(tab) == ["Harbor Morning", "Honey Jar"]
   tab.click("Reset")
-  expect marked(tab) == ["Harbor Morning"] and not tab.is_visible("Reset")
+  expect with_swaps(tab) == ["Harbor Morning"] and not tab.is_visible("Reset")
 }
 
 test "a role can be swapped to a fixed color that it doesn't need, and waits while that's gone" {
@@ -114,7 +109,7 @@ test "a role can be swapped to a fixed color that it doesn't need, and waits whi
   (order, before) = (listed(tab), assigned(tab))
   tab.click("Fixed color #ffffff for Button label")
   expect assigned(tab) == before[..7] + ["#ffffff"] and borrowers(tab) == ["Button label"]
-  expect listed(tab) == order and marked(tab) == ["Honey Jar"]
+  expect listed(tab) == order and with_swaps(tab) == ["Honey Jar"]
   expect tile_borrows(tab) == ["1 role borrows"]
 
   tab.click("Remove #ffffff")
@@ -124,9 +119,9 @@ test "a role can be swapped to a fixed color that it doesn't need, and waits whi
 
   enter(tab, "Brand color", "#1877f2")
   open_shelf(tab, "Rejected")
-  expect marked(tab) == ["Honey Jar"]
+  expect with_swaps(tab) == ["Honey Jar"]
   tab.click("Reset")
-  expect marked(tab).is_empty()
+  expect with_swaps(tab).is_empty()
 }
 
 test "a new fixed color isn't borrowed to put back a role that a swap moved" {
@@ -156,9 +151,9 @@ test "a template clears every mark, in light and in dark" {
   }
 
   tab.click("Remove Heading")
-  expect marked(tab) == ["Honey Jar"]
+  expect with_swaps(tab) == ["Honey Jar"]
   pick(tab, "Start from", "Landing page")
-  expect marked(tab).is_empty()
+  expect with_swaps(tab).is_empty()
   tab.click("Prefer dark")
-  expect marked(tab).is_empty()
+  expect with_swaps(tab).is_empty()
 }

@@ -1,12 +1,11 @@
 import test_tabs { css, open_tab }
-import ./helpers { assigned, choose, enter, listed, pick, shelf_counts }
+import ./helpers { assigned, choose, enter, listed, paste, pick, shelf_counts }
 
 with test_tabs
 
 test "a pasted palette is judged, and can be corrected and removed" {
   tab = open_tab("/")
-  tab.click("Try your own")
-  enter(tab, "Hex codes", "#ccc, #ddd")
+  paste(tab, "#ccc, #ddd")
   expect shelf_counts(tab) == ["34", "11", "16"] and listed(tab)[0] == "Your palette"
 
   tab.click("Try your own")
@@ -23,8 +22,7 @@ test "a pasted palette is judged, and can be corrected and removed" {
 
 test "a palette with a bad code is turned down, and canceling changes nothing" {
   tab = open_tab("/")
-  tab.click("Try your own")
-  enter(tab, "Hex codes", "#fff #000 #12")
+  paste(tab, "#fff #000 #12")
   expect tab.count(css("dialog .mistake")) == 1
   tab.click("Cancel")
   expect tab.is_disabled("Undo")
@@ -33,8 +31,7 @@ test "a palette with a bad code is turned down, and canceling changes nothing" {
 test "a pasted palette's swaps outlast a correction, and are removed with it" {
   tab = open_tab("/")
   pick(tab, "Start from", "Just text on a page")
-  tab.click("Try your own")
-  enter(tab, "Hex codes", "#fff #eee #111")
+  paste(tab, "#fff #eee #111")
   for mood in ["dark", "light"] {
     tab.click("Prefer {mood}")
     tab.click("#eeeeee for Page")
@@ -42,16 +39,14 @@ test "a pasted palette's swaps outlast a correction, and are removed with it" {
 
   choose(tab, "Inkwell")
   tab.click("#e3e7f3 for Page")
-  tab.click("Try your own")
-  enter(tab, "Hex codes", "#fff #eee #111 #888")
+  paste(tab, "#fff #eee #111 #888")
   expect assigned(tab) == ["#eeeeee", "#111111"]
 
   choose(tab, "Inkwell")
   tab.click("Try your own")
   tab.click("Remove it")
   expect assigned(tab)[0] == "#e3e7f3"
-  tab.click("Try your own")
-  enter(tab, "Hex codes", "#fff #eee #111")
+  paste(tab, "#fff #eee #111")
   for mood in ["light", "dark"] {
     tab.click("Prefer {mood}")
     expect tab.is_disabled("Reset")

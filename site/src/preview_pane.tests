@@ -1,6 +1,6 @@
 // The ratios here were worked out separately, from WCAG's formula.
 import test_tabs { css, open_tab }
-import ./helpers { choose, enter, listed, open_shelf, paint, pick, readings, shelf_counts }
+import ./helpers { choose, enter, listed, open_shelf, paint, paste, pick, readings, shelf_counts }
 
 with test_tabs
 
@@ -107,8 +107,7 @@ test "a larger nudge of another color is offered in place of one that washes out
   pick(tab, "Start from", "Just text on a page")
   enter(tab, "Brand color", "#707070")
   tab.click("Lock Body text to the brand color")
-  tab.click("Try your own")
-  enter(tab, "Hex codes", "#ffe14d #dddddd")
+  paste(tab, "#ffe14d #dddddd")
   expect tab.texts(css(".rescue strong")) == ["Change #dddddd to #f4f4f4, 6.9 points lighter."]
 }
 

@@ -1,6 +1,6 @@
 import json
 import test_tabs { BrowserTab, css, open_blank_tab, open_tab, role, wait }
-import ./helpers { assigned, choose, enter, fix, fixed, lock, pick }
+import ./helpers { assigned, choose, enter, fix, fixed, lock, paste, pick, previewed }
 
 with test_tabs
 
@@ -153,8 +153,7 @@ test "no other edit changes the brand color, on the page or in what's saved" {
       choose(tab, "Inkwell")
       tab.click("#123456 for Body text")
       tab.click("Prefer dark")
-      tab.click("Try your own")
-      enter(tab, "Hex codes", "#123457 #fff #eee")
+      paste(tab, "#123457 #fff #eee")
       tab.click("Undo")
       tab.click("Redo")
     },
@@ -190,8 +189,7 @@ test "no other edit changes a fixed color, on the page or in what's saved" {
       tab.click("Remove Aside")
       choose(tab, "Inkwell")
       tab.click("Fixed color #ffffff for Page")
-      tab.click("Try your own")
-      enter(tab, "Hex codes", "#123456 #fff #eee")
+      paste(tab, "#123456 #fff #eee")
       tab.click("Undo")
       tab.click("Redo")
     },
@@ -271,12 +269,10 @@ test "a tab that slept swaps and resets in the set that it shows, and in no othe
 
 test "a swap in a pasted palette that another tab has removed doesn't reach the next one" {
   tab = open_tab("/")
-  tab.click("Try your own")
-  enter(tab, "Hex codes", "#fff #eee #123")
+  paste(tab, "#fff #eee #123")
   save_unheard(tab, it => it.remove_own_colors())
   tab.click("#112233 for Link")
-  tab.click("Try your own")
-  enter(tab, "Hex codes", "#fff #ddd #123")
+  paste(tab, "#fff #ddd #123")
   expect tab.is_disabled("Reset")
 }
 
@@ -289,7 +285,7 @@ test "a pasted palette isn't lost when its tab slept while the roles changed" {
   expect tab.is_visible("The roles were changed in another tab. Please try that again.")
   expect tab.count(css("dialog[open]")) == 1 and tab.value("Hex codes") == "#fff #eee #123"
   tab.click("Judge it")
-  expect tab.texts(css("#preview h2")) == ["Your palette"]
+  expect previewed(tab) == ["Your palette"]
 }
 
 // The pane that shows, any open dialog, and the text field that has the focus.

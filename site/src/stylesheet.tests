@@ -1,6 +1,8 @@
 import colors
 import test_tabs { BrowserTab, css, open_blank_tab, open_tab, role }
-import ./helpers { assigned, choose, enter, fix, lock, open_shelf, pick, readings, shelf_counts }
+import ./helpers {
+  assigned, choose, enter, fix, lock, open_shelf, paste, pick, readings, shelf_counts,
+}
 
 with test_tabs
 
@@ -77,8 +79,7 @@ test "the choice holds through a swap, an undo, Dark, a reload and a template" {
   set_time_limit(120s)
   tab = open_tab("/")
   enter(tab, "Brand color", "#cc3300")
-  tab.click("Try your own")
-  enter(tab, "Hex codes", "#ffffcc #99ccff #003366 #663399")
+  paste(tab, "#ffffcc #99ccff #003366 #663399")
   switch_to(tab, "HSL")
   expect variables(tab) == [
     "--page: hsl(60 100% 90%);",
