@@ -1,7 +1,8 @@
 import random
 import test_tabs { BrowserTab, css, open_tab }
 import ./helpers {
-  assigned, borrowers, choose, enter, lock, paint, paste, pick, readings, set_target,
+  assigned, borrowers, choose, color_of, colors_of, enter, lock, paint, paste, pick, readings,
+  set_target,
 }
 
 with test_tabs
@@ -36,7 +37,7 @@ test "a color that can't work is struck out, and can't be picked" {
   expect tab.is_disabled("#7d86b8 for Body text") and tab.is_enabled("#14162b for Link")
   tab.focus("#7d86b8 for Body text")
   tab.press("enter")
-  expect assigned(tab)[3] == "#14162b" and tab.is_disabled("Reset")
+  expect color_of(tab, "Body text") == "#14162b" and tab.is_disabled("Reset")
 }
 
 test "a swap gives way to a higher target, and to the brand's lock" {
@@ -66,7 +67,6 @@ test "preferring a dark page turns the scheme over" {
   expect paint(tab, "[aria-pressed=true] .thumbnail") == "#14162b"
 }
 
-// Here Heading is the third role, Link the fifth and Icon the sixth.
 fn open_honey_jar() -> BrowserTab {
   tab = open_tab("/")
   choose(tab, "Honey Jar")
@@ -78,19 +78,19 @@ test "a swap is still there after a look at another palette" {
   tab.click("#8f5b12 for Heading")
   choose(tab, "Harbor Morning")
   choose(tab, "Honey Jar")
-  expect assigned(tab)[2] == "#8f5b12"
+  expect color_of(tab, "Heading") == "#8f5b12"
 }
 
 test "light and dark each keep their own swaps" {
   tab = open_honey_jar()
   tab.click("#8f5b12 for Heading")
   tab.click("Prefer dark")
-  expect assigned(tab)[2] == "#38260f"
+  expect color_of(tab, "Heading") == "#38260f"
   tab.click("#38260f for Icon")
   tab.click("Prefer light")
-  expect assigned(tab)[2] == "#8f5b12" and assigned(tab)[5] == "#c2410c"
+  expect color_of(tab, "Heading") == "#8f5b12" and color_of(tab, "Icon") == "#c2410c"
   tab.click("Prefer dark")
-  expect assigned(tab)[5] == "#38260f"
+  expect color_of(tab, "Icon") == "#38260f"
 }
 
 test "swaps are kept while their palette is rejected" {
@@ -100,7 +100,7 @@ test "swaps are kept while their palette is rejected" {
   expect tab.texts(css("#preview header .badge")) == ["Rejected"]
   tab.reload()
   set_target(tab, "Heading on Page, 21", "4.5")
-  expect assigned(tab)[2] == "#8f5b12"
+  expect color_of(tab, "Heading") == "#8f5b12"
 }
 
 test "a swap that's giving way outlasts a swap of another role" {
@@ -108,9 +108,9 @@ test "a swap that's giving way outlasts a swap of another role" {
   tab.click("#8f5b12 for Heading")
   set_target(tab, "Heading on Page, 4.5", "7")
   tab.click("#38260f for Icon")
-  expect assigned(tab)[2] == "#38260f"
+  expect color_of(tab, "Heading") == "#38260f"
   set_target(tab, "Heading on Page, 7", "4.5")
-  expect assigned(tab)[2] == "#8f5b12" and assigned(tab)[5] == "#38260f"
+  expect color_of(tab, "Heading") == "#8f5b12" and color_of(tab, "Icon") == "#38260f"
 }
 
 test "a swap that gave way to a lock comes back when the lock goes" {
@@ -143,13 +143,13 @@ test "black that's fixed after a swap isn't borrowed to put back the footer that
   tab.click("Add Black")
   if each(true, false) {
     lock(tab, "Heading", "#000000")
-    expect assigned(tab)[2] == "#000000" and borrowers(tab).is_empty()
+    expect color_of(tab, "Heading") == "#000000" and borrowers(tab).is_empty()
   } else {
     enter(tab, "Brand color", "#1877f2")
     expect borrowers(tab) == ["Button label"]
   }
 
-  expect assigned(tab)[8..11] == ["#dce8ea", "#12293b", "#21657f"]
+  expect colors_of(tab, ["Footer", "Footer text", "Sign-up"]) == ["#dce8ea", "#12293b", "#21657f"]
 }
 
 test "removing a role removes its swaps everywhere, and the others stay with their roles" {
@@ -162,7 +162,7 @@ test "removing a role removes its swaps everywhere, and the others stay with the
   choose(tab, "Honey Jar")
   expect tab.is_disabled("Reset")
   tab.click("Prefer light")
-  expect assigned(tab)[3..5] == ["#8f5b12", "#38260f"] and tab.is_enabled("Reset")
+  expect colors_of(tab, ["Link", "Icon"]) == ["#8f5b12", "#38260f"] and tab.is_enabled("Reset")
 }
 
 test "each palette is as she left it, in light and in dark, whatever she's done in the others" {

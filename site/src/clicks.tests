@@ -3,9 +3,10 @@ import json
 import random
 import test_tabs { BrowserTab, css, open_blank_tab, role, wait }
 import ./color { rgb }
-import ./helpers { assigned, listed, previewed, with_swaps }
+import ./helpers { color_of, listed, previewed, with_swaps }
 import ./library
 import ./project { Project }
+import ./role_names { role_named, wish }
 import ./scheme { Wish }
 import ./shelves
 import ./swaps { Owner }
@@ -66,7 +67,7 @@ test "a swatch that's clicked after typing a brand color is swapped in its own p
   tab.type("Brand color", "#0050a0")
   press_on(tab, "#566178 for Heading", pointer: pointer)
   expect previewed(tab) == ["Poppy Seed"] and with_swaps(tab) == ["Poppy Seed"]
-  expect assigned(tab)[2] == "#566178" and assigned(tab)[6] == "#0050a0"
+  expect color_of(tab, "Heading") == "#566178" and color_of(tab, "Button") == "#0050a0"
 
   // The click is the later of two steps.
   tab.click("Undo")
@@ -80,7 +81,7 @@ test "a tile that's clicked after typing a brand color is chosen, wherever it mo
   tab.type("Brand color", "#0050a0")
   press_on(tab, css(".tile", showing: "Night Market"), pointer: pointer)
   expect previewed(tab) == ["Night Market"]
-  expect assigned(tab)[0] == "#fff6df" and assigned(tab)[6] == "#0050a0"
+  expect color_of(tab, "Page") == "#fff6df" and color_of(tab, "Button") == "#0050a0"
 }
 
 test "a click on the old brand color's swatch swaps nothing" {
@@ -108,9 +109,14 @@ fn typed_and_entered(pointer: Pointer, field: Str, text: Str) -> (BrowserTab, Br
   (typed, entered)
 }
 
+// A control in the row that a role has on the starting page. Its label changes with a new name.
+fn in_row(name: Str, selector: Str) -> Text {
+  css(".brief-pane li:nth-child({role_named(Project().brief, name) + 1}) {selector}")
+}
+
 test "each control of a role does the same after its name is typed as after it's entered" {
   set_time_limit(120s)
-  control = css(".brief-pane li:nth-child(3) {each(".lock", ".remove", ".pair:first-of-type")}")
+  control = in_row("Heading", each(".lock", ".remove", ".pair:first-of-type"))
   (typed, entered) = typed_and_entered(:mouse, "Name of Heading", "Logo")
   before = outcome(entered)
   for tab in [typed, entered] { press_on(tab, control) }
@@ -152,7 +158,7 @@ test "a button does the same after typing as after Enter, however the entry move
     ("Fixed color 1", refused, "Remove Link", :finger),
     ("Fixed color 1", refused, "Lock of Link, Unlocked", :mouse),
     ("Name of Page", long, "Link on Card, 4.5", :mouse),
-    ("Name of Page", long, css(".brief-pane li:nth-child(5) .pair:first-of-type"), :finger),
+    ("Name of Page", long, in_row("Link", ".pair:first-of-type"), :finger),
     ("Brand color", "#ffcc00", role(:tab, "CSS"), :mouse),
     ("Brand color", "#0050a0", "Undo", :mouse),
     ("Brand color", "#0050a0", "Try your own", :finger),
@@ -188,9 +194,9 @@ test "after any brand color, a click chooses or swaps just what was pressed, if 
       wanted.choose(name)
     } else {
       palette = library.palettes.first_where(one => one.name == name) else panic("it's listed")
-      pick = Wish { role: [2, 4, 5][rng.below(3)], color: palette.colors[2 + rng.below(3)] }
-      place = "{pick.color.hex()} for {wanted.brief.roles[pick.role].name}"
-      target = css("[aria-label='{place}']")
+      ink = ["Heading", "Link", "Icon"][rng.below(3)]
+      pick = wish(wanted.brief, ink, palette.colors[2 + rng.below(3)])
+      target = css("[aria-label='{pick.color.hex()} for {ink}']")
       swap_if_possible(edit wanted, name, pick)
     }
 
@@ -207,8 +213,8 @@ test "after any brand color, a click chooses or swaps just what was pressed, if 
 test "Reset clears the swaps that were showing when it was pressed, and no others" {
   set_time_limit(120s)
   var project = Project()
-  swap_if_possible(edit project, "Poppy Seed", Wish { role: 2, color: rgb(0x566178) })
-  swap_if_possible(edit project, "Harbor Morning", Wish { role: 2, color: rgb(0x21657f) })
+  swap_if_possible(edit project, "Poppy Seed", wish(project.brief, "Heading", rgb(0x566178)))
+  swap_if_possible(edit project, "Harbor Morning", wish(project.brief, "Heading", rgb(0x21657f)))
   project.chosen = none
   tab = open_for(:mouse)
   tab.store(:local, "project", json.encode(project))

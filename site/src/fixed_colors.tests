@@ -1,7 +1,7 @@
 import test_tabs { BrowserTab, css, open_tab }
 import ./helpers {
-  assigned, borrowers, choose, enter, fix, fixed, listed, mistakes, open_shelf, paste, pick,
-  readings, shelf_counts, tile_borrows,
+  assigned, borrowers, choose, colors_of, enter, fix, fixed, listed, mistakes, open_shelf, paste,
+  pick, readings, shelf_counts, tile_borrows,
 }
 
 with test_tabs
@@ -127,7 +127,7 @@ test "a page borrows black to be dark, and only then" {
   choose(tab, "Honey Jar")
   expect tab.is_visible("No role borrows a fixed color.") and tile_borrows(tab).is_empty()
   tab.click("Prefer dark")
-  expect assigned(tab)[..2] == ["#000000", "#38260f"] and borrowers(tab) == ["Page"]
+  expect colors_of(tab, ["Page", "Card"]) == ["#000000", "#38260f"] and borrowers(tab) == ["Page"]
   expect shelf_counts(tab)[0] == "46" and tab.has_text(css(".about strong"), "only 38.")
 }
 

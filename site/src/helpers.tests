@@ -39,6 +39,18 @@ pub fn assigned(tab: BrowserTab) -> List<Text> {
   tab.texts(css(".hex"))
 }
 
+// Where a role is among the page's roles.
+pub fn position_of(tab: BrowserTab, name: Str) -> Int {
+  id = tab.attribute("Name of {name}", "id") else panic("its field has no id")
+  id.strip_prefix("role-")?.to_int() else panic("its field's id has no position")
+}
+
+pub fn color_of(tab: BrowserTab, name: Str) -> Text { assigned(tab)[position_of(tab, name)] }
+
+pub fn colors_of(tab: BrowserTab, names: [Str]) -> List<Text> {
+  names.map(name => color_of(tab, name))
+}
+
 // Types in a field, and presses Enter.
 pub fn enter(tab: BrowserTab, field: Str, text: Str) {
   tab.type(field, text)

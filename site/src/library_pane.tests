@@ -1,18 +1,20 @@
 import test_tabs { BrowserTab, css, open_tab }
 import ./helpers {
-  assigned, borrowers, choose, enter, listed, open_shelf, paint, pick, set_target, tile_borrows,
-  with_swaps,
+  assigned, borrowers, choose, color_of, enter, listed, open_shelf, paint, pick, position_of,
+  set_target, tile_borrows, with_swaps,
 }
 
 with test_tabs
 
-// Where these are among the starting page's roles.
-const heading = 2
-const icon = 5
-
-fn on_tile(tab: BrowserTab, palette: Str, role: Int) -> Text {
+fn on_tile(tab: BrowserTab, palette: Str, name: Str) -> Text {
   at = listed(tab).find(palette) else panic("it isn't on this shelf")
-  paint(tab, ".tiles > li:nth-child({at + 1}) [data-role='{role}']")
+  paint(tab, ".tiles > li:nth-child({at + 1}) [data-role='{position_of(tab, name)}']")
+}
+
+// The roles' colors, with one of them changed.
+fn recolored(tab: BrowserTab, take colors: List<Text>, name: Str, hex: Str) -> List<Text> {
+  colors[position_of(tab, name)] = hex
+  colors
 }
 
 fn swap_honey_jars_heading(tab: BrowserTab) {
@@ -28,21 +30,21 @@ test "each tile shows its own swaps, is marked, and keeps its place" {
   swap_honey_jars_heading(tab)
   choose(tab, "Harbor Morning")
   tab.click("#21657f for Icon")
-  expect on_tile(tab, "Honey Jar", heading) == "#8f5b12" and listed(tab) == order
+  expect on_tile(tab, "Honey Jar", "Heading") == "#8f5b12" and listed(tab) == order
   expect with_swaps(tab) == ["Harbor Morning", "Honey Jar"]
   expect tab.texts(css(".swapped")) == ["Has swaps", "Has swaps"]
 
   tab.reload()
   choose(tab, "Honey Jar")
-  expect assigned(tab)[heading] == "#8f5b12"
+  expect color_of(tab, "Heading") == "#8f5b12"
   choose(tab, "Harbor Morning")
-  expect assigned(tab)[icon] == "#21657f"
+  expect color_of(tab, "Icon") == "#21657f"
 
   tab.click("Reset")
-  expect assigned(tab)[icon] == "#c2410c" and with_swaps(tab) == ["Honey Jar"]
-  expect on_tile(tab, "Honey Jar", heading) == "#8f5b12"
+  expect color_of(tab, "Icon") == "#c2410c" and with_swaps(tab) == ["Honey Jar"]
+  expect on_tile(tab, "Honey Jar", "Heading") == "#8f5b12"
   tab.click("Undo")
-  expect assigned(tab)[icon] == "#21657f" and with_swaps(tab) == ["Harbor Morning", "Honey Jar"]
+  expect color_of(tab, "Icon") == "#21657f" and with_swaps(tab) == ["Harbor Morning", "Honey Jar"]
   tab.click("Redo")
   expect with_swaps(tab) == ["Honey Jar"]
 }
@@ -62,7 +64,7 @@ test "a tile only shows the swaps for the current preference" {
   tab = open_tab("/")
   swap_honey_jars_heading(tab)
   tab.click("Prefer dark")
-  expect on_tile(tab, "Honey Jar", heading) == "#38260f" and with_swaps(tab).is_empty()
+  expect on_tile(tab, "Honey Jar", "Heading") == "#38260f" and with_swaps(tab).is_empty()
 }
 
 test "a swap gives way on a tile that isn't chosen, and then comes back" {
@@ -70,19 +72,19 @@ test "a swap gives way on a tile that isn't chosen, and then comes back" {
   swap_honey_jars_heading(tab)
   choose(tab, "Harbor Morning")
   set_target(tab, "Heading on Page, 4.5", "7")
-  expect on_tile(tab, "Honey Jar", heading) == "#38260f" and with_swaps(tab) == ["Honey Jar"]
+  expect on_tile(tab, "Honey Jar", "Heading") == "#38260f" and with_swaps(tab) == ["Honey Jar"]
   set_target(tab, "Heading on Page, 7", "4.5")
-  expect on_tile(tab, "Honey Jar", heading) == "#8f5b12"
+  expect on_tile(tab, "Honey Jar", "Heading") == "#8f5b12"
 }
 
 test "a near miss's tile shows its swaps, and is still marked once it's rejected" {
   tab = open_tab("/")
   open_shelf(tab, "Near misses")
   choose(tab, "Old Atlas")
-  expect on_tile(tab, "Old Atlas", icon) == "#9a4a35"
+  expect on_tile(tab, "Old Atlas", "Icon") == "#9a4a35"
   tab.click("#2c3a47 for Icon")
   choose(tab, "Campfire")
-  expect on_tile(tab, "Old Atlas", icon) == "#2c3a47"
+  expect on_tile(tab, "Old Atlas", "Icon") == "#2c3a47"
   expect tab.texts(css(".tile:has(.swapped) small")) == ["1.7 points lighter"]
   set_target(tab, "Heading on Page, 4.5", "21")
   open_shelf(tab, "Rejected")
@@ -108,14 +110,15 @@ test "a role can be swapped to a fixed color that it doesn't need, and waits whi
   choose(tab, "Honey Jar")
   (order, before) = (listed(tab), assigned(tab))
   tab.click("Fixed color #ffffff for Button label")
-  expect assigned(tab) == before[..7] + ["#ffffff"] and borrowers(tab) == ["Button label"]
+  expect assigned(tab) == recolored(tab, before, "Button label", "#ffffff")
+    and borrowers(tab) == ["Button label"]
   expect listed(tab) == order and with_swaps(tab) == ["Honey Jar"]
   expect tile_borrows(tab) == ["1 role borrows"]
 
   tab.click("Remove #ffffff")
-  expect assigned(tab)[7] == "#fffaeb" and tile_borrows(tab).is_empty()
+  expect color_of(tab, "Button label") == "#fffaeb" and tile_borrows(tab).is_empty()
   tab.click("Add White")
-  expect assigned(tab)[7] == "#ffffff"
+  expect color_of(tab, "Button label") == "#ffffff"
 
   enter(tab, "Brand color", "#1877f2")
   open_shelf(tab, "Rejected")
@@ -137,7 +140,7 @@ test "a new fixed color isn't borrowed to put back a role that a swap moved" {
   tab.click("Add White")
   expect assigned(tab) == before and tile_borrows(tab).is_empty()
   tab.click("#21657f for Heading")
-  expect assigned(tab)[heading] == "#21657f" and assigned(tab)[3..] == before[3..]
+  expect assigned(tab) == recolored(tab, before, "Heading", "#21657f")
 }
 
 test "a template clears every mark, in light and in dark" {

@@ -1,10 +1,15 @@
 import test_tabs { BrowserTab, css, open_tab, role }
-import ./helpers { assigned, choose, enter, fix, fixed, lock, open_shelf, pick, shelf_counts }
+import ./helpers {
+  assigned, choose, color_of, colors_of, enter, fix, fixed, lock, open_shelf, pick, position_of,
+  shelf_counts,
+}
 
 with test_tabs
 
 // What each role's lock says, in the order of the roles.
 fn locks(tab: BrowserTab) -> List<Text> { tab.texts(css(".lock")) }
+
+fn lock_of(tab: BrowserTab, name: Str) -> Text { locks(tab)[position_of(tab, name)] }
 
 const only_button: List<Text> = ["", "", "", "", "", "", "Brand", ""]
 
@@ -13,22 +18,22 @@ test "a locked role follows its fixed color, and is unlocked when that's removed
   tab = open_tab("/")
   tab.click("Add White")
   lock(tab, "Page", "#ffffff")
-  expect shelf_counts(tab) == ["48", "5", "7"] and assigned(tab)[0] == "#ffffff"
+  expect shelf_counts(tab) == ["48", "5", "7"] and color_of(tab, "Page") == "#ffffff"
   expect tab.texts(css(".choices small")) == ["Fixed color", "Brand color"]
   choose(tab, "Honey Jar")
   expect tab.is_visible("No role borrows a fixed color.")
 
   enter(tab, "Fixed color 1", "#f5f0e6")
-  expect shelf_counts(tab) == ["39", "13", "8"] and locks(tab)[0] == "#f5f0e6"
+  expect shelf_counts(tab) == ["39", "13", "8"] and lock_of(tab, "Page") == "#f5f0e6"
   open_shelf(tab, "Near misses")
   choose(tab, "Honey Jar")
   expect tab.is_visible("Change #fffaeb to #fffcf2, 0.5 points lighter.")
-  expect assigned(tab)[0] == "#f5f0e6"
+  expect color_of(tab, "Page") == "#f5f0e6"
 
   tab.click("Remove #f5f0e6")
   expect shelf_counts(tab) == ["34", "11", "15"] and locks(tab) == only_button
   tab.click("Undo")
-  expect locks(tab)[0] == "#f5f0e6"
+  expect lock_of(tab, "Page") == "#f5f0e6"
 }
 
 test "two locked roles decide every verdict, and a template brings its own locks" {
@@ -61,10 +66,10 @@ test "a fixed color that equals the brand's keeps its own roles" {
   fix(tab, "#c2410c")
   lock(tab, "Icon", "#c2410c")
   enter(tab, "Fixed color 1", "#102040")
-  expect assigned(tab)[5..7] == ["#102040", "#c2410c"]
+  expect colors_of(tab, ["Icon", "Button"]) == ["#102040", "#c2410c"]
   enter(tab, "Brand color", "#102040")
   enter(tab, "Brand color", "#703070")
-  expect assigned(tab)[5..7] == ["#102040", "#703070"]
+  expect colors_of(tab, ["Icon", "Button"]) == ["#102040", "#703070"]
 
   lock(tab, "Button", "Unlocked")
   lock(tab, "Link", "Brand color")

@@ -1,5 +1,5 @@
 import test_tabs { css, open_tab }
-import ./helpers { assigned, choose, enter, listed, paste, pick, shelf_counts }
+import ./helpers { assigned, choose, color_of, enter, listed, paste, pick, shelf_counts }
 
 with test_tabs
 
@@ -45,7 +45,7 @@ test "a pasted palette's swaps outlast a correction, and are removed with it" {
   choose(tab, "Inkwell")
   tab.click("Try your own")
   tab.click("Remove it")
-  expect assigned(tab)[0] == "#e3e7f3"
+  expect color_of(tab, "Page") == "#e3e7f3"
   paste(tab, "#fff #eee #111")
   for mood in ["light", "dark"] {
     tab.click("Prefer {mood}")

@@ -1,6 +1,9 @@
 import json
 import test_tabs { BrowserTab, css, open_blank_tab, open_tab, role, wait }
-import ./helpers { assigned, choose, enter, fix, fixed, lock, paste, pick, previewed }
+import ./helpers {
+  assigned, choose, color_of, colors_of, enter, fix, fixed, lock, paste, pick, previewed,
+}
+import ./role_names { role_named, wish }
 
 with test_tabs
 
@@ -160,10 +163,8 @@ test "no other edit changes the brand color, on the page or in what's saved" {
   )
 
   tab.reload()
-  colors = assigned(tab)
-
-  // The title and the new button are the locked roles.
-  expect tab.value("Brand color") == "#123456" and [colors[2], colors[4]] == ["#123456", "#123456"]
+  expect tab.value("Brand color") == "#123456"
+  expect colors_of(tab, ["Title", "Order"]) == ["#123456", "#123456"]
 }
 
 // A tab that's frozen doesn't hear what another saves.
@@ -173,6 +174,10 @@ fn save_unheard(tab: BrowserTab, make_change: fn(edit Project)) {
   tab.hide()
   tab.store(:local, "project", json.encode(newer), is_heard: false)
   tab.show()
+}
+
+fn remove_card_unheard(tab: BrowserTab) {
+  save_unheard(tab, it => it.remove_role(role_named(it.brief, "Card")))
 }
 
 test "no other edit changes a fixed color, on the page or in what's saved" {
@@ -196,7 +201,7 @@ test "no other edit changes a fixed color, on the page or in what's saved" {
   )
 
   tab.reload()
-  expect fixed(tab) == ["#123456", "#ffffff"] and assigned(tab)[3] == "#123456"
+  expect fixed(tab) == ["#123456", "#ffffff"] and color_of(tab, "Link") == "#123456"
 }
 
 test "a tab that slept through a change of the brand color doesn't put the old one back" {
@@ -216,7 +221,7 @@ test "a tab that slept through a change of the brand color doesn't put the old o
 
 test "a tab that slept while the roles changed doesn't act on the wrong one" {
   tab = open_tab("/")
-  save_unheard(tab, it => it.remove_role(1))
+  remove_card_unheard(tab)
   tab.click("Remove Link")
   expect tab.is_visible("The roles were changed in another tab. Please try that again.")
   expect tab.is_visible("Remove Link") and tab.is_visible("Remove Icon")
@@ -237,7 +242,7 @@ test "a tab that slept while the fixed colors changed doesn't lose them, or act 
 test "a new brand color keeps what another tab did while this one slept" {
   set_time_limit(120s)
   tab = open_tab("/")
-  save_unheard(tab, it => it.remove_role(1))
+  remove_card_unheard(tab)
   enter(tab, each("Brand color", "Pick the brand color"), "#123456")
   expect tab.value("Brand color") == "#123456" and not tab.is_visible("Remove Card")
   tab.click("Undo")
@@ -252,7 +257,7 @@ test "a tab that slept swaps and resets in the set that it shows, and in no othe
   theirs =
     each(Owner { palette: "Honey Jar", mood: :dark }, Owner { palette: "Inkwell", mood: :light })
 
-  pick = Wish { role: 5, color: color.rgb(0xc2410c) }
+  pick = wish(Project().brief, "Icon", color.rgb(0xc2410c))
   save_unheard(tab, it => {
     it.prefer(theirs.mood)
     start = scheme.find(it.brief, [0xffffff, 0xeeeeee, 0].map(code => color.rgb(u32(code))))
@@ -280,7 +285,7 @@ test "a pasted palette isn't lost when its tab slept while the roles changed" {
   tab = open_tab("/")
   tab.click("Try your own")
   tab.type("Hex codes", "#fff #eee #123")
-  save_unheard(tab, it => it.remove_role(1))
+  remove_card_unheard(tab)
   tab.click("Judge it")
   expect tab.is_visible("The roles were changed in another tab. Please try that again.")
   expect tab.count(css("dialog[open]")) == 1 and tab.value("Hex codes") == "#fff #eee #123"
@@ -318,7 +323,7 @@ test "a refused edit leaves her where she was, and works when she tries it again
   for step in steps[..steps.size - 1] { tab.click(step) }
   (pane, dialogs, _) = whereabouts(tab)
 
-  save_unheard(tab, it => it.remove_role(1))
+  remove_card_unheard(tab)
   theirs = tab.stored(:local, "project")
   tab.click(steps[steps.size - 1])
   expect tab.stored(:local, "project") == theirs and whereabouts(tab) == (pane, dialogs, 0)

@@ -1,5 +1,7 @@
 import test_tabs { BrowserTab, css, open_tab }
 import ./helpers { enter, fix, fixed, pick }
+import ./project { Project }
+import ./role_names { role_named }
 
 with test_tabs
 
@@ -45,9 +47,12 @@ test "Ctrl+Z takes back a fixed color that was added by its code" {
   expect fixed(tab).is_empty() and tab.value("Brand color") == "#123456"
 }
 
+// Heading's field, whatever that role is called by now.
+fn heading_field() -> Text { css("#role-{role_named(Project().brief, "Heading")}") }
+
 // What's saved, and what's in each of the fields that hold a part of it.
 fn state(tab: BrowserTab) -> (Text?, List<Text>) {
-  fields = ["Brand color", "Fixed color 1", css("#role-2")]
+  fields = ["Brand color", "Fixed color 1", heading_field()]
   (tab.stored(:local, "project"), fields.map(field => tab.value(field)))
 }
 
@@ -57,7 +62,7 @@ fn open_after_typing() -> (BrowserTab, (Text?, List<Text>)) {
   tab = open_tab("/")
   fix(tab, "#ffffff")
   enter(tab, "Fixed color 1", "#fafafa")
-  enter(tab, css("#role-2"), "Logo")
+  enter(tab, heading_field(), "Logo")
   before = state(tab)
   enter(tab, "Brand color", "#123456")
   (tab, before)
