@@ -35,6 +35,8 @@ test "with white and black, those that were readable come first, and then those 
   expect after[59].name == "Fog Bank"
 
   autumn = after.first_where(entry => entry.name == "Autumn Walk")?.scheme() else panic("it's gone")
-  expect borrowing.borrowers(autumn) is [0 | 1, 3, 7]
-  expect autumn.colors[..2].has(white) and autumn.colors[3] == black and autumn.colors[7] == white
+  roles = borrowing.borrowers(autumn)
+  expect roles.map(role => "{autumn.brief.roles[role].name}")
+    is ["Page" | "Card", "Body text", "Button label"]
+  expect roles.map(role => autumn.colors[role]) == [white, black, white]
 }

@@ -1,54 +1,68 @@
 import random
-import ./borrowing { all_that_work, any_brief, any_palette }
-import ./brief { Lock, Pair }
+import ./brief { Pair }
 import ./color { rgb }
+import ./generators { any_brief, any_palette, any_pick, edit_any, is_possible }
 import ./library
+import ./plain_model { all_that_work }
+import ./role_names { role_named, wish }
 import ./templates { Template }
+
+const white_and_black: List<Color> = [rgb(0xffffff), rgb(0x000000)]
+
+// Each role's color on a light page, with these swaps.
+fn shown(swaps: Swaps, start: Scheme) -> List<Color> {
+  arrange(start, :light, swaps.in_force(start, :light)).colors
+}
 
 fn swap(edit swaps: Swaps, pick: Wish, start: Scheme) {
   swaps.add(pick, arrange(start, :light, swaps.in_force(start, :light)), :light)
+}
+
+fn swap_any(edit swaps: Swaps, start: Scheme, edit rng: random.Rng) {
+  if any_pick(start, shown(swaps, start), edit rng) is some(pick) { swap(edit swaps, pick, start) }
 }
 
 test "the latest swap comes first among the wishes, and then the one before it" {
   var page = brief.Brief(rgb(0)), swaps = Swaps {}
   for _ in 0..3 { _ = page.add_role(:text) }
   start = scheme.find(page, [rgb(1), rgb(2)]) else panic("anything works")
-  swap(edit swaps, Wish { role: 3, color: rgb(1) }, start)
-  swap(edit swaps, Wish { role: 1, color: rgb(2) }, start)
-  expect swaps.wishes.map(wish => wish.role) == [1, 3, 0, 2]
+  swap(edit swaps, wish(page, "Text 3", rgb(1)), start)
+  swap(edit swaps, wish(page, "Text", rgb(2)), start)
+  expect swaps.wishes.map(one => "{page.roles[one.role].name}")
+    == ["Text", "Text 3", "Page", "Text 2"]
 }
 
 test "a pick that a later one pushed out comes back only when its role has to move" {
   (white, gray, blue, black) = (rgb(0xffffff), rgb(0x767676), rgb(0x2040a0), rgb(0x000000))
-  start =
-    scheme.find(Template.minimal.brief(black), [white, gray, blue]) else panic("it's readable")
+  page = Template.minimal.brief(black)
+  start = scheme.find(page, [white, gray, blue]) else panic("it's readable")
   var swaps = Swaps {}
-  swap(edit swaps, Wish { role: 1, color: blue }, start)
-  swap(edit swaps, Wish { role: 0, color: black }, start)
-  expect arrange(start, :light, swaps.wishes).colors == [black, white]
+  swap(edit swaps, wish(page, "Body text", blue), start)
+  swap(edit swaps, wish(page, "Page", black), start)
+  expect shown(swaps, start) == [black, white]
 
   // White text has to move on a white page, and black would be taste's choice.
-  swap(edit swaps, Wish { role: 0, color: white }, start)
-  expect arrange(start, :light, swaps.wishes).colors == [white, blue]
+  swap(edit swaps, wish(page, "Page", white), start)
+  expect shown(swaps, start) == [white, blue]
 
   // Black text can be read on both gray and white, so it stays.
-  swap(edit swaps, Wish { role: 0, color: gray }, start)
-  swap(edit swaps, Wish { role: 0, color: white }, start)
-  expect arrange(start, :light, swaps.wishes).colors == [white, black]
+  swap(edit swaps, wish(page, "Page", gray), start)
+  swap(edit swaps, wish(page, "Page", white), start)
+  expect shown(swaps, start) == [white, black]
 }
 
 test "a pick that gave way to a target comes back when a new swap makes room for it" {
   (white, pale, blue, black) = (rgb(0xffffff), rgb(0xcccccc), rgb(0x2040a0), rgb(0x000000))
   var page = Template.minimal.brief(black), swaps = Swaps {}
   start = scheme.find(page, [white, pale, blue]) else panic("it's readable")
-  swap(edit swaps, Wish { role: 1, color: blue }, start)
-  swap(edit swaps, Wish { role: 0, color: pale }, start)
+  swap(edit swaps, wish(page, "Body text", blue), start)
+  swap(edit swaps, wish(page, "Page", pale), start)
   expect shown(swaps, start) == [pale, blue]
 
   page.mark(Pair { front: 1, back: 0, target: 70 })
   strict = scheme.find(page, [white, pale, blue]) else panic("it's still readable")
   expect shown(swaps, strict) == [pale, black]
-  swap(edit swaps, Wish { role: 0, color: white }, strict)
+  swap(edit swaps, wish(page, "Page", white), strict)
   expect shown(swaps, strict) == [white, blue]
 }
 
@@ -58,10 +72,12 @@ test "a displaced pick goes on waiting when another role is removed" {
   for _ in 0..2 { _ = page.add_role(:text) }
   page.mark(Pair { front: 2, back: 0, target: 45 })
   start = scheme.find(page, [white, rgb(0x767676), blue]) else panic("it's readable")
-  swap(edit swaps, Wish { role: 2, color: blue }, start)
-  swap(edit swaps, Wish { role: 0, color: black }, start)
-  swap(edit swaps, Wish { role: 0, color: rgb(0x767676) }, start)
-  expect swaps.without_role(1).displaced == [Wish { role: 1, color: blue }]
+  swap(edit swaps, wish(page, "Text 2", blue), start)
+  swap(edit swaps, wish(page, "Page", black), start)
+  swap(edit swaps, wish(page, "Page", rgb(0x767676)), start)
+  removed = role_named(page, "Text")
+  page.remove_role(removed)
+  expect swaps.without_role(removed).displaced == [wish(page, "Text 2", blue)]
 }
 
 fn from_older_save(picks: List<Wish>, wishes: List<Wish>) -> Swaps {
@@ -73,13 +89,10 @@ test "in an older save, a pick that a held color kept out is back" {
   var page = Template.minimal.brief(brand)
   _ = page.add_role(:icon)
   start = scheme.find(page, [cream, brown, dark]) else panic("it's readable")
-  (icon, lost, text) = (
-    Wish { role: 2, color: dark },
-    Wish { role: 0, color: rgb(0xc2410c) },
-    Wish { role: 1, color: cream },
-  )
+  (icon, lost, text) =
+    (wish(page, "Icon", dark), wish(page, "Page", rgb(0xc2410c)), wish(page, "Body text", cream))
 
-  wishes = [icon, lost, Wish { role: 0, color: cream }, text, Wish { role: 1, color: brand }]
+  wishes = [icon, lost, wish(page, "Page", cream), text, wish(page, "Body text", brand)]
   expect shown(from_older_save([icon, lost, text], wishes), start)[1..] == [cream, dark]
 }
 
@@ -88,26 +101,13 @@ test "in an older save, a displaced pick goes on waiting" {
   var page = Template.minimal.brief(black)
   page.mark(Pair { front: 1, back: 0, target: 70 })
   start = scheme.find(page, [white, pale, blue]) else panic("it's readable")
-  (text, held) = (Wish { role: 1, color: blue }, Wish { role: 1, color: black })
-  (narrow, roomy) = (Wish { role: 0, color: pale }, Wish { role: 0, color: white })
+  (text, held) = (wish(page, "Body text", blue), wish(page, "Body text", black))
+  (narrow, roomy) = (wish(page, "Page", pale), wish(page, "Page", white))
   expect shown(from_older_save([roomy, text], [roomy, held, text]), start) == [white, black]
 
   var swaps = from_older_save([narrow, text], [narrow, text])
   swap(edit swaps, roomy, start)
   expect shown(swaps, start) == [white, black]
-}
-
-// Gives some role another color that it can have, as the page would.
-fn swap_any(edit swaps: Swaps, start: Scheme, edit rng: random.Rng) {
-  colors = arrange(start, :light, swaps.wishes).colors
-  role = rng.below(colors.size)
-  options = scheme.options(start.brief, start.palette, role)
-  pick = Wish { role, color: options[rng.below(options.size)] }
-  if pick.color != colors[role] and is_possible(start, pick) { swap(edit swaps, pick, start) }
-}
-
-fn is_possible(start: Scheme, wish: Wish) -> Bool {
-  scheme.find_granting(start.brief, start.palette, [wish]) is not none
 }
 
 test "picks that the targets rule out come back when those go, whatever is swapped meanwhile" {
@@ -122,7 +122,7 @@ test "picks that the targets rule out come back when those go, whatever is swapp
     var swaps = Swaps {}
     for _ in 0..8 { swap_any(edit swaps, without, edit rng) }
     for _ in 0..8 { swap_any(edit swaps, with_targets, edit rng) }
-    colors = arrange(without, :light, swaps.wishes).colors
+    colors = shown(swaps, without)
     for pick in swaps.picks.filter(one => not is_possible(with_targets, one)) {
       expect colors[pick.role] == pick.color
       waited += 1
@@ -130,12 +130,6 @@ test "picks that the targets rule out come back when those go, whatever is swapp
   }
 
   expect waited >= 50
-}
-
-const white_and_black: List<Color> = [rgb(0xffffff), rgb(0x000000)]
-
-fn shown(swaps: Swaps, start: Scheme) -> List<Color> {
-  arrange(start, :light, swaps.in_force(start, :light)).colors
 }
 
 test "fixed colors don't change the look of a palette whose swaps need no borrowing" {
@@ -192,37 +186,12 @@ test "a swap moves the other roles only if it must, and those that move borrow t
   expect had_choice >= 10
 }
 
-// Changes a lock, a target, the brand color or the fixed colors.
-fn edit_any(edit page: Brief, edit rng: random.Rng) {
-  role = rng.below(page.roles.size)
-  gray = rgb(u32(rng.below(6)) * 0x333333)
-  match rng.below(8) {
-    0 => page.set_lock(role, :brand)
-    1 => if page.fixed.last() is some(color) { page.set_lock(role, Lock.fixed(copy color)) }
-    2 | 3 => for locked in 0..page.roles.size { page.set_lock(locked, :unlocked) }
-    4 if not page.pairs.is_empty() => {
-      pair = copy page.pairs[rng.below(page.pairs.size)]
-      page.mark(Pair { ..pair, target: 10 + rng.below(35) })
-    }
-    5 => page.set_brand(gray)
-    6 if not page.fixed.is_empty() => page.remove_fixed(rng.below(page.fixed.size))
-    else => _ = page.add_fixed(gray)
-  }
-}
-
-fn any_pick(start: Scheme, colors: [Color], edit rng: random.Rng) -> Wish? {
-  role = rng.below(colors.size)
-  options = scheme.options(start.brief, start.palette, role)
-  pick = Wish { role, color: options[rng.below(options.size)] }
-  if pick.color != colors[role] and is_possible(start, pick) { pick } else { none }
-}
-
 fn all_of(colors: [Color]) -> List<Wish> {
   List.filled_by(colors.size, role => Wish { role, color: colors[role] })
 }
 
-// The plain model, written from the ticket. It has her picks with the latest first, and says of
-// each whether a newer swap displaced it.
+// The plain model of which picks are displaced. A swap displaces a pick that was showing and no
+// longer is, and that lasts until a swap finds it showing again. The latest pick is first.
 type Model { picks: List<(Wish, Bool)> = [] }
 
 fn Model.swap(edit self, pick: Wish, before: [Color], after: [Color]) {
@@ -335,20 +304,24 @@ test "a color that's fixed later is borrowed for a pick that gave way, and not f
   var page = Template.shop.brief(rgb(0xc2410c)), swaps = Swaps {}
   palette = library.palettes[0].colors
   start = scheme.find(page, palette) else panic("it's readable")
-  pale_text = Wish { role: 9, color: rgb(0xdce8ea) }
+  (footer, pale_text) = (role_named(page, "Footer"), wish(page, "Footer text", rgb(0xdce8ea)))
   swap(edit swaps, pale_text, start)
   is_displaced = each(true, false)
   if is_displaced {
-    swap(edit swaps, Wish { role: 10, color: rgb(0x21657f) }, start)
+    swap(edit swaps, wish(page, "Sign-up", rgb(0x21657f)), start)
   } else {
-    page.mark(Pair { front: 9, back: 8, target: 130 })
+    page.mark(Pair { front: pale_text.role, back: footer, target: 130 })
   }
 
   before = shown(swaps, scheme.find(page, palette) else panic("it's still readable"))
   _ = page.add_fixed(rgb(0))
   after = shown(swaps, scheme.find(page, palette) else panic("it's still readable"))
-  expect before[9] != pale_text.color
-  expect if is_displaced { after == before } else { after[8..10] == [rgb(0), pale_text.color] }
+  expect before[pale_text.role] != pale_text.color
+  if is_displaced {
+    expect after == before
+  } else {
+    expect after[footer] == rgb(0) and after[pale_text.role] == pale_text.color
+  }
 }
 
 test "a light page doesn't borrow white just because a role went back to its old color" {
@@ -360,8 +333,8 @@ test "a light page doesn't borrow white just because a role went back to its old
   }
 
   start = scheme.find(page, [pale, dark]) else panic("it's readable")
-  swap(edit swaps, Wish { role: 2, color: pale }, start)
-  swap(edit swaps, Wish { role: 1, color: gray }, start)
+  swap(edit swaps, wish(page, "Text 2", pale), start)
+  swap(edit swaps, wish(page, "Text", gray), start)
   page.mark(Pair { front: 1, back: 0, target: 19 })
   _ = page.add_fixed(rgb(0xffffff))
   expect shown(swaps, scheme.find(page, [pale, dark]) else panic("it's readable"))[..2]

@@ -1,7 +1,8 @@
 import random
-import ./borrowing { all_that_work, any_brief, any_palette }
 import ./color { rgb }
+import ./generators { any_brief, any_palette }
 import ./library
+import ./plain_model { all_that_work }
 import ./templates { Template }
 
 const navy = rgb(0x102040)
@@ -44,7 +45,8 @@ test "a wish for a color or a role that has gone is passed over" {
     == [cream, navy]
 }
 
-// The slow, plain model narrows down a list of every assignment, in the ticket's order.
+// The slow, plain model narrows down a list of every assignment: by each wish in turn, then by the
+// preference for light or dark, and then by how many roles borrow.
 test "wishes come first, then the mood, and then the fewest roles that borrow" {
   set_time_limit(120s)
   var rng = random.new(2), borrowed_for_mood = 0
