@@ -1,8 +1,8 @@
 import random
 import test_tabs { BrowserTab, css, open_tab }
 import ./helpers {
-  assigned, borrowers, choose, color_of, colors_of, enter, lock, paint, paste, pick, readings,
-  set_target,
+  assigned, badge, borrowers, choose, color_of, colors_of, enter, lock, open_shelf, paint, paste,
+  pick, readings, set_target,
 }
 
 with test_tabs
@@ -97,7 +97,7 @@ test "swaps are kept while their palette is rejected" {
   tab = open_honey_jar()
   tab.click("#8f5b12 for Heading")
   set_target(tab, "Heading on Page, 4.5", "21")
-  expect tab.texts(css("#preview header .badge")) == ["Rejected"]
+  expect badge(tab) == ["Rejected"]
   tab.reload()
   set_target(tab, "Heading on Page, 21", "4.5")
   expect color_of(tab, "Heading") == "#8f5b12"
@@ -208,4 +208,19 @@ test "each palette is as she left it, in light and in dark, whatever she's done 
 
     expect assigned(tab) == left.get((name, mood))
   }
+}
+
+test "a swap to a nudged color gives way while there's no nudge, and then comes back" {
+  set_time_limit(120s)
+  tab = open_tab("/")
+  open_shelf(tab, "Near misses")
+  choose(tab, "Old Atlas")
+  tab.click("#f9efd8 for Card")
+  expect color_of(tab, "Page") == "#dccb9f"
+  set_target(tab, "Button label on Button, 4.5", "3")
+  expect badge(tab) == ["Meets every target"]
+  expect colors_of(tab, ["Page", "Card"]) == ["#f3e9d2", "#dccb9f"]
+  set_target(tab, "Button label on Button, 3", "4.5")
+  expect badge(tab) == ["Near miss"]
+  expect colors_of(tab, ["Page", "Card"]) == ["#dccb9f", "#f9efd8"]
 }

@@ -1,5 +1,7 @@
 import test_tabs { css, open_tab, role, wait }
-import ./helpers { choose, enter, mistakes, paint, paste, pick, readings, set_target, shelf_counts }
+import ./helpers {
+  choose, enter, fixed, mistakes, paint, paste, pick, readings, set_target, shelf_counts,
+}
 
 with test_tabs
 
@@ -144,4 +146,19 @@ test "the keyboard can find out a role's kind, which its name needn't give" {
   expect tab.is_focused("Name of Button label")
   wait(1s)
   expect tab.texts(role(:tooltip)) == ["Kind: Text"]
+}
+
+test "the reason for refusing a color goes when undo changes the colors that were kept" {
+  set_time_limit(120s)
+  tab = open_tab("/")
+  enter(tab, "Brand color", "#123456")
+  enter(tab, "Brand color", "teal")
+  expect mistakes(tab) == ["“teal” isn't a hex code, so it's still #123456."]
+  tab.click("Undo")
+  expect tab.value("Brand color") == "#c2410c" and mistakes(tab).is_empty()
+
+  for _ in 0..2 { tab.click("Add White") }
+  expect mistakes(tab) == ["#ffffff is already a fixed color."]
+  tab.click("Undo")
+  expect fixed(tab).is_empty() and mistakes(tab).is_empty()
 }

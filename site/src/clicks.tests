@@ -3,7 +3,7 @@ import json
 import random
 import test_tabs { BrowserTab, css, open_blank_tab, role, wait }
 import ./color { rgb }
-import ./helpers { color_of, listed, previewed, with_swaps }
+import ./helpers { badge, color_of, fixed, listed, lock, previewed, stored_project, with_swaps }
 import ./library
 import ./project { Project }
 import ./role_names { role_named, wish }
@@ -202,7 +202,7 @@ test "after any brand color, a click chooses or swaps just what was pressed, if 
 
     tab.type("Brand color", brand.hex())
     press_on(tab, target, pointer: pointer)
-    expect json.decode<Project>(tab.stored(:local, "project") else "") == wanted
+    expect stored_project(tab) == wanted
     swapped += wanted.swaps.size
     while tab.is_enabled("Undo") { tab.click("Undo") }
   }
@@ -241,4 +241,38 @@ test "a press that slides off its button enters what's typed, and does nothing e
   typed.point_at("Remove Icon", 5.0, 5.0)
   typed.pointer_up()
   expect outcome(typed).0 == outcome(entered).0
+}
+
+test "a tile is chosen even if the brand color that was typed rejects it, and that's a second step" {
+  set_time_limit(120s)
+  tab = open_for(:mouse)
+  tab.type("Brand color", "#1877f2")
+  press_on(tab, css(".tile", showing: "Honey Jar"))
+  expect previewed(tab) == ["Honey Jar"] and badge(tab) == ["Rejected"]
+  expect tab.texts(css(".reason p"))[0]
+    == "Button label on Button needs 4.5. The most it can have is 4.05, with #fffaeb on #1877f2."
+  for left in ["#1877f2", "#c2410c"] {
+    press_on(tab, "Undo")
+    expect tab.value("Brand color") == left
+  }
+}
+
+test "a click on a tile doesn't add the new fixed color that was typed" {
+  set_time_limit(120s)
+  tab = open_for(:mouse)
+  tab.type("New fixed color", "#0f766e")
+  press_on(tab, css(".tile", showing: "Inkwell"))
+  expect previewed(tab) == ["Inkwell"] and fixed(tab).is_empty()
+  expect tab.value("New fixed color") == "#0f766e"
+}
+
+test "removing a fixed color enters the code that was typed over another, which keeps its lock" {
+  set_time_limit(120s)
+  tab = open_for(:mouse)
+  tab.click("Add White")
+  tab.click("Add Black")
+  lock(tab, "Heading", "#000000")
+  tab.type("Fixed color 2", "#111")
+  press_on(tab, "Remove #ffffff")
+  expect fixed(tab) == ["#111111"] and tab.is_visible("Lock of Heading, #111111")
 }

@@ -1,7 +1,7 @@
 import test_tabs { BrowserTab, css, open_tab }
 import ./helpers {
-  assigned, borrowers, choose, colors_of, enter, fix, fixed, listed, mistakes, open_shelf, paste,
-  pick, readings, shelf_counts, tile_borrows,
+  assigned, badge, borrowers, choose, colors_of, enter, fix, fixed, listed, mistakes, open_shelf,
+  paste, pick, readings, shelf_counts, tile_borrows,
 }
 
 with test_tabs
@@ -46,7 +46,7 @@ test "a pasted color that's fixed isn't nudged, and a repeat, a bad code and a f
   paste(tab, "#777777 #ffffff")
   expect change_shown(tab)[0].starts_with("Change #777777 to #767676")
   fix(tab, "#777777")
-  expect tab.texts(css("#preview header .badge")) == ["Rejected"]
+  expect badge(tab) == ["Rejected"]
   expect tab.has_text(css(".reason .hint"), "Your fixed colors were tried too")
   expect tab.value("New fixed color") == ""
 

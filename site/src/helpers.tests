@@ -1,6 +1,8 @@
 import colors
+import json
 import test_tabs { BrowserTab, css, role }
 import ./color { Color }
+import ./project { Project }
 
 // The numbers of readable palettes, near misses and rejected palettes.
 pub fn shelf_counts(tab: BrowserTab) -> List<Text> { tab.texts(css("#shelves [role=tab] .badge")) }
@@ -17,6 +19,9 @@ pub fn with_swaps(tab: BrowserTab) -> List<Text> {
 }
 
 pub fn previewed(tab: BrowserTab) -> List<Text> { tab.texts(css("#preview h2")) }
+
+// What the preview says of its palette, such as "Near miss".
+pub fn badge(tab: BrowserTab) -> List<Text> { tab.texts(css("#preview header .badge")) }
 
 pub fn mistakes(tab: BrowserTab) -> List<Text> { tab.texts(css(".mistake")) }
 
@@ -91,4 +96,8 @@ pub fn borrowers(tab: BrowserTab) -> List<Text> { tab.texts(css(".borrowers stro
 // What the chosen palette's tile says about borrowing, if anything.
 pub fn tile_borrows(tab: BrowserTab) -> List<Text> {
   tab.texts(css(".tile[aria-pressed=true] .borrows"))
+}
+
+pub fn stored_project(tab: BrowserTab) -> Project {
+  json.decode<Project>(tab.stored(:local, "project") else "")
 }

@@ -160,3 +160,16 @@ test "a template clears every mark, in light and in dark" {
   tab.click("Prefer dark")
   expect with_swaps(tab).is_empty()
 }
+
+test "a swap to a fixed color gives way while that has another code, and then comes back" {
+  set_time_limit(120s)
+  tab = open_tab("/")
+  tab.click("Add White")
+  choose(tab, "Honey Jar")
+  tab.click("Fixed color #ffffff for Button label")
+  enter(tab, "Fixed color 1", "#fafafa")
+  expect color_of(tab, "Button label") == "#fffaeb" and borrowers(tab).is_empty()
+  expect with_swaps(tab) == ["Honey Jar"]
+  enter(tab, "Fixed color 1", "#ffffff")
+  expect color_of(tab, "Button label") == "#ffffff" and borrowers(tab) == ["Button label"]
+}

@@ -1,5 +1,8 @@
 import test_tabs { css, open_tab }
-import ./helpers { assigned, choose, color_of, enter, listed, paste, pick, shelf_counts }
+import ./helpers {
+  assigned, choose, color_of, colors_of, enter, listed, paste, pick, readings, shelf_counts,
+  with_swaps,
+}
 
 with test_tabs
 
@@ -51,4 +54,23 @@ test "a pasted palette's swaps outlast a correction, and are removed with it" {
     tab.click("Prefer {mood}")
     expect tab.is_disabled("Reset")
   }
+}
+
+test "a swap gives way while its color is out of the pasted palette, and then comes back" {
+  tab = open_tab("/")
+  pick(tab, "Start from", "Just text on a page")
+  paste(tab, "#fff #eee #111")
+  tab.click("#eeeeee for Page")
+  paste(tab, "#fff #ddd #111")
+  expect color_of(tab, "Page") == "#ffffff" and with_swaps(tab) == ["Your palette"]
+  paste(tab, "#fff #eee #111")
+  expect color_of(tab, "Page") == "#eeeeee"
+}
+
+test "a three-digit number in a pasted palette is read as a color" {
+  tab = open_tab("/")
+  pick(tab, "Start from", "Just text on a page")
+  paste(tab, "100 #fff")
+  expect colors_of(tab, ["Page", "Body text"]) == ["#ffffff", "#110000"]
+  expect readings(tab) == ["Body text on Page 20.51 ≥ 4.5"]
 }

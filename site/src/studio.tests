@@ -2,6 +2,7 @@ import json
 import test_tabs { BrowserTab, css, open_blank_tab, open_tab, role, wait }
 import ./helpers {
   assigned, choose, color_of, colors_of, enter, fix, fixed, lock, paste, pick, previewed,
+  stored_project,
 }
 import ./role_names { role_named, wish }
 
@@ -266,10 +267,36 @@ test "a tab that slept swaps and resets in the set that it shows, and in no othe
 
   step = each("#38260f for Icon", "Reset")
   tab.click(step)
-  kept = json.decode<Project>(tab.stored(:local, "project") else "").swaps
+  kept = stored_project(tab).swaps
   expect kept.get(theirs)?.picks == [pick]
   expect kept.get(Owner { palette: "Honey Jar", mood: :light })?.picks.size
     == if step == "Reset" { none } else { some(2) }
+}
+
+test "a click that makes no swap in what a tab shows changes nothing, though that tab slept" {
+  set_time_limit(120s)
+  tab = open_tab("/")
+  choose(tab, "Honey Jar")
+  before = stored_project(tab)
+  tab.click("#8f5b12 for Heading")
+  theirs = stored_project(tab)
+  tab.click("Undo")
+  expect stored_project(tab) == before
+
+  // This tab still shows Heading in #38260f.
+  save_unheard(tab, it => it = copy theirs)
+  tab.click("#38260f for Heading")
+  expect stored_project(tab) == theirs
+}
+
+test "a swap doesn't hold a role in a color that another tab reset while this one slept" {
+  set_time_limit(120s)
+  tab = open_tab("/")
+  choose(tab, "Honey Jar")
+  tab.click("#8f5b12 for Heading")
+  save_unheard(tab, it => it.reset(Owner { palette: "Honey Jar", mood: :light }))
+  tab.click("#38260f for Icon")
+  expect colors_of(tab, ["Heading", "Icon"]) == ["#38260f", "#38260f"]
 }
 
 test "a swap in a pasted palette that another tab has removed doesn't reach the next one" {
