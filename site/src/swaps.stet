@@ -1,10 +1,10 @@
 // The colors that a designer has swapped in one palette.
 import json { Json }
-import ./borrowing { borrowers, find_fewest }
-import ./brief { Brief, former_position }
+import ./brief { former_position }
 import ./color { Color }
+import ./newer_colors
 import ./scheme { Scheme, Wish, grants, works }
-import ./taste { Mood, are_alike, arrange, follows, mood_of }
+import ./taste { Mood, are_alike, arrange, follows }
 
 // Each palette has one set of swaps for a light page, and another for a dark one.
 pub data Owner { palette: Text, mood: Mood }
@@ -39,70 +39,6 @@ pub Swaps is Json {
 // A set as it was saved when the picks and the other wishes were mixed, a role at a time.
 data SwapsV1 { picks: List<Wish> = [], wishes: List<Wish> = [], fixed: List<Color> = [] }
 pub SwapsV1 is Json
-
-// The wishes to arrange a palette by. A color that's been fixed since her last swap may bring back
-// a pick that gave way, but mustn't be borrowed just to put a role back where it once was.
-pub fn Swaps.in_force(self, start: Scheme, mood: Mood) -> List<Wish> {
-  claim every wish in result { @wishes.has(wish) }
-  claim every pick in @picks {
-    not @may_borrow(pick) or result.has(pick) == @wishes.has(pick)
-  }
-
-  claim if every color in start.brief.fixed { @fixed.has(color) } { result == @wishes }
-
-  brief = start.brief
-  if brief.fixed.all(color => @fixed.has(color)) { return @wishes }
-
-  // With the older fixed colors in the palette, only the newer ones count as borrowed.
-  older = scheme.spare_colors(brief, start.palette).filter(color => @fixed.has(color))
-  palette = start.palette + older
-  (granted, best) = @affordable(brief, palette, none)
-  var kept = granted
-
-  // More may then borrow for the page that she prefers, and no wish may add to that either.
-  if mood_of(best.colors[0]) != mood and @fewest(brief, palette, kept, mood) is some(suited) {
-    (on_suited, rival) = @affordable(brief, palette, mood)
-    if borrowers(rival).size < borrowers(suited).size { kept = on_suited }
-  }
-
-  @wishes.filter(wish => @may_borrow(wish) or kept.has(wish))
-}
-
-// Grants each wish that fits with those before it, unless more roles would have to borrow for it.
-// This also returns an assignment that borrows least with those.
-fn Swaps.affordable(self, brief: Brief, palette: [Color], page: Mood?) -> (List<Wish>, Scheme) {
-  var granted = List<Wish>()
-  var best = @fewest(brief, palette, granted, page) else panic("the palette works on such a page")
-  for wish in @wishes {
-    granted.push(wish)
-    if best.colors.get(wish.role) == wish.color { continue }
-    if @fewest(brief, palette, granted, page) is some(next)
-        and (@may_borrow(wish) or borrowers(next).size <= borrowers(best).size) {
-      best = next
-    } else {
-      _ = granted.pop()
-    }
-  }
-
-  (granted, best)
-}
-
-// The assignment that borrows least with some of the wishes, on this kind of page or on any.
-fn Swaps.fewest(self, brief: Brief, palette: [Color], granted: [Wish], page: Mood?) -> Scheme? {
-  var options = scheme.wished_options(brief, palette, granted)
-  if page is some(mood) { options = taste.with_page(options, mood) }
-
-  // The other wishes are tried first, so that most of them need no search of their own.
-  for wish in reverse @wishes {
-    if options.get(wish.role)?.find(wish.color) is some(at) { options[wish.role].swap(0, at) }
-  }
-
-  find_fewest(brief, palette, options)
-}
-
-fn Swaps.may_borrow(self, wish: Wish) -> Bool {
-  @picks.has(wish) and not (@displaced else []).has(wish)
-}
 
 // Gives a role the color that she picked. The others move from what's shown only if they must, or
 // to go back to a pick that had given way.
@@ -261,6 +197,25 @@ fn Swaps.holding(self, pick: Wish, colors: [Color]) -> List<Wish> {
   others.retain(other => other.role != pick.role)
   others.sort_by(other => @picks.find_where(earlier => earlier.role == other.role) else @picks.size)
   [pick] + others
+}
+
+// The wishes to arrange a palette by. That's all of them, until another color is fixed.
+pub fn Swaps.in_force(self, start: Scheme, mood: Mood) -> List<Wish> {
+  claim every wish in result { @wishes.has(wish) }
+  claim every pick in @picks {
+    not @may_borrow(pick) or result.has(pick) == @wishes.has(pick)
+  }
+
+  claim if every color in start.brief.fixed { @fixed.has(color) } { result == @wishes }
+
+  if start.brief.fixed.all(color => @fixed.has(color)) { return @wishes }
+  exempt = @picks.filter(pick => @may_borrow(pick))
+  kept = newer_colors.affordable(start, mood, @fixed, @wishes, exempt)
+  @wishes.filter(wish => exempt.has(wish) or kept.has(wish))
+}
+
+fn Swaps.may_borrow(self, wish: Wish) -> Bool {
+  @picks.has(wish) and not (@displaced else []).has(wish)
 }
 
 pub fn Swaps.without_role(self, role: Size) -> Swaps {

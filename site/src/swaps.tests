@@ -1,5 +1,6 @@
 import random
-import ./brief { Pair }
+import ./borrowing
+import ./brief { Brief, Pair }
 import ./color { rgb }
 import ./generators { any_brief, any_palette, any_pick, edit_any, is_possible }
 import ./library
