@@ -3,6 +3,7 @@ import json { Json }
 import ./brief { Brief, Kind, Pair }
 import ./color { Color, rgb }
 import ./library { OwnColors, own_name }
+import ./saved_swaps { SavedSwaps }
 import ./scheme { Scheme, Wish }
 import ./swaps { Owner, Swaps }
 import ./taste { Mood }
@@ -29,7 +30,8 @@ pub Project is Json {
   fn upgrade(take old: ProjectV1) -> Project {
     var swaps = Map<Owner, Swaps>()
     if old.chosen is some(palette) and not old.wishes.is_empty() {
-      swaps[Owner { palette, mood: old.mood }] = Swaps { picks: old.wishes, wishes: old.wishes }
+      swaps[Owner { palette, mood: old.mood }] =
+        SavedSwaps { picks: old.wishes, wishes: old.wishes }.restored()
     }
 
     Project {
@@ -74,7 +76,7 @@ pub fn Project.add_role(edit self, kind: Kind) {
 pub fn Project.remove_role(edit self, role: Size) {
   claim every owner, before in old @swaps {
     @swaps.get(owner) == before.without_role(role)
-      or (not @swaps.has(owner) and every pick in before.picks { pick.role == role })
+      or (not @swaps.has(owner) and every pick in before.picks { pick.wish.role == role })
   }
 
   claim every owner, after in @swaps { (old @swaps).has(owner) and not after.picks.is_empty() }

@@ -5,6 +5,7 @@ import ./helpers {
   stored_project,
 }
 import ./role_names { role_named, wish }
+import ./swaps { Pick }
 
 with test_tabs
 
@@ -268,7 +269,7 @@ test "a tab that slept swaps and resets in the set that it shows, and in no othe
   step = each("#38260f for Icon", "Reset")
   tab.click(step)
   kept = stored_project(tab).swaps
-  expect kept.get(theirs)?.picks == [pick]
+  expect kept.get(theirs)?.picks == [Pick { wish: pick }]
   expect kept.get(Owner { palette: "Honey Jar", mood: :light })?.picks.size
     == if step == "Reset" { none } else { some(2) }
 }

@@ -1,8 +1,10 @@
-// The colors that a designer has swapped in one palette.
+// The colors that a designer has swapped in one palette. A swap is her pick of a color for one
+// role, and it also holds the other roles in the colors that it found them in.
 import json { Json }
 import ./brief { former_position }
 import ./color { Color }
 import ./newer_colors
+import ./saved_swaps { SavedSwaps }
 import ./scheme { Scheme, Wish, grants, works }
 import ./taste { Mood, are_alike, arrange, follows }
 
@@ -10,102 +12,161 @@ import ./taste { Mood, are_alike, arrange, follows }
 pub data Owner { palette: Text, mood: Mood }
 pub Owner is Json
 
+// What the newer swaps have done to a pick.
+pub table Standing | is_displaced: Bool | is_ahead_of_holds: Bool {
+  // None has pushed it out, though it may be giving way to a target or a lock.
+  firm             | false              | true
+  // One has pushed it out, and a change to the brief may bring it back.
+  displaced        | true               | true
+  // One has pushed it out, and it only comes back if its role has to move.
+  deferred         | true               | false
+  // An older save doesn't say. Its place is among the holds, wherever that save had it.
+  unrecorded       | false              | false
+}
+
+pub data Pick { wish: Wish, standing: Standing = :firm }
+
 pub data Swaps {
-  // The colors that she picked, with the most recent first.
-  picks: List<Wish> = [],
-  // What to arrange the palette by. It has her picks, then wishes that hold the other roles where
-  // her last swap found them, and then any picks that are waiting for their roles to move.
-  wishes: List<Wish> = [],
+  // The most recent is first.
+  picks: List<Pick> = [],
+  // These keep the other roles where her last swap found them.
+  holds: List<Wish> = [],
   // The colors that were fixed when she made that swap.
   fixed: List<Color> = [],
-  // The picks that a newer swap has pushed out. This is none if an older save doesn't say.
-  displaced: List<Wish>? = none,
 }
 
-pub Swaps is Json {
-  is_saved = true
-  version = 2
-
-  // A pick that came after its own role's color was waiting, and still is.
-  fn upgrade(take old: SwapsV1) -> Swaps {
-    leading =
-      old.picks.filter(pick => old.wishes.first_where(wish => wish.role == pick.role) == pick)
-
-    wishes = leading + old.wishes.filter(wish => not leading.has(wish))
-    Swaps { picks: old.picks, wishes, fixed: old.fixed }
-  }
+pub Swaps is StandIn {
+  fn stand_in(self) -> SavedSwaps { SavedSwaps.of(self) }
+  fn from_stand_in(take saved: SavedSwaps) -> Swaps? { saved.restored() }
 }
 
-// A set as it was saved when the picks and the other wishes were mixed, a role at a time.
-data SwapsV1 { picks: List<Wish> = [], wishes: List<Wish> = [], fixed: List<Color> = [] }
-pub SwapsV1 is Json
+// The wishes of the picks that pass a test, with the most recent first.
+pub fn Swaps.picked(self, is_wanted: fn(Pick) -> Bool) -> List<Wish> {
+  @picks.filter(is_wanted).map(pick => pick.wish)
+}
+
+// Everything that she's asked for, in the order in which it's granted.
+pub fn Swaps.wishes(self) -> List<Wish> {
+  claim every pick in @picks { pick.standing == :unrecorded or result.has(pick.wish) }
+
+  @picked(pick => pick.standing.is_ahead_of_holds)
+    + @holds
+    + @picked(pick => pick.standing == :deferred)
+}
 
 // Gives a role the color that she picked. The others move from what's shown only if they must, or
 // to go back to a pick that had given way.
 pub fn Swaps.add(edit self, pick: Wish, shown: Scheme, mood: Mood) {
-  claim @picks.first() == pick and @fixed == shown.brief.fixed
+  claim @picks.first() == Pick { wish: pick } and @fixed == shown.brief.fixed
   claim every earlier in old @picks {
-    earlier.role == pick.role or (@picks.has(earlier) and @wishes.has(earlier))
+    earlier.wish.role == pick.role
+      or (@picks.any(kept => kept.wish == earlier.wish) and @wishes().has(earlier.wish))
   }
 
   spec were_waiting = (old self).waiting(pick, shown.colors)
-  claim @wishes.first() == pick
+  claim @wishes().first() == pick
   claim every next: Scheme {
-    if are_alike(next, shown) and follows(next, @wishes) {
-      follows(next, ranked(@picks, were_waiting, (old self).holding(pick, shown.colors)))
+    if are_alike(next, shown) and follows(next, @wishes()) {
+      follows(
+        next,
+        ranked(@picks.map(kept => kept.wish), were_waiting, (old self).holding(pick, shown.colors)),
+      )
     }
   }
 
   // A swap only displaces picks that were showing.
-  claim @displaced is some(displaced) and every kept in displaced {
-    shown.colors.get(kept.role) == kept.color or were_waiting.has(kept)
+  claim every kept in @picks {
+    kept.standing == :firm
+      or (kept.standing.is_displaced
+        and (shown.colors.get(kept.wish.role) == kept.wish.color or were_waiting.has(kept.wish)))
   }
 
   // Whatever the brief becomes, only later picks can keep out one that wasn't displaced.
   claim every next: Scheme {
-    if follows(next, @wishes) {
+    if follows(next, @wishes()) {
       every at, kept in @picks {
-        (@displaced else []).has(kept) or yields_only_to(next, @picks[..at], kept)
+        kept.standing != :firm or yields_only_to(next, @picks.map(one => one.wish)[..at], kept.wish)
       }
     }
   }
 
-  picks = [pick] + @picks.filter(earlier => earlier.role != pick.role)
-  (waiting, holds) = (@waiting(pick, shown.colors), @holding(pick, shown.colors))
-  last = still_waiting(picks, waiting, holds, shown, mood)
-  wishes = ranked(picks, last, holds) + last
-  after = arrange(shown, mood, wishes)
-  @displaced = picks.filter(kept => {
-    is_out = after.colors.get(kept.role) != kept.color
-    last.has(kept) or (is_out and (waiting.has(kept) or shown.colors.get(kept.role) == kept.color))
-  })
+  earlier = @picks.filter(kept => kept.wish.role != pick.role)
+  picks = [pick] + earlier.map(kept => kept.wish)
+  holds = @holding(pick, shown.colors)
+  deferred = to_defer(picks, @waiting(pick, shown.colors), holds, shown, mood)
+  after = arrange(shown, mood, ranked(picks, deferred, holds) + deferred)
 
-  proof follows_the_start(ranked(picks, last, holds), last)
-  proof picks_come_first(picks, last, holds.filter(hold => not picks.has(hold)))
-  @picks = picks
-  @wishes = wishes
+  @picks = [Pick { wish: pick }]
+    + earlier.map(kept => kept.after_swap(shown.colors, after.colors, deferred))
+  @holds = holds.filter(hold => not picks.has(hold))
   @fixed = shown.brief.fixed
+
+  // `wishes` now begins with what `after` was arranged by, ahead of the deferred picks.
+  prove @picks.map(kept => kept.wish) == picks
+  prove every kept in old @picks { kept.wish.role == pick.role or picks.has(kept.wish) }
+  prove not deferred.has(pick)
+  proof are_ahead_unless_deferred(@picks, deferred)
+  spec behind = @picked(kept => kept.standing == :deferred)
+  prove @wishes() == ranked(picks, deferred, holds) + behind
+  proof follows_the_start(ranked(picks, deferred, holds), behind)
+  proof picks_come_first(picks, deferred, @holds)
 }
 
-// The displaced picks for other roles that haven't come back. In an older save, any may have been.
+// A pick that's out after a later swap is displaced, unless it was giving way to the brief anyway.
+fn Pick.after_swap(self, before: [Color], after: [Color], deferred: [Wish]) -> Pick {
+  if deferred.has(@wish) { return Pick { ..self, standing: :deferred } }
+  was_giving_way = @standing == :firm and not is_shown(@wish, before)
+  is_displaced = not is_shown(@wish, after) and not was_giving_way
+  Pick { ..self, standing: if is_displaced { :displaced } else { :firm } }
+}
+
+fn is_shown(wish: Wish, colors: [Color]) -> Bool { colors.get(wish.role) == wish.color }
+
+// A pick is waiting at a new swap if an earlier swap pushed it out, or may have, and it isn't back.
 fn Swaps.waiting(self, pick: Wish, colors: [Color]) -> List<Wish> {
-  (@displaced else @picks).filter(kept => {
-    kept.role != pick.role and colors.get(kept.role) != kept.color
-  })
-}
-
-// Her picks come before any color that she didn't pick, unless they're waiting.
-fn ranked(picks: [Wish], waiting: [Wish], holds: [Wish]) -> List<Wish> {
-  claim every wish: Wish {
-    result.has(wish) == if picks.has(wish) { not waiting.has(wish) } else { holds.has(wish) }
+  claim every kept in @picks {
+    kept.standing == :firm
+      or kept.wish.role == pick.role
+      or is_shown(kept.wish, colors)
+      or result.has(kept.wish)
   }
 
-  picks.filter(pick => not waiting.has(pick)) + holds.filter(hold => not picks.has(hold))
+  pushed_out = @picked(kept => kept.standing != :firm)
+  pushed_out.filter(wish => wish.role != pick.role and not is_shown(wish, colors))
 }
 
-// A waiting pick can take its place among the others, where a change to the brief may bring it
-// back, if that changes nothing now. This returns those that can't.
-fn still_waiting(
+// Puts a pick first, and then wishes that the other roles keep the colors that they have now.
+// Those that she picked most recently are the last to give way.
+fn Swaps.holding(self, pick: Wish, colors: [Color]) -> List<Wish> {
+  claim result.first() == pick
+  claim every role in 0..colors.size {
+    role == pick.role or result.has(Wish { role, color: colors[role] })
+  }
+
+  claim every other in result[1..] {
+    other.role != pick.role and colors.get(other.role) == other.color
+  }
+
+  var others = List.filled_by(colors.size, role => Wish { role, color: colors[role] })
+  others.retain(other => other.role != pick.role)
+  others.sort_by(
+    other => @picks.find_where(earlier => earlier.wish.role == other.role) else @picks.size
+  )
+  [pick] + others
+}
+
+// Her picks come before any color that she didn't pick, apart from those that are left out.
+fn ranked(picks: [Wish], left_out: [Wish], holds: [Wish]) -> List<Wish> {
+  claim every wish: Wish {
+    result.has(wish) == if picks.has(wish) { not left_out.has(wish) } else { holds.has(wish) }
+  }
+
+  picks.filter(pick => not left_out.has(pick)) + holds.filter(hold => not picks.has(hold))
+}
+
+// A waiting pick goes ahead of the holds, where a change to the brief may bring it back, if that
+// changes nothing now. This returns those that can't.
+fn to_defer(
   picks: [Wish],
   waiting: [Wish],
   holds: [Wish],
@@ -121,23 +182,72 @@ fn still_waiting(
 
   held = ranked(picks, waiting, holds)
   wanted = arrange(shown, mood, held)
-  granted = held.filter(wish => wanted.colors.get(wish.role) == wish.color)
+  granted = held.filter(wish => is_shown(wish, wanted.colors))
   proof taste.grant_the_same(wanted, held)
 
-  var last: List<Wish> = waiting
+  var deferred: List<Wish> = waiting
   for candidate in waiting {
-    invariant every kept in last { waiting.has(kept) }
-    invariant secures(ranked(picks, last, holds), granted, shown)
+    invariant every kept in deferred { waiting.has(kept) }
+    invariant secures(ranked(picks, deferred, holds), granted, shown)
 
-    others = last.filter(kept => kept != candidate)
+    others = deferred.filter(kept => kept != candidate)
     ahead = ranked(picks, others, holds)
     tried = arrange(shown, mood, ahead)
     prove every wish in granted { ahead.has(wish) }
     proof taste.grant_the_same(tried, ahead)
-    if granted.all(wish => tried.colors[wish.role] == wish.color) { last = others }
+    if granted.all(wish => tried.colors[wish.role] == wish.color) { deferred = others }
   }
 
-  last
+  deferred
+}
+
+// The wishes to arrange a palette by. That's all of them, until another color is fixed.
+pub fn Swaps.in_force(self, start: Scheme, mood: Mood) -> List<Wish> {
+  claim every wish in result { @wishes().has(wish) }
+  claim every pick in @picks {
+    pick.standing.is_displaced or result.has(pick.wish) == @wishes().has(pick.wish)
+  }
+
+  claim if every color in start.brief.fixed { @fixed.has(color) } { result == @wishes() }
+
+  wishes = @wishes()
+  if start.brief.fixed.all(color => @fixed.has(color)) { return wishes }
+  exempt = @picked(pick => not pick.standing.is_displaced)
+  kept = newer_colors.affordable(start, mood, @fixed, wishes, exempt)
+  wishes.filter(wish => exempt.has(wish) or kept.has(wish))
+}
+
+pub fn Swaps.without_role(self, role: Size) -> Swaps {
+  // Every other role's picks and holds stay, for that same role and with the same colors.
+  claim every pick: Pick {
+    result.picks.has(pick) == any former in @picks {
+      former.standing == pick.standing and is_same_wish(former.wish, pick.wish, role)
+    }
+  }
+
+  claim every hold: Wish {
+    result.holds.has(hold) == any former in @holds { is_same_wish(former, hold, role) }
+  }
+
+  claim result.fixed == @fixed
+
+  Swaps {
+    picks: @picks
+      .filter(pick => pick.wish.role != role)
+      .map(pick => Pick { ..pick, wish: closing_gap(pick.wish, role) }),
+    holds: @holds.filter(hold => hold.role != role).map(hold => closing_gap(hold, role)),
+    fixed: copy @fixed,
+  }
+}
+
+fn closing_gap(wish: Wish, gap: Size) -> Wish {
+  Wish { ..wish, role: if wish.role > gap { wish.role - 1 } else { wish.role } }
+}
+
+// The rest is only for the proofs.
+
+spec fn is_same_wish(before: Wish, after: Wish, removed: Size) -> Bool {
+  before.color == after.color and before.role == former_position(after.role, removed)
 }
 
 // Whichever of a palette's schemes follows these wishes, it has the ones in `granted`.
@@ -156,6 +266,14 @@ spec fn yields_only_to(shown: Scheme, later: [Wish], pick: Wish) -> Bool {
       }
     }
   }
+}
+
+proof fn are_ahead_unless_deferred(picks: [Pick], deferred: [Wish]) {
+  require every pick in picks { pick.standing.is_ahead_of_holds != deferred.has(pick.wish) }
+  claim picks.filter(pick => pick.standing.is_ahead_of_holds).map(pick => pick.wish)
+    == picks.map(pick => pick.wish).filter(wish => not deferred.has(wish))
+
+  if picks.size > 0 { are_ahead_unless_deferred(picks[..picks.size - 1], deferred) }
 }
 
 proof fn follows_the_start(start: [Wish], rest: [Wish]) {
@@ -179,69 +297,4 @@ proof fn picks_come_first(picks: [Wish], waiting: [Wish], rest: [Wish]) {
       if waiting.has(oldest) { rest } else { [oldest] + rest },
     )
   }
-}
-
-// Puts a pick first, and then wishes that the other roles keep the colors that they have now.
-// Those that she picked most recently are the last to give way.
-fn Swaps.holding(self, pick: Wish, colors: [Color]) -> List<Wish> {
-  claim result.first() == pick
-  claim every role in 0..colors.size {
-    role == pick.role or result.has(Wish { role, color: colors[role] })
-  }
-
-  claim every other in result[1..] {
-    other.role != pick.role and colors.get(other.role) == other.color
-  }
-
-  var others = List.filled_by(colors.size, role => Wish { role, color: colors[role] })
-  others.retain(other => other.role != pick.role)
-  others.sort_by(other => @picks.find_where(earlier => earlier.role == other.role) else @picks.size)
-  [pick] + others
-}
-
-// The wishes to arrange a palette by. That's all of them, until another color is fixed.
-pub fn Swaps.in_force(self, start: Scheme, mood: Mood) -> List<Wish> {
-  claim every wish in result { @wishes.has(wish) }
-  claim every pick in @picks {
-    not @may_borrow(pick) or result.has(pick) == @wishes.has(pick)
-  }
-
-  claim if every color in start.brief.fixed { @fixed.has(color) } { result == @wishes }
-
-  if start.brief.fixed.all(color => @fixed.has(color)) { return @wishes }
-  exempt = @picks.filter(pick => @may_borrow(pick))
-  kept = newer_colors.affordable(start, mood, @fixed, @wishes, exempt)
-  @wishes.filter(wish => exempt.has(wish) or kept.has(wish))
-}
-
-fn Swaps.may_borrow(self, wish: Wish) -> Bool {
-  @picks.has(wish) and not (@displaced else []).has(wish)
-}
-
-pub fn Swaps.without_role(self, role: Size) -> Swaps {
-  claim are_the_rest(@picks, result.picks, role) and are_the_rest(@wishes, result.wishes, role)
-  claim are_the_rest(@displaced else [], result.displaced else [], role)
-  claim result.fixed == @fixed
-
-  Swaps {
-    ..copy self,
-    picks: closing_gap(@picks, role),
-    wishes: closing_gap(@wishes, role),
-    displaced: @displaced.map(picks => closing_gap(picks, role)),
-  }
-}
-
-// Every other role's wishes stay, for that same role and with the same colors.
-spec fn are_the_rest(before: [Wish], after: [Wish], removed: Size) -> Bool {
-  every wish: Wish {
-    after.has(wish) == any former in before {
-      former.color == wish.color and former.role == former_position(wish.role, removed)
-    }
-  }
-}
-
-fn closing_gap(wishes: [Wish], gap: Size) -> List<Wish> {
-  wishes
-    .filter(wish => wish.role != gap)
-    .map(wish => Wish { ..wish, role: if wish.role > gap { wish.role - 1 } else { wish.role } })
 }

@@ -29,7 +29,7 @@ test "the latest swap comes first among the wishes, and then the one before it" 
   start = scheme.find(page, [rgb(1), rgb(2)]) else panic("anything works")
   swap(edit swaps, wish(page, "Text 3", rgb(1)), start)
   swap(edit swaps, wish(page, "Text", rgb(2)), start)
-  expect swaps.wishes.map(one => "{page.roles[one.role].name}")
+  expect swaps.wishes().map(one => "{page.roles[one.role].name}")
     == ["Text", "Text 3", "Page", "Text 2"]
 }
 
@@ -78,11 +78,12 @@ test "a displaced pick goes on waiting when another role is removed" {
   swap(edit swaps, wish(page, "Page", rgb(0x767676)), start)
   removed = role_named(page, "Text")
   page.remove_role(removed)
-  expect swaps.without_role(removed).displaced == [wish(page, "Text 2", blue)]
+  expect swaps.without_role(removed).picked(pick => pick.standing.is_displaced)
+    == [wish(page, "Text 2", blue)]
 }
 
 fn from_older_save(picks: List<Wish>, wishes: List<Wish>) -> Swaps {
-  json.decode_saved<Swaps>(json.encode(SwapsV1 { picks, wishes }))
+  json.decode_saved<Swaps>(json.fill(`{"picks": ?, "wishes": ?}`, picks, wishes))
 }
 
 test "in an older save, a pick that a held color kept out is back" {
@@ -124,7 +125,7 @@ test "picks that the targets rule out come back when those go, whatever is swapp
     for _ in 0..8 { swap_any(edit swaps, without, edit rng) }
     for _ in 0..8 { swap_any(edit swaps, with_targets, edit rng) }
     colors = shown(swaps, without)
-    for pick in swaps.picks.filter(one => not is_possible(with_targets, one)) {
+    for pick in swaps.picked(one => not is_possible(with_targets, one.wish)) {
       expect colors[pick.role] == pick.color
       waited += 1
     }
@@ -148,7 +149,7 @@ test "fixed colors don't change the look of a palette whose swaps need no borrow
 
       // Borrowing is called for if it could give her a light page, or a swap that's giving way.
       if taste.mood_of(before[0]) == :dark { continue }
-      if swaps.picks.any(pick => before[pick.role] != pick.color) { continue }
+      if swaps.picks.any(pick => before[pick.wish.role] != pick.wish.color) { continue }
       expect shown(swaps, restart) == before
       compared += 1
     }
@@ -231,6 +232,7 @@ test "a pick that gave way is back as soon as it works with the later ones, and 
         }
       }
 
+      expect json.decode_saved<Swaps>(json.encode(swaps)) == swaps
       colors = shown(swaps, start)
       var applying = List<Wish>()
       for (pick, is_displaced) in model.picks {
