@@ -14,8 +14,8 @@ import ./studio
 // The project only changes in these ways. The first is proved to keep the brand color and the fixed
 // colors, and the second to keep the brand color. Only their own fields can set those.
 claim never uses Storage.set except [
-  studio.change_current,
-  studio.change_current_brief,
+  studio.step_keeping_brand_and_fixed,
+  studio.step_keeping_brand,
   studio.step_back,
   studio.step_forward,
   studio.set_brand,
@@ -24,7 +24,7 @@ claim never uses Storage.set except [
 ]
 
 claim never uses brief.Brief.set_brand except [brand_field.BrandField]
-claim never uses studio.change_current_brief except [fixed_colors.FixedColors]
+claim never uses studio.step_keeping_brand except [fixed_colors.FixedColors]
 
 // A narrow window shows one of these at a time.
 table Pane | label: Str {

@@ -85,7 +85,7 @@ pub type Brief {
   }
   // Only the designer changes the brand color and the fixed colors.
   claim every method except [set_brand] { @brand == old @brand }
-  claim every method except [add_fixed, change_fixed, remove_fixed] { @fixed == old @fixed }
+  claim every method except [add_fixed, replace_fixed, remove_fixed] { @fixed == old @fixed }
 
 pub Brief is Json
 
@@ -116,7 +116,7 @@ pub fn Brief.add_fixed(edit self, color: Color) -> Refusal? {
 }
 
 // The roles that are locked to the color go with it.
-pub fn Brief.change_fixed(edit self, at: Size, color: Color) -> Refusal? {
+pub fn Brief.replace_fixed(edit self, at: Size, color: Color) -> Refusal? {
   require at < @fixed.size
   claim (result is none) == every other, kept in old @fixed { other == at or kept != color }
   claim @fixed == if result is none { (old @fixed).with_item_at(at, color) } else { old @fixed }

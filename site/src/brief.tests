@@ -41,9 +41,9 @@ test "up to four different colors can be fixed, and one may be the brand's" {
   var page = Brief(rgb(1))
   for code in 1..=4 { expect page.add_fixed(rgb(u32(code))) is none }
   expect page.add_fixed(rgb(5)) == :full
-  expect page.change_fixed(0, rgb(2)) == :repeated
-  expect page.change_fixed(0, rgb(1)) is none
-  expect page.change_fixed(2, rgb(9)) is none
+  expect page.replace_fixed(0, rgb(2)) == :repeated
+  expect page.replace_fixed(0, rgb(1)) is none
+  expect page.replace_fixed(2, rgb(9)) is none
   page.remove_fixed(1)
   expect page.add_fixed(rgb(4)) == :repeated
   expect page.fixed == [rgb(1), rgb(9), rgb(4)] and page.brand == rgb(1)

@@ -31,16 +31,14 @@ pub view FixedColors() {
   // Returns whether the color is now fixed.
   fn add(text: Str) -> ignorable Bool {
     color = parse(text) else return false
-    var refusal: Refusal? = none
-    is_done = studio.change_fixed(it => refusal = it.add_fixed(color))
+    refusal = studio.change_fixed_colors(it => it.add_fixed(color)) else return false
     if refusal is some(why) { @refused = (reason(why, color), @fixed) }
-    is_done and refusal is none
+    refusal is none
   }
 
   fn replace(at: Size, text: Str) {
     color = parse(text) else return
-    var refusal: Refusal? = none
-    studio.change_fixed(it => refusal = it.change_fixed(at, color))
+    refusal = studio.change_fixed_colors(it => it.replace_fixed(at, color)) else return
     if refusal is some(why) { @refused = (reason(why, color), @fixed) }
   }
 
@@ -48,7 +46,7 @@ pub view FixedColors() {
   fn remove(at: Size, click: PointerEvent) {
     if click.click_count > 1 { return }
     @refused = none
-    studio.change_fixed(it => it.remove_fixed(at))
+    studio.change_fixed_colors(it => it.remove_fixed(at))
   }
 
   <header>

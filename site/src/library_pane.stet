@@ -17,7 +17,7 @@ pub view LibraryPane(on.choose) {
     overlap if running
 
     await presses.entry()
-    if studio.change(it => it.choose(name)) { on.choose() }
+    if studio.change(it => it.choose(name)) is not none { on.choose() }
   }
 
   fn show_own() {

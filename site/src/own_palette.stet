@@ -26,13 +26,13 @@ view Editor(on.close, on.saved) {
   fn submit() {
     @is_refused = @parsed is none
     colors = copy (@parsed else return)
-    if not studio.change(it => it.set_own_colors(colors)) { return }
+    if studio.change(it => it.set_own_colors(colors)) is none { return }
     on.saved()
     on.close()
   }
 
   fn remove() {
-    if studio.change(it => it.remove_own_colors()) { on.close() }
+    if studio.change(it => it.remove_own_colors()) is not none { on.close() }
   }
 
   <dialog.Dialog aria-label="Your own palette" on.close={on.close()}>

@@ -22,7 +22,7 @@ table icon(kind: Kind) -> icons.Drawing {
 
 pub view RolesEditor(brief: Brief) {
   fn add(kind: Kind) {
-    if not studio.change(it => it.add_role(kind)) { return }
+    if studio.change(it => it.add_role(kind)) is none { return }
     Window.focus("role-{studio.brief.roles.size - 1}")
   }
 
@@ -63,9 +63,8 @@ view RoleRow(brief: Brief, position: Size) {
     name = Name.of(unicode.trim(typed))
       else return toasts.show("A name needs 1 to {max_name_length} characters.", kind: :error)
 
-    var is_taken = false
-    if not studio.change(it => is_taken = not it.brief.rename(position, name)) { return }
-    if is_taken {
+    is_renamed = studio.change(it => it.brief.rename(position, name)) else return
+    if not is_renamed {
       return toasts.show("Another role is called {name}.", kind: :error)
     }
 

@@ -61,18 +61,38 @@ pub fn wishes(entry: Entry) -> List<Wish> {
   kept.in_force(entry.scheme() else return [], @mood)
 }
 
-// Makes a change as one step, and saves it. Returns false if she's been asked to try it again.
-pub fn change(make_change: fn(edit Project)) -> ignorable Bool {
-  if not catch_up_to_edit() { return false }
-  change_current(make_change)
-  true
+// Makes an edit as one step, and saves it. Returns the edit's own answer, or none if she's been
+// asked to try it again.
+pub fn change<Answer: Copy>(make_edit: fn(edit Project) -> Answer) -> ignorable Answer? {
+  if not catch_up_to_edit() { return none }
+  var next = copy @current
+  answer = make_edit(edit next)
+  step_keeping_brand_and_fixed(next)
+  answer
 }
 
-// The same, for the edits that may change the fixed colors.
-pub fn change_fixed(make_change: fn(edit Brief)) -> ignorable Bool {
-  if not catch_up_to_edit() { return false }
-  change_current_brief(make_change)
-  true
+// The same, for the fixed colors' own controls.
+pub fn change_fixed_colors<Answer: Copy>(make_edit: fn(edit Brief) -> Answer) -> ignorable Answer? {
+  if not catch_up_to_edit() { return none }
+  var next = copy @current
+  answer = make_edit(edit next.brief)
+  step_keeping_brand(next)
+  answer
+}
+
+// These two are split for app.stet's claims, which say who may take each kind of step. What they
+// keep is proved for each edit that the page passes in, including any that's added later.
+fn step_keeping_brand_and_fixed(next: Project) {
+  proved require next.brief.brand == @current.brief.brand
+  proved require next.brief.fixed == @current.brief.fixed
+
+  take_step(next)
+}
+
+fn step_keeping_brand(next: Project) {
+  proved require next.brief.brand == @current.brief.brand
+
+  take_step(next)
 }
 
 // An edit names a role or a fixed color by its position, which may now be another's.
@@ -91,30 +111,6 @@ fn catch_up() {
   known = copy @current
   @saved.read_again()
   if @current != known { forget_history() }
-}
-
-fn change_current(make_change: fn(edit Project)) {
-  claim before save(next) { next.brief.brand == old @current.brief.brand }
-  claim before save(next) { next.brief.fixed == old @current.brief.fixed }
-
-  take_step(changed(@current, make_change))
-}
-
-// This is proved for each edit that the page passes in, including any that's added later.
-fn changed(project: Project, make_change: fn(edit Project)) -> Project {
-  claim result.brief.brand == project.brief.brand and result.brief.fixed == project.brief.fixed
-
-  var next = copy project
-  make_change(edit next)
-  next
-}
-
-fn change_current_brief(make_change: fn(edit Brief)) {
-  claim before save(next) { next.brief.brand == old @current.brief.brand }
-
-  var next = copy @current
-  make_change(edit next.brief)
-  take_step(next)
 }
 
 pub fn set_brand(color: Color) {
