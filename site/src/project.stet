@@ -109,8 +109,14 @@ pub fn Project.remove_own_colors(edit self) {
 
 pub fn Project.prefer(edit self, mood: Mood) { @mood = mood }
 
-// `start` is the palette's scheme without swaps.
-pub fn Project.swap(edit self, owner: Owner, pick: Wish, start: Scheme) {
+// A palette as it's shown with one of its sets of swaps. `start` may be any scheme of that palette.
+pub fn Project.arranged(self, owner: Owner, start: Scheme) -> Scheme {
+  wishes = @swaps.get(owner)?.in_force(start, owner.mood) else []
+  taste.arrange(start, owner.mood, wishes)
+}
+
+// `shown` is the palette as `arranged` gives it.
+pub fn Project.swap(edit self, owner: Owner, pick: Wish, shown: Scheme) {
   claim every other: Owner {
     other == owner or @swaps.get(other) == (old @swaps).get(other)
   }
@@ -118,8 +124,7 @@ pub fn Project.swap(edit self, owner: Owner, pick: Wish, start: Scheme) {
   // Another tab may have just removed her palette, and the next that she pastes starts afresh.
   if owner.palette == own_name and @own_colors is none { return }
   @choose(owner.palette)
-  edit kept = @swaps.get_or_insert(owner, Swaps {})
-  kept.add(pick, taste.arrange(start, owner.mood, kept.in_force(start, owner.mood)), owner.mood)
+  @swaps.get_or_insert(owner, Swaps {}).add(pick, shown, owner.mood)
 }
 
 pub fn Project.reset(edit self, owner: Owner) {

@@ -10,7 +10,6 @@ import ./scheme { Wish }
 import ./shelves { Entry, Shelf }
 import ./stylesheet { Format }
 import ./swaps { Owner }
-import ./taste
 
 // Undo mustn't erase what another tab has done, so a change from there ends the history.
 live saved = storage.slot("project", Project(), on.outside_change: forget_history())
@@ -161,14 +160,16 @@ pub fn drag_brand(color: Color) {
 }
 
 // These two change the set that she was looking at, even if catching up then shows her another.
-// A color that can't be had, or that the role has already, makes no swap.
 pub fn swap(palette: Str, pick: Wish) {
-  seen = owner(palette)
+  (seen, known) = (owner(palette), copy @current.swaps)
   entry = @entries.first_where(one => one.name == palette) else return
-  start = copy (entry.scheme() else return)
-  if scheme.find_granting(start.brief, start.palette, [pick]) is none { return }
-  if taste.arrange(start, @mood, wishes(entry)).colors[pick.role] == pick.color { return }
-  change(it => it.swap(seen, pick, start))
+  before = @current.arranged(seen, entry.scheme() else return)
+  if not swaps.is_swap(pick, before) { return }
+
+  // If catching up brings another tab's swaps, hers is added to what those show.
+  change(
+    it => it.swap(seen, pick, if it.swaps == known { before } else { it.arranged(seen, before) })
+  )
 }
 
 pub fn reset_swaps(palette: Str) {

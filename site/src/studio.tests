@@ -263,7 +263,7 @@ test "a tab that slept swaps and resets in the set that it shows, and in no othe
   save_unheard(tab, it => {
     it.prefer(theirs.mood)
     start = scheme.find(it.brief, [0xffffff, 0xeeeeee, 0].map(code => color.rgb(u32(code))))
-    it.swap(theirs, pick, start else panic("it's readable"))
+    it.swap(theirs, pick, it.arranged(theirs, start else panic("it's readable")))
   })
 
   step = each("#38260f for Icon", "Reset")

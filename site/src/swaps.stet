@@ -54,6 +54,12 @@ pub fn Swaps.wishes(self) -> List<Wish> {
     + @picked(pick => pick.standing == :deferred)
 }
 
+// A color that can't be had, or that the role has already, makes no swap.
+pub fn is_swap(pick: Wish, shown: Scheme) -> Bool {
+  scheme.find_granting(shown.brief, shown.palette, [pick]) is not none
+    and shown.colors[pick.role] != pick.color
+}
+
 // Gives a role the color that she picked. The others move from what's shown only if they must, or
 // to go back to a pick that had given way.
 pub fn Swaps.add(edit self, pick: Wish, shown: Scheme, mood: Mood) {
