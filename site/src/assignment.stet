@@ -1,23 +1,9 @@
 // Which color each role has, and the others that it could have.
 import icons { Icon }
 import ./color { Color }
-import ./presses
+import ./presses { AsPressedButton }
 import ./scheme { Scheme, Wish }
 import ./studio
-
-action swap(palette: Text, pick: Wish) {
-  overlap if running
-
-  await presses.entry()
-  studio.swap(palette, pick)
-}
-
-action reset(palette: Text) {
-  overlap if running
-
-  await presses.entry()
-  studio.reset_swaps(palette)
-}
 
 pub view Assignment(palette: Str, shown: Scheme) {
   spares = scheme.spare_colors(shown.brief, shown.palette)
@@ -42,7 +28,7 @@ pub view Assignment(palette: Str, shown: Scheme) {
               role={position}
               color={color}
               is_fixed={spares.has(color)}
-              on.click={swap(palette, Wish { role: position, color })}
+              on.press={studio.swap(palette, Wish { role: position, color })}
             />
           }
           if role.lock != :unlocked {
@@ -58,32 +44,30 @@ pub view Assignment(palette: Str, shown: Scheme) {
 }
 
 pub view ResetButton(palette: Str) {
-  <button
+  <AsPressedButton
     class="ghost small"
-    data-as-pressed=""
     disabled={not studio.has_swaps(palette)}
-    on.click={reset(palette)}
+    on.press={studio.reset_swaps(palette)}
   >
     "Reset"
-  </button>
+  </AsPressedButton>
 }
 
-view Choice(shown: Scheme, role: Size, color: Color, is_fixed: Bool, on.click) {
+view Choice(shown: Scheme, role: Size, color: Color, is_fixed: Bool, on.press) {
   live wish = Wish { role, color }
   live is_possible = scheme.find_granting(shown.brief, shown.palette, [@wish]) is not none
   live is_current = shown.colors[role] == color
 
   name = if is_fixed { "Fixed color {color.hex()}" } else { color.hex() }
 
-  <button
+  <AsPressedButton
     class="swatch plain"
     class.round={is_fixed}
     aria-label="{name} for {shown.brief.roles[role].name}"
     aria-pressed={@is_current}
     aria-disabled={not @is_possible}
     data-tip="{name}{if @is_possible { "" } else { " can't meet your targets here" }}"
-    data-as-pressed=""
     style.background-color="{color.css()}"
-    on.click={on.click()}
-  ></button>
+    on.press={on.press()}
+  />
 }

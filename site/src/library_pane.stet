@@ -2,7 +2,7 @@
 import icons { Icon }
 import widgets/tabs
 import ./own_palette { OwnPaletteButton }
-import ./presses
+import ./presses { AsPressedButton }
 import ./shelves { Entry, Shelf }
 import ./studio
 import ./taste { Mood }
@@ -13,10 +13,7 @@ pub view LibraryPane(on.choose) {
   var shelf = Shelf.readable
   live entries = studio.on_shelf(@shelf)
 
-  action choose(name: Text) {
-    overlap if running
-
-    await presses.entry()
+  fn choose(name: Str) {
     if studio.change(it => it.choose(name)) is not none { on.choose() }
   }
 
@@ -110,11 +107,10 @@ view Tile(entry: Entry, on.choose) {
   live drawn = if @wishes.is_empty() { entry } else { entry.arranged(studio.mood, @wishes) }
   live borrow_count = @drawn.borrow_count()
 
-  <button
+  <AsPressedButton
     class="tile plain"
-    data-as-pressed=""
     aria-pressed={studio.shown.name == entry.name}
-    on.click={on.choose()}
+    on.press={on.choose()}
   >
     <span class="picture">
       if @drawn.scheme() is some(found) { <Thumbnail scheme={found}/> }
@@ -136,5 +132,5 @@ view Tile(entry: Entry, on.choose) {
         <span class="swapped"><Icon name={icons.arrow_left_right}/>"Has swaps"</span>
       }
     </span>
-  </button>
+  </AsPressedButton>
 }

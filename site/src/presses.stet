@@ -9,8 +9,7 @@ var pressed: Element? = none
 pub fn listen() {
   document.on_mousedown(press => hold(press), capture: true)
 
-  // Most buttons should find the entry made. One with `data-as-pressed` stands for something that
-  // the entry may replace, so its handler runs first, and awaits `entry`.
+  // Most buttons should find the entry made, but an AsPressedButton has to hear its click first.
   document.on_click(
     _ => if not (@pressed?.has_attribute("data-as-pressed") else false) { release() },
     capture: true,
@@ -19,6 +18,7 @@ pub fn listen() {
   document.on_click(_ => release())
 }
 
+// An EntryField has `data-pending` while it holds text that leaving it would enter.
 fn hold(press: MouseEvent) {
   @pressed = none
   if press.button != 0 or document.query_selector("[data-pending]:focus") is none { return }
@@ -31,9 +31,21 @@ fn release() {
   button.focus(focus_visible: false, prevent_scroll: true)
 }
 
-// Waits until anything that was typed before this click has been entered.
-pub fn entry() {
-  if @pressed is none { return }
-  await until @pressed is none
-  await next_draw()
+// A button for something that the entry may move or replace, such as a tile or a swatch. It takes
+// the click as it was drawn, and runs `on.press` once what was typed has been entered.
+pub view AsPressedButton(children: view(), on.press, ...button) {
+  action press_after_entry() {
+    // Every click counts, even one that comes while the last is still waiting.
+    overlap if running
+
+    if @pressed is not none {
+      await until @pressed is none
+      await next_draw()
+    }
+
+    // The entry may have removed this button, and a handler is then only run if it's awaited.
+    await on.press()
+  }
+
+  <button data-as-pressed="" on.click={press_after_entry()} ...>children()</button>
 }

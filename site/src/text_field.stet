@@ -88,7 +88,8 @@ pub view EntryField(entered: Str, on.enter: Text, ...input) {
     if is_changed { on.enter(text) }
   }
 
-  // The browser reports no change for text that a redo has put back.
+  // The browser reports no change for text that a redo has put back. presses.stet looks for
+  // `data-pending`, to tell whether a press elsewhere would enter something.
   <TextField
     typed={@typed}
     data-pending={if @typed.is_pending { "" }}
