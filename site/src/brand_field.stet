@@ -1,20 +1,15 @@
 // The brand color, to pick or to type.
+import ./code_check { Hint, code_check }
 import ./color { Color }
 import ./studio
 import ./text_field { EntryField }
 
 pub view BrandField() {
-  // What was last turned down, and the color that was kept. The message goes when that changes.
-  var refused: (Text, Color)? = none
   live brand = studio.brief.brand
+  live check = code_check([@brand])
 
   fn enter(text: Str) {
-    color = Color.parse(text) else {
-      @refused = (text.first_bytes(20), @brand)
-      return
-    }
-
-    @refused = none
+    color = @check.parse(text, consequence: ", so it's still {@brand.hex()}") else return
     studio.set_brand(color)
   }
 
@@ -34,11 +29,5 @@ pub view BrandField() {
       on.enter={enter(value)}
     />
   </div>
-  if @refused is some((text, kept)) and kept == @brand {
-    <p class="hint mistake" role="alert">
-      "“{text}” isn't a hex code, so it's still {kept.hex()}."
-    </p>
-  } else {
-    <p class="hint">"It joins every palette, and is never altered."</p>
-  }
+  <Hint check={@check}>"It joins every palette, and is never altered."</Hint>
 }

@@ -3,7 +3,9 @@ import json
 import random
 import test_tabs { BrowserTab, css, open_blank_tab, role, wait }
 import ./color { rgb }
-import ./helpers { badge, color_of, fixed, listed, lock, previewed, stored_project, with_swaps }
+import ./helpers {
+  badge, color_of, fixed, listed, lock, mistakes, previewed, stored_project, with_swaps,
+}
 import ./library
 import ./project { Project }
 import ./role_names { role_named, wish }
@@ -275,4 +277,16 @@ test "removing a fixed color enters the code that was typed over another, which 
   tab.type("Fixed color 2", "#111")
   press_on(tab, "Remove #ffffff")
   expect fixed(tab) == ["#111111"] and tab.is_visible("Lock of Heading, #111111")
+}
+
+test "a click that's refused says why, though it also enters another fixed color's code" {
+  set_time_limit(120s)
+  pointer = each(Pointer.mouse, Pointer.finger)
+  tab = open_for(pointer)
+  tab.click("Add White")
+  tab.click("Add Black")
+  tab.type("Fixed color 2", "#111")
+  press_on(tab, "Add White", pointer: pointer)
+  expect fixed(tab) == ["#ffffff", "#111111"]
+  expect mistakes(tab) == ["#ffffff is already a fixed color."]
 }

@@ -1,6 +1,7 @@
 // The fixed colors, to add, change and remove.
 import icons { Icon }
 import ./brief { Refusal, max_fixed }
+import ./code_check { Hint, code_check }
 import ./color { Color }
 import ./studio
 import ./text_field { EntryField, TextField, typing }
@@ -12,40 +13,27 @@ table Basic | label: Str | hex: Literal {
 
 pub view FixedColors() {
   live typed = typing("")
-
-  // Why a color was last turned down, and those that were kept. The message goes when they change.
-  var refused: (Text, List<Color>)? = none
   live fixed = studio.brief.fixed
-
-  fn parse(text: Str) -> Color? {
-    color = Color.parse(text)
-    @refused = if color is none {
-      ("“{text.first_bytes(20)}” isn't a hex code.", @fixed)
-    } else {
-      none
-    }
-
-    color
-  }
+  live check = code_check(@fixed)
 
   // Returns whether the color is now fixed.
   fn add(text: Str) -> ignorable Bool {
-    color = parse(text) else return false
+    color = @check.parse(text) else return false
     refusal = studio.change_fixed_colors(it => it.add_fixed(color)) else return false
-    if refusal is some(why) { @refused = (reason(why, color), @fixed) }
+    if refusal is some(why) { @check.refuse(reason(why, color)) }
     refusal is none
   }
 
   fn replace(at: Size, text: Str) {
-    color = parse(text) else return
+    color = @check.parse(text) else return
     refusal = studio.change_fixed_colors(it => it.replace_fixed(at, color)) else return
-    if refusal is some(why) { @refused = (reason(why, color), @fixed) }
+    if refusal is some(why) { @check.refuse(reason(why, color)) }
   }
 
   // The next color moves under the pointer, where a double click would remove it too.
   fn remove(at: Size, click: PointerEvent) {
     if click.click_count > 1 { return }
-    @refused = none
+    @check.clear()
     studio.change_fixed_colors(it => it.remove_fixed(at))
   }
 
@@ -90,11 +78,7 @@ pub view FixedColors() {
       }
     </ul>
   }
-  if @refused is some((message, kept)) and kept == @fixed {
-    <p class="hint mistake" role="alert">{message}</p>
-  } else {
-    <p class="hint">"Up to {max_fixed}. Roles borrow them only where they must."</p>
-  }
+  <Hint check={@check}>"Up to {max_fixed}. Roles borrow them only where they must."</Hint>
 }
 
 fn reason(refusal: Refusal, color: Color) -> Text {

@@ -48,16 +48,24 @@ pub view RolesEditor(brief: Brief) {
   </ul>
 }
 
-view RoleRow(brief: Brief, position: Size) {
-  live current_name: Text = brief.roles[position].name
+data Renaming { new_name: Text, key_before: Text }
 
-  // A role is known by its name, but it's still the same role once she's renamed it here.
-  var renamed: (Text, Text)? = none
-  live identity: Text = if @renamed is some((name, first)) and name == @current_name {
-    first
+// A key that changes when another role moves into a row. Roles have no ids, so it's the role's
+// name, except that it stays the same when she renames the role in that row.
+helper role_key(name: Str) {
+  var latest: Renaming? = none
+
+  pub live text: Text = if @latest is some(renaming) and renaming.new_name == name {
+    renaming.key_before
   } else {
-    @current_name
+    name
   }
+
+  pub fn keep_for(new_name: Str) { @latest = Renaming { new_name, key_before: @text } }
+}
+
+view RoleRow(brief: Brief, position: Size) {
+  live lock_key = role_key(brief.roles[position].name)
 
   fn rename(typed: Str) {
     name = Name.of(unicode.trim(typed))
@@ -68,7 +76,7 @@ view RoleRow(brief: Brief, position: Size) {
       return toasts.show("Another role is called {name}.", kind: :error)
     }
 
-    @renamed = (name, @identity)
+    @lock_key.keep_for(name)
   }
 
   // The next row moves up under the pointer, where a double click would remove it too.
@@ -91,8 +99,9 @@ view RoleRow(brief: Brief, position: Size) {
         entered={role.name}
         on.enter={rename(value)}
       />
-      // An open menu closes if undo or another tab moves another role into this place.
-      <LockButton key={@identity} brief={brief} position={position}/>
+      // A new key replaces the lock. That closes its menu if undo or another tab moves another role
+      // here, but after a new name it would lose the click or the Tab that entered that name.
+      <LockButton key={@lock_key.text} brief={brief} position={position}/>
       <button
         class="remove ghost small icon"
         aria-label="Remove {role.name}"
