@@ -1,6 +1,7 @@
 // WCAG 2's contrast ratio. A pair is judged by multiplying out, so the ratio is never rounded.
 import unicode
 import ./color { Color }
+import ./one_decimal { parse_tenths }
 import ./srgb { full_light, lights }
 
 // A least contrast ratio, in tenths: 45 stands for 4.5 to 1.
@@ -140,15 +141,9 @@ pub fn hundredths(a: Color, b: Color) -> Int {
 
 pub fn ratio_text(ratio: Int) -> Text { "{ratio / 100}.{(ratio % 100).zero_pad(2)}" }
 
-pub fn target_text(target: Target) -> Text {
-  if target % 10 == 0 { "{target / 10}" } else { "{target / 10}.{target % 10}" }
-}
-
-type Tenths = Decimal(1)
-
-// Reads a target such as "4.5" or "7:1". One with a second decimal is refused, and not rounded.
+// Reads a target such as "4.5" or "7:1".
 pub fn parse_target(text: Str) -> Target? {
   trimmed = unicode.trim(text)
   number = trimmed.strip_suffix(":1") else trimmed
-  Target.of((try Tenths.read(number.replace(",", "."))).units)
+  Target.of(try parse_tenths(number))
 }

@@ -1,5 +1,6 @@
 import palette
 import ./color { rgb }
+import ./one_decimal { tenths_text }
 
 const white = rgb(0xffffff)
 const black = rgb(0x000000)
@@ -29,7 +30,7 @@ test "ratios agree with Stet's own" (a: Color, b: Color) {
 expect parse_target(each("4.5", " 4,5 ", "4.5:1")) == 45
 expect parse_target(each("", "0.9", "21.1", "4.55", "-3", "high")) is none
 
-test "a target reads back" (target: Target) { expect parse_target(target_text(target)) == target }
+test "a target reads back" (target: Target) { expect parse_target(tenths_text(target)) == target }
 
 test "the quick judgment agrees with the exact ratio on either side of it" (a: Color, b: Color) {
   reached = hundredths(a, b) / 10

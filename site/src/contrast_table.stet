@@ -1,7 +1,8 @@
 // Each marked pair, with the contrast that it has in a scheme.
 import fields
 import extra/data_table
-import ./contrast { ratio_text, target_text }
+import ./contrast { ratio_text }
+import ./one_decimal { tenths_text }
 import ./scheme { Scheme }
 
 data Reading { pair: Text, front: Size, back: Size, ratio: Int, target: contrast.Target }
@@ -44,7 +45,7 @@ pub view ContrastTable(scheme: Scheme) {
           {row.pair}
         }
         "ratio" => <strong>{ratio_text(row.ratio)}</strong>
-        else => "≥ {target_text(row.target)}"
+        else => "≥ {tenths_text(row.target)}"
       }
     }
   </data_table.Table>

@@ -1,6 +1,7 @@
 // Writes a color in HSL, with the shortest numbers that a browser paints as that very color. Plain
 // rounding would often give a neighbor, which could miss a target or alter the brand color.
 import ./color { Color }
+import ./one_decimal { tenths_text }
 
 // These are in tenths, of a degree and of a percent.
 type Hue = Int where 0 <= it < 3600
@@ -9,11 +10,7 @@ type Share = Int where 0 <= it <= 1000
 pub data Hsl { hue: Hue, saturation: Share, lightness: Share }
 
 pub fn Hsl.css(self) -> Text {
-  "hsl({number_text(@hue)} {number_text(@saturation)}% {number_text(@lightness)}%)"
-}
-
-fn number_text(tenths: Int) -> Text {
-  if tenths % 10 == 0 { "{tenths / 10}" } else { "{tenths / 10}.{tenths % 10}" }
+  "hsl({tenths_text(@hue)} {tenths_text(@saturation)}% {tenths_text(@lightness)}%)"
 }
 
 // A channel's exact level is a whole number of these parts of the gap between two codes.

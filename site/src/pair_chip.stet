@@ -2,7 +2,8 @@
 import icons { Icon }
 import widgets/menus
 import ./brief { Brief, Pair }
-import ./contrast { Target, parse_target, target_text }
+import ./contrast { Target, parse_target }
+import ./one_decimal { tenths_text }
 import ./studio
 import ./text_field { TextField, typing }
 
@@ -16,7 +17,7 @@ table Preset | target: Target | use: Str {
 pub view PairChip(brief: Brief, front: Size, back: Size) {
   live marked = brief.target(front, back)
   live name = "{brief.roles[front].name} on {brief.roles[back].name}"
-  live status = @marked.map(target => target_text(target)) else "not marked"
+  live status = @marked.map(target => tenths_text(target)) else "not marked"
 
   fn mark(target: Target) {
     studio.change(it => it.brief.mark(Pair { front, back, target }))
@@ -49,7 +50,7 @@ pub view PairChip(brief: Brief, front: Size, back: Size) {
           aria-pressed={@marked == preset.target}
           on.click={mark(preset.target)}
         >
-          <strong>"{target_text(preset.target)}:1"</strong>
+          <strong>"{tenths_text(preset.target)}:1"</strong>
           " {preset.use}"
         </button>
       }

@@ -2,7 +2,8 @@
 import ./brief { Brief }
 import ./color { Color }
 import ./conflict
-import ./contrast { ratio_text, target_text }
+import ./contrast { ratio_text }
+import ./one_decimal { tenths_text }
 import ./verdict { max_points }
 
 pub view Rejection(brief: Brief, palette: List<Color>) {
@@ -19,14 +20,14 @@ pub view Rejection(brief: Brief, palette: List<Color>) {
       best = conflict.best_try(brief, palette, pair)
       <p>
         <strong>{brief.pair_name(pair)}</strong>
-        " needs {target_text(pair.target)}. The most it can have is {ratio_text(best.ratio)}, "
+        " needs {tenths_text(pair.target)}. The most it can have is {ratio_text(best.ratio)}, "
         "with {best.front.hex()} on {best.back.hex()}."
       </p>
     } else {
       <p>"Each of these targets can be met, but no assignment meets them all at once."</p>
       <ul>
         for pair in @pairs key (pair.front, pair.back) {
-          <li><strong>{brief.pair_name(pair)}</strong>" needs {target_text(pair.target)}"</li>
+          <li><strong>{brief.pair_name(pair)}</strong>" needs {tenths_text(pair.target)}"</li>
         }
       </ul>
     }

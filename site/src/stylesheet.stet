@@ -2,8 +2,9 @@
 import json { Json }
 import unicode
 import ./color { Color }
-import ./contrast { hundredths, ratio_text, target_text }
+import ./contrast { hundredths, ratio_text }
 import ./hsl
+import ./one_decimal { tenths_text }
 import ./scheme { Scheme }
 
 pub table Format | label: Str {
@@ -32,7 +33,7 @@ pub fn write(scheme: Scheme, format: Format) -> Text {
 
     // A name mustn't be able to end its comment.
     name = scheme.brief.pair_name(pair).replace("*/", "* /")
-    css.add("\n/* {name}: {ratio}, needs {target_text(pair.target)} */")
+    css.add("\n/* {name}: {ratio}, needs {tenths_text(pair.target)} */")
   }
 
   css

@@ -4,6 +4,7 @@ import ./brief { Brief }
 import ./color { Color }
 import ./contrast { Target, has_contrast, meets }
 import ./oklch { Oklch }
+import ./one_decimal { tenths_text }
 import ./scheme { Scheme, nothing_works, works }
 import ./search
 
@@ -21,15 +22,14 @@ fn washes_out(before: Color, after: Color) -> Bool {
   Oklch(before).chroma - Oklch(after).chroma > max_chroma_loss
 }
 
-type Tenths = Int where -max_tenths <= it <= max_tenths
+type Shift = Int where -max_tenths <= it <= max_tenths
 
 // One color of a palette is made lighter, or darker if `tenths` is negative.
-pub data Nudge { position: Size, tenths: Tenths }
+pub data Nudge { position: Size, tenths: Shift }
 
 pub fn Nudge.summary(self) -> Text {
-  (whole, rest) = (@tenths.abs() / 10, @tenths.abs() % 10)
-  amount = if rest == 0 { whole.with_noun("point", "points") } else { "{whole}.{rest} points" }
-  "{amount} {if @tenths < 0 { "darker" } else { "lighter" }}"
+  unit = if @tenths.abs() == 10 { "point" } else { "points" }
+  "{tenths_text(@tenths.abs())} {unit} {if @tenths < 0 { "darker" } else { "lighter" }}"
 }
 
 pub type Verdict = readable(Scheme) | near_miss(Nudge, Scheme) | rejected
