@@ -6,13 +6,13 @@ import ./scheme { Scheme, Wish }
 import ./studio
 
 pub view Assignment(palette: Str, shown: Scheme) {
-  spares = scheme.spare_colors(shown.brief, shown.palette)
+  borrowable = scheme.borrowable_colors(shown.brief, shown.palette)
 
   <div class="about">
     <p class="hint">
       "Pick another color for any role. The rest only move if a target needs them to, or to get a "
       "swap back."
-      if not spares.is_empty() { " Fixed colors are round." }
+      if not borrowable.is_empty() { " Fixed colors are round." }
     </p>
     <ResetButton palette={palette}/>
   </div>
@@ -27,7 +27,7 @@ pub view Assignment(palette: Str, shown: Scheme) {
               shown={shown}
               role={position}
               color={color}
-              is_fixed={spares.has(color)}
+              is_borrowable={borrowable.has(color)}
               on.press={studio.swap(palette, Wish { role: position, color })}
             />
           }
@@ -53,16 +53,16 @@ pub view ResetButton(palette: Str) {
   </AsPressedButton>
 }
 
-view Choice(shown: Scheme, role: Size, color: Color, is_fixed: Bool, on.press) {
+view Choice(shown: Scheme, role: Size, color: Color, is_borrowable: Bool, on.press) {
   live wish = Wish { role, color }
   live is_possible = scheme.find_granting(shown.brief, shown.palette, [@wish]) is not none
   live is_current = shown.colors[role] == color
 
-  name = if is_fixed { "Fixed color {color.hex()}" } else { color.hex() }
+  name = if is_borrowable { "Fixed color {color.hex()}" } else { color.hex() }
 
   <AsPressedButton
     class="swatch plain"
-    class.round={is_fixed}
+    class.round={is_borrowable}
     aria-label="{name} for {shown.brief.roles[role].name}"
     aria-pressed={@is_current}
     aria-disabled={not @is_possible}

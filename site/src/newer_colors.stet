@@ -16,7 +16,7 @@ pub fn affordable(
   exempt: [Wish],
 ) -> List<Wish> {
   // With the older fixed colors in the palette, only the newer ones count as borrowed.
-  free = scheme.spare_colors(start.brief, start.palette).filter(color => older.has(color))
+  free = scheme.borrowable_colors(start.brief, start.palette).filter(color => older.has(color))
   request = Request { brief: start.brief, palette: start.palette + free, wishes, exempt }
   (granted, best) = request.grant_in_turn(none)
   if mood_of(best.colors[0]) == mood { return granted }

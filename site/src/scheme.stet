@@ -102,8 +102,8 @@ pub fn find_among(brief: Brief, palette: [Color], choices: List<List<Color>>) ->
   Scheme { brief, palette, colors: try search.solve(brief.pairs, choices) }
 }
 
-// The fixed colors that a palette wouldn't have had anyway.
-pub fn spare_colors(brief: Brief, palette: [Color]) -> List<Color> {
+// The fixed colors that count as borrowed, since they're neither the palette's nor the brand's.
+pub fn borrowable_colors(brief: Brief, palette: [Color]) -> List<Color> {
   brief.fixed.filter(color => color != brief.brand and not palette.has(color))
 }
 
@@ -112,7 +112,7 @@ pub fn options(brief: Brief, palette: [Color], role: Size) -> List<Color> {
   claim every color: Color { result.has(color) == may_take(brief, palette, role, color) }
 
   if brief.locked_color(role) is some(color) { return [color] }
-  palette.filter(color => color != brief.brand) + [brief.brand] + spare_colors(brief, palette)
+  palette.filter(color => color != brief.brand) + [brief.brand] + borrowable_colors(brief, palette)
 }
 
 // For each role, the colors that it may take without going against a wish.
