@@ -8,189 +8,44 @@ plain ones, which share nothing with the page's.
     stet build && SITE=site/tmp/site test/painted.py [FIRST_SEED COUNT]
 """
 import collections
-import copy
-import functools
+import dataclasses
 import itertools
 import json
 import os
 import pathlib
-import random
 import re
 import sys
 
 sys.dont_write_bytecode = True
 from support.chromium import open_site
+from support.colors import channels, codes_in, mood_of, ratio, ratio_text
 from support.printout import printed_colors
+from support.projects import Project, generated
+from support.saves import saved
+from support.solver import can_have_page, can_meet, options
 
 PROBE = (pathlib.Path(__file__).parent / "support/probe.js").read_text()
-LAYERS = {"background": 0, "card": 1, "button": 2, "heading": 3, "text": 3, "link": 3, "icon": 3}
 SHELVES = {"Meets every target": "Readable", "Near miss": "Near misses", "Rejected": "Rejected"}
-FILL_TARGETS = [10, 11, 15]
-INK_TARGETS = [15, 20, 30, 45, 70]  # Above 1, so that the pixels differ from their surface's.
-FIRST_WITH_FIXED = 48  # Projects from this seed on have fixed colors.
 SCALE = 3  # At this many pixels to one, the thinnest letter covers some of them fully.
+
+# The starting page in Honey Jar, and its roles' colors as they were read from the Colors tab.
+HONEY_JAR = Project(
+    brand=0xC2410C,
+    palette=[0xFFFAEB, 0xFBE7B0, 0xE3A82B, 0x8F5B12, 0x38260F],
+    kinds=["background", "card", "heading", "text", "link", "icon", "button", "text"],
+    targets={(1, 0): 11, (6, 0): 30, (7, 6): 45} | {
+        (ink, back): target
+        for ink, target in {2: 45, 3: 70, 4: 45, 5: 30}.items()
+        for back in (0, 1)
+    },
+    brand_locks=[6],
+)
+HONEY_JAR_COLORS = [0xFFFAEB, 0xFBE7B0, 0x38260F, 0x38260F, 0x8F5B12, 0xC2410C, 0xC2410C, 0xFFFAEB]
 
 
 def expect(is_true, mistake):
     if not is_true:
         raise AssertionError(mistake)
-
-
-def channels(code):
-    return (code >> 16, code >> 8 & 255, code & 255)
-
-
-def lights(code):
-    values = [value / 255 for value in channels(code)]
-    return [c / 12.92 if c <= 0.04045 else ((c + 0.055) / 1.055) ** 2.4 for c in values]
-
-
-def mood_of(code):
-    """A page is dark below 60 points of Oklab's lightness."""
-    r, g, b = lights(code)
-    long = (0.4122214708 * r + 0.5363325363 * g + 0.0514459929 * b) ** (1 / 3)
-    medium = (0.2119034982 * r + 0.6806995451 * g + 0.1073969566 * b) ** (1 / 3)
-    short = (0.0883024619 * r + 0.2817188376 * g + 0.6299787005 * b) ** (1 / 3)
-    lightness = 0.2104542553 * long + 0.7936177850 * medium - 0.0040720468 * short
-    return "dark" if lightness < 0.6 else "light"
-
-
-@functools.cache
-def ratio(first, second):
-    def brightness(code):
-        r, g, b = lights(code)
-        return 0.2126 * r + 0.7152 * g + 0.0722 * b + 0.05
-
-    darker, lighter = sorted([brightness(first), brightness(second)])
-    return lighter / darker
-
-
-def ratio_text(first, second):
-    hundredths = int(ratio(first, second) * 100)
-    return f"{hundredths // 100}.{hundredths % 100:02}"
-
-
-def codes_in(text):
-    return [int(digits, 16) for digits in re.findall("#([0-9a-f]{6})", text)]
-
-
-class Project:
-    """Any roles, on any surfaces, with a pasted palette, and swaps that may or may not work."""
-
-    fixed = []
-    fixed_locks = {}  # The roles that are locked to a fixed color, and their colors.
-    barred = ()  # The roles that the search mustn't let borrow.
-
-    def __init__(self, seed):
-        rng = random.Random(seed)
-        self.brand = rng.randrange(1 << 24)
-        light, dark = rng.randrange(1 << 24) | 0xC0C0C0, rng.randrange(1 << 24) & 0x3F3F3F
-        self.palette = [light, dark] + [rng.randrange(1 << 24) for _ in range(rng.randrange(4))]
-        # A palette with no very light or very dark color is often a near miss, or rejected.
-        if seed % 3 == 0:
-            self.palette = [(code >> 1 & 0x7F7F7F) + 0x404040 for code in self.palette]
-        rng.shuffle(self.palette)
-        others = rng.choice([0, 3, 5, 7, 9, 11, 11])
-        self.kinds = ["background"] + rng.choices(list(LAYERS), k=others)
-        roles = range(len(self.kinds))
-        self.locked = [role for role in roles if rng.random() < 0.08]
-        self.targets = {
-            (front, back): rng.choice(FILL_TARGETS if self.layer(front) < 3 else INK_TARGETS)
-            for front in roles
-            for back in roles
-            if self.layer(front) > self.layer(back) and rng.random() < 0.5
-        }
-        self.mood = rng.choice(["light", "dark"])
-        self.window_width = rng.choice([360, 800, 1400])
-        self.window_mood = rng.choice(["light", "dark"])
-        swapped = rng.sample(roles, rng.choice([0, 1, len(roles)]))
-        self.swaps = [(role, rng.choice(self.palette + [self.brand])) for role in swapped]
-        if seed >= FIRST_WITH_FIXED:
-            others = [rng.randrange(1 << 24), rng.choice(self.palette + [self.brand])]
-            self.fixed = rng.sample([0xFFFFFF, 0x000000] + others, rng.choice([2, 3, 4, 4]))
-            chosen = [role for role in roles if role not in self.locked and rng.random() < 0.08]
-            self.fixed_locks = {role: rng.choice(self.fixed) for role in chosen}
-            self.swaps = [(rng.choice(roles), rng.choice(self.fixed))] if seed % 4 == 2 else []
-
-    def layer(self, role):
-        return LAYERS[self.kinds[role]]
-
-    def saved(self):
-        def color(code):
-            return dict(zip(["red", "green", "blue"], channels(code)))
-
-        roles = [
-            {"name": f"R{role}", "kind": kind, "is_brand": role in self.locked}
-            for role, kind in enumerate(self.kinds)
-        ]
-        # A project without fixed colors is saved as it was before there were any.
-        if self.fixed:
-            for at, role in enumerate(roles):
-                role |= {"stet_version": 2, "lock": "brand" if role.pop("is_brand") else "unlocked"}
-                if at in self.fixed_locks:
-                    role["lock"] = {"fixed": color(self.fixed_locks[at])}
-        fixed = {"fixed": [color(code) for code in self.fixed]} if self.fixed else {}
-        pairs = [{"front": f, "back": b, "target": t} for (f, b), t in self.targets.items()]
-        wishes = [{"role": role, "color": color(code)} for role, code in self.swaps]
-        owner = {"palette": "Your palette", "mood": self.mood}
-        return json.dumps({
-            "stet_version": 2,
-            "brief": {"brand": color(self.brand), "roles": roles, "pairs": pairs, **fixed},
-            "mood": self.mood,
-            "own_colors": [color(code) for code in self.palette],
-            "chosen": "Your palette",
-            "swaps": [[owner, {"picks": wishes, "wishes": wishes}]] if wishes else [],
-        })
-
-    def strays(self):
-        """A card or a button that sits on nothing is drawn on the page."""
-        placed = {front for front, _ in self.targets}
-        roles = range(len(self.kinds))
-        return {(role, 0) for role in roles if self.layer(role) in (1, 2) and role not in placed}
-
-    def locked_color(self, role):
-        return self.brand if role in self.locked else self.fixed_locks.get(role)
-
-    def options(self, role, palette):
-        if self.locked_color(role) is not None:
-            return [self.locked_color(role)]
-        return palette + [self.brand] + ([] if role in self.barred else self.fixed)
-
-    def can_meet_with(self, palette, mood, most):
-        """Whether a page of this mood works, if no more than `most` roles borrow."""
-        trial, roles = copy.copy(self), range(len(self.kinds))
-        trial.palette = palette
-        for trial.barred in itertools.combinations(roles, len(roles) - most):
-            pages = [page for page in trial.options(0, palette) if mood_of(page) == mood]
-            if any(trial.can_meet(self.targets, {0: page}) for page in pages):
-                return True
-        return False
-
-    def can_meet(self, pairs, chosen=None):
-        """Tries each color for each surface in turn, while every role still has one that fits."""
-        chosen = chosen or {}
-        for front in {front for front, _ in pairs}:
-            needs = [(chosen[b], self.targets[front, b]) for b in chosen if (front, b) in pairs]
-            colors = [chosen[front]] if front in chosen else self.options(front, self.palette)
-            if not any(all(ratio(c, back) >= t / 10 for back, t in needs) for c in colors):
-                return False
-
-        surface = min({back for _, back in pairs} - set(chosen), default=None)
-        colors = self.options(surface, self.palette)
-        return surface is None or any(self.can_meet(pairs, chosen | {surface: c}) for c in colors)
-
-
-class HoneyJar(Project):
-    """The starting page, in a palette whose colors were read from the Colors tab."""
-
-    colors = [0xFFFAEB, 0xFBE7B0, 0x38260F, 0x38260F, 0x8F5B12, 0xC2410C, 0xC2410C, 0xFFFAEB]
-
-    def __init__(self):
-        self.brand, self.locked, self.window_width = 0xC2410C, [6], 1400
-        self.kinds = ["background", "card", "heading", "text", "link", "icon", "button", "text"]
-        inks = {2: 45, 3: 70, 4: 45, 5: 30}
-        self.targets = {(ink, back): target for ink, target in inks.items() for back in (0, 1)}
-        self.targets |= {(1, 0): 11, (6, 0): 30, (7, 6): 45}
 
 
 def set_window(tab, project, height):
@@ -203,7 +58,7 @@ def open_project(tab, project, forced_colors):
     scheme = {"name": "prefers-color-scheme", "value": project.window_mood}
     forced = {"name": "forced-colors", "value": forced_colors}
     tab.call("Emulation.setEmulatedMedia", features=[scheme, forced])
-    tab.run(f"localStorage.setItem('project', {json.dumps(project.saved())})")
+    tab.run(f"localStorage.setItem('project', {json.dumps(saved(project))})")
     tab.load()
     tab.run(PROBE + "probe.until('#preview .badge')")
     expect(texts(tab, "#preview > header h2") == ["Your palette"], "the project wasn't loaded")
@@ -253,10 +108,17 @@ def painted(tab, project, root, surfaces):
     return found
 
 
+def strays(project):
+    """A card or a button that sits on nothing is drawn on the page."""
+    placed = {front for front, _ in project.targets}
+    fills = [role for role, kind in enumerate(project.kinds) if kind in ("card", "button")]
+    return {(role, 0) for role in fills if role not in placed}
+
+
 def check_parts(project, colors, parts):
     """Returns each role and surface that could have been drawn, and wasn't."""
     backgrounds = {(role, None) for role, kind in enumerate(project.kinds) if kind == "background"}
-    places = set(project.targets) | project.strays() | backgrounds
+    places = set(project.targets) | strays(project) | backgrounds
     for part in parts:
         expect((part.role, part.surface) in places, f"R{part.role} isn't marked on R{part.surface}")
         locked = project.locked_color(part.role)
@@ -323,26 +185,32 @@ def check_thumbnail(tab, project, colors):
     expect((0, None) not in missing, "the thumbnail lacks the page")
 
 
+def with_nudge(tab, project):
+    """Returns the project with the change that the page offers made to its palette."""
+    before, after = codes_in(texts(tab, ".rescue strong")[0])
+    expect(before in project.palette, "the rescue changes a color that isn't the palette's")
+    expect(before not in project.fixed + [project.brand], "the rescue changes a color of hers")
+    palette = [after if color == before else color for color in project.palette]
+    return dataclasses.replace(project, palette=palette)
+
+
 def check_assignment(tab, project, colors, shelf):
-    palette = project.palette
     if shelf == "Near misses":
-        before, after = codes_in(texts(tab, ".rescue strong")[0])
-        expect(before in palette, "the rescue changes a color that isn't the palette's")
-        expect(before not in project.fixed + [project.brand], "the rescue changes a color of hers")
-        palette = [after if color == before else color for color in palette]
+        project = with_nudge(tab, project)
     for role, color in enumerate(colors):
-        expect(color in project.options(role, palette), f"R{role} may not take #{color:06x}")
+        expect(color in options(project, role), f"R{role} may not take #{color:06x}")
     if shelf == "Readable" and project.swaps:
         role, color = project.swaps[0]
-        is_allowed = color in project.options(role, palette)
-        can_have = is_allowed and project.can_meet(project.targets, {role: color})
+        is_allowed = color in options(project, role)
+        can_have = is_allowed and can_meet(project, project.targets, {role: color})
         expect((colors[role] == color) == can_have, f"R{role}'s swap is granted or refused wrongly")
-    check_borrowing(tab, project, colors, palette)
+    check_borrowing(tab, project, colors)
 
 
-def check_borrowing(tab, project, colors, palette):
+def check_borrowing(tab, project, colors):
     unlocked = [role for role in range(len(colors)) if project.locked_color(role) is None]
-    names = [f"R{role}" for role in unlocked if colors[role] not in palette + [project.brand]]
+    own = project.palette + [project.brand]
+    names = [f"R{role}" for role in unlocked if colors[role] not in own]
     expect(texts(tab, ".borrowers strong") == names, f"the preview doesn't name just {names}")
     counts = [int(text.split()[0]) for text in texts(tab, ".tile[aria-pressed=true] .borrows")]
     expect(counts == ([len(names)] if names else []), "the tile miscounts the roles that borrow")
@@ -350,10 +218,10 @@ def check_borrowing(tab, project, colors, palette):
         return
 
     mood = mood_of(colors[0])
-    could_suit = project.can_meet_with(palette, project.mood, len(colors))
+    could_suit = can_have_page(project, project.mood, len(colors))
     expect((mood == project.mood) == could_suit, "the page could have suited the preference")
     if names:
-        expect(not project.can_meet_with(palette, mood, len(names) - 1), "fewer could borrow")
+        expect(not can_have_page(project, mood, len(names) - 1), "fewer could borrow")
 
 
 def check_figures(tab, project, colors):
@@ -377,14 +245,14 @@ def check_rejection(tab, project):
     """Returns how many pairs are blamed."""
     [reason] = texts(tab, ".reason")
     blamed = {(int(front), int(back)) for front, back in re.findall(r"R(\d+) on R(\d+)", reason)}
-    expect(not project.can_meet(blamed), "the pairs that are blamed can be met")
-    expect(all(project.can_meet(blamed - {pair}) for pair in blamed), "a pair is blamed needlessly")
+    expect(not can_meet(project, blamed), "the pairs that are blamed can be met")
+    for pair in blamed:
+        expect(can_meet(project, blamed - {pair}), "a pair is blamed needlessly")
     for front, back in blamed:
         needs = f"R{front} on R{back} needs {project.targets[front, back] / 10:g}"
         expect(needs in reason, "a pair is given the wrong target")
     if len(blamed) == 1:
-        options = [project.options(role, project.palette) for role in min(blamed)]
-        tries = list(itertools.product(*options))
+        tries = list(itertools.product(*[options(project, role) for role in min(blamed)]))
         best, named = max(tries, key=lambda two: ratio(*two)), tuple(codes_in(reason))
         expect(f"The most it can have is {ratio_text(*best)}," in reason, "that isn't the most")
         expect(named in tries and ratio_text(*named) == ratio_text(*best), "not with those colors")
@@ -406,14 +274,13 @@ def check_tile_names(tab):
 
 
 def check_honey_jar(tab):
-    project = HoneyJar()
-    set_window(tab, project, 600)
+    set_window(tab, HONEY_JAR, 600)
     tab.load()
     tab.run(PROBE + "probe.until('.tile')")
     click(tab, ".tile", "Honey Jar")
-    check_sample(tab, project, project.colors)
-    check_under_pointer(tab, project, project.colors)
-    check_printout(tab, project.colors)
+    check_sample(tab, HONEY_JAR, HONEY_JAR_COLORS)
+    check_under_pointer(tab, HONEY_JAR, HONEY_JAR_COLORS)
+    check_printout(tab, HONEY_JAR_COLORS)
 
 
 def check(tab, project, forced_colors, is_hovered=False):
@@ -421,7 +288,7 @@ def check(tab, project, forced_colors, is_hovered=False):
     open_project(tab, project, forced_colors)
     [badge] = texts(tab, "#preview > header .badge")
     shelf = SHELVES[badge]
-    expect((shelf == "Readable") == project.can_meet(project.targets), f"{badge} is wrong")
+    expect((shelf == "Readable") == can_meet(project, project.targets), f"{badge} is wrong")
     check_given_colors(tab)
     click(tab, "#shelves [role=tab]", shelf)
     if shelf == "Rejected":
@@ -450,13 +317,13 @@ def main(first_seed=0, count=64):
         check_honey_jar(tab)
         for seed in range(first_seed, first_seed + count):
             try:
-                outcomes[check(tab, Project(seed), forced_colors="none")] += 1
+                outcomes[check(tab, generated(seed), forced_colors="none")] += 1
                 if seed % 2 == 0:
-                    check(tab, Project(seed), forced_colors="active")
+                    check(tab, generated(seed), forced_colors="active")
                 elif seed % 4 == 1:
-                    check(tab, Project(seed), forced_colors="none", is_hovered=True)
+                    check(tab, generated(seed), forced_colors="none", is_hovered=True)
             except Exception:
-                print(f"It failed with seed {seed}: {Project(seed).saved()}", file=sys.stderr)
+                print(f"It failed with seed {seed}: {saved(generated(seed))}", file=sys.stderr)
                 raise
     print(dict(outcomes))
     expect(count < 64 or sum(n >= 3 for n in outcomes.values()) == 5, "an outcome is too rare")
