@@ -12,10 +12,11 @@ TESTS = pathlib.Path(__file__).parent.parent / "test"
 sys.dont_write_bytecode = True
 sys.path.append(str(TESTS))
 from support.chromium import open_site
+from support.page import click, load
 
 FIXED = [[], ["fff", "000", "0f766e", "f5f0e6"], ["777", "e11d48", "0f766e", "f59e0b"]]
 
-HELPERS = (TESTS / "support/probe.js").read_text() + """
+HELPERS = """
 window.painted = () => new Promise(done => requestAnimationFrame(() => setTimeout(done)));
 window.type = (label, text) => {
   const field = document.querySelector(`[aria-label="${label}"]`);
@@ -42,13 +43,13 @@ with open_site(os.environ["SITE"]) as tab:
     size = {"width": 1400, "height": 900}
     tab.call("Emulation.setDeviceMetricsOverride", **size, deviceScaleFactor=1, mobile=False)
     for fixed in FIXED:
-        tab.load()
-        tab.run(HELPERS + "probe.until('.tile')")
-        tab.run("probe.click('button', 'Start from')")
-        tab.run("probe.click('[role=menuitem]', 'Shop with a footer')")
+        load(tab, until=".tile")
+        tab.run(HELPERS)
+        click(tab, "button", "Start from")
+        click(tab, "[role=menuitem]", "Shop with a footer")
         for code in fixed:
             tab.run(f"type('New fixed color', '{code}')")
-            tab.run("probe.click('form button', 'Add')")
+            click(tab, "form button", "Add")
         assert tab.run("probe.all('.fixed li').length") == len(fixed)
         times = tab.run(DRAG)
         print(f"{fixed}: {statistics.median(times):.0f} ms a step, and {max(times):.0f} at most")

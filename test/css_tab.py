@@ -8,15 +8,15 @@ that the tab draws every value alike.
 """
 import json
 import os
-import pathlib
 import random
 import re
 import sys
 
 sys.dont_write_bytecode = True
 from support.chromium import open_site
+from support.page import click, expect, load_project, texts
+from support.projects import Project
 
-PROBE = (pathlib.Path(__file__).parent / "support/probe.js").read_text()
 ROLES = 12
 NUMBER = r"(?:0|[1-9]\d*)(?:\.[1-9])?"
 VALUES = {"Hex": "#[0-9a-f]{6}", "HSL": rf"hsl\({NUMBER} {NUMBER}% {NUMBER}%\)"}
@@ -34,39 +34,27 @@ MISREAD = [0xFF4D4D, 0xBE6C09, 0xFF0900, 0xFF1A00, 0xE61A1A, 0xE6801A]
 EXTREMES = [0x000000, 0xFFFFFF, 0x010000, 0xFFFFFE, 0xFF0001, 0x808081, 0xFFF9F6, 0x767676]
 
 
-def expect(is_true, mistake):
-    if not is_true:
-        raise AssertionError(mistake)
-
-
-def saved(codes):
+def project_in(codes, window_mood):
     """A project whose roles have these colors, from the fixed ones and a pasted palette."""
-    colors = [{"red": code >> 16, "green": code >> 8 & 255, "blue": code & 255} for code in codes]
-    kinds = ["background"] + ["text"] * (ROLES - 1)
-    roles = [{"name": f"R {at}", "kind": kind} for at, kind in enumerate(kinds)]
-    pairs = [{"front": 1, "back": 0, "target": 10}]
-    wishes = [{"role": role, "color": color} for role, color in enumerate(colors)]
-    owner = {"palette": "Your palette", "mood": "light"}
-    return json.dumps({
-        "stet_version": 2,
-        "brief": {"brand": colors[0], "fixed": colors[8:], "roles": roles, "pairs": pairs},
-        "own_colors": colors[:8],
-        "chosen": "Your palette",
-        "swaps": [[owner, {"picks": wishes, "wishes": wishes}]],
-    })
+    return Project(
+        brand=codes[0],
+        palette=codes[:8],
+        fixed=codes[8:],
+        kinds=["background"] + ["text"] * (ROLES - 1),
+        targets={(1, 0): 10},
+        swaps=list(enumerate(codes)),
+        name_prefix="R ",
+        window_mood=window_mood,
+    )
 
 
 def check(tab, codes, format_name, window_mood):
-    scheme = {"name": "prefers-color-scheme", "value": window_mood}
-    tab.call("Emulation.setEmulatedMedia", features=[scheme])
-    tab.run(f"localStorage.setItem('project', {json.dumps(saved(codes))})")
-    tab.load()
-    tab.run(PROBE + "probe.until('#details')")
-    tab.run("probe.click('#details [role=tab]', 'CSS')")
-    tab.run(f"probe.click('.details button', '{format_name}')")
+    load_project(tab, project_in(codes, window_mood))
+    click(tab, "#details [role=tab]", "CSS")
+    click(tab, ".details button", format_name)
     tab.run("probe.until('.details .color-comment')")
 
-    [css] = tab.run("probe.texts('.details pre')")
+    [css] = texts(tab, ".details pre")
     values = re.findall(rf"  --r-\d+: ({VALUES[format_name]});\n", css)
     expect(len(values) == ROLES, f"a value is written wrongly in {css}")
     inks = set(tab.run("probe.inks('.details .code-line span:not(.color-comment)')"))

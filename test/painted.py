@@ -2,31 +2,29 @@
 """Opens the built site on generated projects, and reads the colors that Chromium really paints.
 
 A page test can only read inline styles, so it misses whatever a style sheet does to them. This also
-checks the verdict, the ratios and the CSS that the page gives. Its contrast and its search are
-plain ones, which share nothing with the page's.
+checks the verdict, the ratios and the CSS that the page gives. The projects, the plain search and
+the reading of pixels are in support/.
 
     stet build && SITE=site/tmp/site test/painted.py [FIRST_SEED COUNT]
 """
 import collections
 import dataclasses
 import itertools
-import json
 import os
-import pathlib
 import re
 import sys
 
 sys.dont_write_bytecode = True
 from support.chromium import open_site
-from support.colors import channels, codes_in, mood_of, ratio, ratio_text
+from support.colors import codes_in, mood_of, ratio, ratio_text
+from support.page import click, expect, load, load_project, texts
+from support.pixels import painted, set_window
 from support.printout import printed_colors
 from support.projects import Project, generated
 from support.saves import saved
 from support.solver import can_have_page, can_meet, options
 
-PROBE = (pathlib.Path(__file__).parent / "support/probe.js").read_text()
 SHELVES = {"Meets every target": "Readable", "Near miss": "Near misses", "Rejected": "Rejected"}
-SCALE = 3  # At this many pixels to one, the thinnest letter covers some of them fully.
 
 # The starting page in Honey Jar, and its roles' colors as they were read from the Colors tab.
 HONEY_JAR = Project(
@@ -41,71 +39,6 @@ HONEY_JAR = Project(
     brand_locks=[6],
 )
 HONEY_JAR_COLORS = [0xFFFAEB, 0xFBE7B0, 0x38260F, 0x38260F, 0x8F5B12, 0xC2410C, 0xC2410C, 0xFFFAEB]
-
-
-def expect(is_true, mistake):
-    if not is_true:
-        raise AssertionError(mistake)
-
-
-def set_window(tab, project, height):
-    size = {"width": project.window_width, "height": height}
-    tab.call("Emulation.setDeviceMetricsOverride", **size, deviceScaleFactor=SCALE, mobile=False)
-
-
-def open_project(tab, project, forced_colors):
-    set_window(tab, project, 600)
-    scheme = {"name": "prefers-color-scheme", "value": project.window_mood}
-    forced = {"name": "forced-colors", "value": forced_colors}
-    tab.call("Emulation.setEmulatedMedia", features=[scheme, forced])
-    tab.run(f"localStorage.setItem('project', {json.dumps(saved(project))})")
-    tab.load()
-    tab.run(PROBE + "probe.until('#preview .badge')")
-    expect(texts(tab, "#preview > header h2") == ["Your palette"], "the project wasn't loaded")
-    click(tab, "nav button", "Preview")
-
-
-def texts(tab, selector):
-    return tab.run(f"probe.texts({json.dumps(selector)})")
-
-
-def click(tab, selector, text):
-    tab.run(f"probe.click({json.dumps(selector)}, {json.dumps(text)})")
-
-
-# `color` is a surface's fill, or the ink of some words or an icon. `ground` is what's behind it.
-Part = collections.namedtuple("Part", "role surface color ground")
-
-
-def is_blend(code, first, second):
-    """A pixel at a letter's edge mixes two colors, and the mix may be rounded by a step."""
-    triples = zip(channels(code), channels(first), channels(second))
-    return all(min(a, b) - 1 <= value <= max(a, b) + 1 for value, a, b in triples)
-
-
-def painted(tab, project, root, surfaces):
-    box = tab.run(f"probe.box({json.dumps(root)})")
-    set_window(tab, project, box["y"] + box["height"] + 100)
-    tab.run(f"probe.until({json.dumps(root)})")
-    clip = {**tab.run(f"probe.box({json.dumps(root)})"), "scale": 1}
-    png = tab.call("Page.captureScreenshot", clip=clip, optimizeForSpeed=True)["data"]
-    measured = tab.run(f"probe.measure(...{json.dumps([root, surfaces, png, SCALE])})")
-
-    found = []
-    for one in measured:
-        under = found[one["parent"]] if one["parent"] >= 0 else Part(None, None, None, None)
-        codes = [code for code, _ in collections.Counter(dict(one["pixels"])).most_common()]
-        where = f"part {len(found)} of {root}"
-        if one["isSurface"]:
-            expect(len(codes) == 1, f"{where} isn't filled with one color")
-            color = codes[0]
-        else:
-            expect(len(codes) > 1, f"{where} can't be seen")
-            expect(codes[0] == under.color, f"{where} isn't on its surface's color")
-            color = codes[1]
-            expect(all(is_blend(code, *codes[:2]) for code in codes), f"{where} is overlapped")
-        found.append(Part(one["role"], under.role, color, under.color))
-    return found
 
 
 def strays(project):
@@ -275,8 +208,7 @@ def check_tile_names(tab):
 
 def check_honey_jar(tab):
     set_window(tab, HONEY_JAR, 600)
-    tab.load()
-    tab.run(PROBE + "probe.until('.tile')")
+    load(tab, until=".tile")
     click(tab, ".tile", "Honey Jar")
     check_sample(tab, HONEY_JAR, HONEY_JAR_COLORS)
     check_under_pointer(tab, HONEY_JAR, HONEY_JAR_COLORS)
@@ -285,7 +217,9 @@ def check_honey_jar(tab):
 
 def check(tab, project, forced_colors, is_hovered=False):
     """Returns what became of the palette."""
-    open_project(tab, project, forced_colors)
+    set_window(tab, project, 600)
+    load_project(tab, project, forced_colors)
+    click(tab, "nav button", "Preview")
     [badge] = texts(tab, "#preview > header .badge")
     shelf = SHELVES[badge]
     expect((shelf == "Readable") == can_meet(project, project.targets), f"{badge} is wrong")
