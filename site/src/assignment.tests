@@ -224,3 +224,19 @@ test "a swap to a nudged color gives way while there's no nudge, and then comes 
   expect badge(tab) == ["Near miss"]
   expect colors_of(tab, ["Page", "Card"]) == ["#dccb9f", "#f9efd8"]
 }
+
+test "lowering a target can hide a displaced swap again" {
+  set_time_limit(120s)
+  tab = open_tab("/")
+  pick(tab, "Start from", "Just text on a page")
+  choose(tab, "Racing Green")
+  set_target(tab, "Body text on Page, 4.5", "1.1")
+  for swatch in ["#e3d6ae for Body text", "#e3d6ae for Page", "#1d5c43 for Page"] {
+    tab.click(swatch)
+  }
+
+  set_target(tab, "Body text on Page, 1.1", "4.5")
+  expect color_of(tab, "Body text") == "#e3d6ae"
+  set_target(tab, "Body text on Page, 4.5", "1.1")
+  expect color_of(tab, "Body text") == "#0d261d"
+}

@@ -1,6 +1,8 @@
 // The ratios here were worked out separately, from WCAG's formula.
 import test_tabs { css, open_tab }
-import ./helpers { choose, enter, listed, open_shelf, paint, paste, pick, readings, shelf_counts }
+import ./helpers {
+  choose, enter, listed, open_shelf, paint, paste, pick, readings, set_target, shelf_counts,
+}
 
 with test_tabs
 
@@ -154,4 +156,12 @@ test "the CSS has the colors that are shown" {
 
     /* Body text on Page * /: 7.46, needs 4.5 */
     """
+}
+
+test "a pale color can be nudged to pure white" {
+  tab = open_tab("/")
+  pick(tab, "Start from", "Just text on a page")
+  set_target(tab, "Body text on Page, 4.5", "21")
+  paste(tab, "#000000 #fff3c9")
+  expect tab.is_visible("Change #fff3c9 to #ffffff, 3.7 points lighter.")
 }
