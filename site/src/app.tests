@@ -1,5 +1,7 @@
 import test_tabs { css, open_tab, role }
-import ./helpers { choose, enter, fix, listed, lock, open_shelf, paste, shelf_counts }
+import ./helpers {
+  borrowers, choose, enter, fix, listed, lock, open_shelf, paste, readings, shelf_counts,
+}
 
 with test_tabs
 
@@ -102,4 +104,34 @@ test "random use doesn't break a page that has fixed colors" {
   for hex in ["#ffffff", "#000000", "#0f766e"] { fix(tab, hex) }
   lock(tab, "Icon", "#0f766e")
   tab.run_random_steps(80)
+}
+
+test "README.md's example runs as it's shown" {
+  set_time_limit(120s)
+  tab = open_tab("/")
+  enter(tab, "Brand color", "#1877f2")
+  expect shelf_counts(tab)[0] == "0"
+  tab.click("Add Black")
+  expect shelf_counts(tab)[0] == "59"
+  choose(tab, "Honey Jar")
+  expect borrowers(tab) == ["Button label"]
+  expect readings(tab).has("Button label on Button 4.95 ≥ 4.5")
+  tab.click(role(:tab, "Colors"))
+  tab.click("#8f5b12 for Heading")
+  tab.click(role(:tab, "CSS"))
+  tab.click("Copy code")
+  variables = """
+    :root \{
+      --page: #fffaeb;
+      --card: #fbe7b0;
+      --heading: #8f5b12;
+      --body-text: #38260f;
+      --link: #8f5b12;
+      --icon: #1877f2;
+      --button: #1877f2;
+      --button-label: #000000;
+    }
+    """
+
+  expect (tab.copied() else "").starts_with(variables)
 }
